@@ -1,0 +1,105 @@
+// What the person drew: boxes, their own fields, and the lines between them. Nothing that can be
+// derived is kept here, so nothing derived can be out of date.
+import ./names { Name }
+import ./sql_type { SqlType }
+
+// A position on the sheet, in character cells.
+pub type Coordinate = Int where -1_000_000 <= it <= 1_000_000
+
+pub type FieldKind = key | required | optional
+pub data Field { name: Name, sql_type: SqlType, kind: FieldKind = :required }
+
+// An identifying line makes the parent's key part of the child's own. A many-to-many line is a
+// linking table with two `linking` halves.
+pub table LineKind | is_identifying: Bool {
+  required         | false
+  optional         | false
+  identifying      | true
+  linking          | true
+}
+
+// A line from one `parent`, which is a position in `Drawing.entities`, to the many of the entity
+// that holds the line. `role` replaces the parent's name in the fields that it carries.
+pub data Line { parent: Size, kind: LineKind, role: Name? = none }
+
+pub data Entity {
+  name: Name?,  // A linking table with no name is called after its two ends.
+  x: Coordinate = 0,
+  y: Coordinate = 0,
+  fields: List<Field> = [],
+  lines: List<Line> = [],
+}
+
+pub data Drawing { entities: List<Entity> = [] }
+
+// Returns the two ends of a linking table, and nothing for any other entity.
+pub fn Entity.linked(self) -> List<Size> {
+  @lines.filter(line => line.kind is :linking).map(line => line.parent)
+}
+
+pub fn Entity.is_linking(self) -> Bool { @lines.any(line => line.kind is :linking) }
+
+// Returns whether every line begins at an entity. Only a file that was edited can break this.
+pub fn are_connected(entities: [Entity]) -> Bool {
+  entities.all(entity => entity.lines.all(line => line.parent < entities.size))
+}
+
+// Returns whether each entity either has a name and links nothing, or links two earlier entities.
+pub fn are_well_linked(entities: [Entity]) -> Bool {
+  for at, entity in entities {
+    ends = entity.linked()
+    is_plain = ends.is_empty() and entity.name is not none
+    if not (is_plain or (ends.size == 2 and ends.all(end => end < at))) { return false }
+  }
+
+  true
+}
+
+// Adds an entity whose key is an integer called id, and returns its position.
+pub fn Drawing.add_entity(edit self, name: Name) -> Size {
+  id = Field { name: "id", sql_type: :simple(:integer), kind: :key }
+  @entities.push(Entity { name, fields: [id] })
+  @entities.size - 1
+}
+
+// Adds a one-to-many line, and returns its position among the child's lines.
+pub fn Drawing.add_line(edit self, parent: Size, child: Size, kind: LineKind) -> Size {
+  require parent < @entities.size, child < @entities.size, kind is not :linking
+
+  edit lines = @entities[child].lines
+  lines.push(Line { parent, kind })
+  lines.size - 1
+}
+
+// Adds a many-to-many line, and returns the position of its linking table.
+pub fn Drawing.add_many_to_many(edit self, first: Size, second: Size) -> Size {
+  require first < @entities.size, second < @entities.size
+
+  role: Name? = if first == second { "other" } else { none }
+  lines = [Line { parent: first, kind: :linking }, Line { parent: second, kind: :linking, role }]
+  @entities.push(Entity { name: none, lines })
+  @entities.size - 1
+}
+
+// Removes an entity, its lines, and the linking tables that it was an end of.
+pub fn Drawing.remove_entity(edit self, removed: Size) {
+  require removed < @entities.size
+
+  // A linking table comes after its ends, so one pass also finds those that link linking tables.
+  var moved_to = List<Size?>(), kept = List<Entity>()
+  for at, entity in @entities {
+    if at == removed or entity.linked().any(end => moved_to[end] is none) {
+      moved_to.push(none)
+    } else {
+      moved_to.push(kept.size)
+      kept.push(entity)
+    }
+  }
+
+  for edit entity in kept {
+    entity.lines =
+      entity.lines.filter_map(line => Line { ..line, parent: try moved_to[line.parent] })
+  }
+
+  @entities = kept
+}
