@@ -21,3 +21,14 @@ pub fn drawn(entity_names: [Name], lines: [(Size, Size, LineKind)] = []) -> Draw
 
   result
 }
+
+// Customers place orders, whose numbered lines are each for a product. Products have tags.
+pub fn shop() -> Drawing {
+  var result = drawn(
+    ["customer", "order", "line", "product", "tag"],
+    [(0, 1, :required), (1, 2, :identifying), (3, 2, :optional), (3, 4, :linking)],
+  )
+  result.entities[0].fields.push(field("email", "varchar(80)", :optional))
+  result.entities[2].fields = [field("quantity", "integer"), field("number", "smallint", :key)]
+  result
+}

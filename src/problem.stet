@@ -1,0 +1,26 @@
+// Why a drawing can't be made into tables.
+
+pub type Problem =
+  | identity_loop(List<Text>)  // Each table identifies the next, and the first is repeated last.
+  | no_key(Text)
+  | wide_key(Text, Size)
+  | wide_table(Text, Size)
+  | duplicate_table(Text)
+  | duplicate_field(Text, Text)
+  | reserved_name(Text)
+  | dangling_line
+  | malformed_link
+
+pub fn Problem.message(self) -> Text {
+  match self {
+    :identity_loop(path) => "{path[0]} would inherit its own identity: {path.join(" → ")}"
+    :no_key(table) => "{table} would have no key"
+    :wide_key(table, limit) => "the key of {table} would have more than {limit} fields"
+    :wide_table(table, limit) => "{table} would have more than {limit} fields"
+    :duplicate_table(table) => "there's already a table called {table}"
+    :duplicate_field(table, field) => "{table} already has a field called {field}"
+    :reserved_name(name) => "databases keep the name {name} for themselves"
+    :dangling_line => "a line begins at a table that isn't there"
+    :malformed_link => "a table has to have a name and no linking lines, or link two earlier tables"
+  }
+}

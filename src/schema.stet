@@ -1,0 +1,224 @@
+// Derives the tables from a drawing, by carrying each key along the lines that leave its box.
+import ./drawing { Entity, Line }
+import ./names { Name }
+import ./ordering { Order }
+import ./problem { Problem }
+import ./sql_type { SqlType }
+
+// PostgreSQL can't create a table beyond these. Keys can double at each step down a chain of
+// identifying lines, so the first also keeps a small drawing from filling the memory.
+const max_key_size = 32
+const max_columns = 1600
+
+// The field that a person typed, and that a column is or is derived from.
+pub data Origin { entity: Size, field: Size }
+
+pub data Column {
+  name: Name,
+  sql_type: SqlType,
+  origin: Origin,
+  line: Size?,  // The line that carried it here. It's none for the entity's own field.
+  is_optional: Bool,
+}
+
+pub data Table {
+  name: Name,
+  columns: List<Column> = [],
+  key_size: Size = 0,       // The key's columns come first.
+  line_starts: List<Size>,  // For each of the entity's lines, the first column that it carries.
+}
+
+// There's a table for each entity, at the same position.
+pub type Schema {
+  pub readonly entities: List<Entity>,
+  pub readonly tables: List<Table>,
+  identity_order: Order,
+}
+  claim @tables.size == @entities.size and @identity_order.places.size == @entities.size
+  claim every entity in @entities {
+    every line in entity.lines { line.parent < @entities.size }
+  }
+
+  // Every table has a key, and every column has the type of the field that it's derived from.
+  claim every at, table in @tables { table.key_size > 0 and is_sound(@entities, at, table) }
+
+  // Every line carries its parent's whole key, and an identifying one carries it into the key.
+  claim every at, entity in @entities {
+    every position, line in entity.lines {
+      carries(@tables[at], position, line, @tables[line.parent])
+    }
+  }
+
+  // Identity only flows forward in one order, so it can't come back round.
+  claim every at, entity in @entities {
+    every line in entity.lines {
+      if line.kind.is_identifying {
+        @identity_order.places[line.parent] < @identity_order.places[at]
+      }
+    }
+  }
+
+spec fn is_faithful(entities: [Entity], column: Column) -> Bool {
+  column.origin.entity < entities.size
+    and column.origin.field < entities[column.origin.entity].fields.size
+    and column.sql_type == entities[column.origin.entity].fields[column.origin.field].sql_type
+}
+
+spec fn is_sound(entities: [Entity], at: Size, table: Table) -> Bool {
+  table.key_size <= table.columns.size
+    and table.line_starts.size == entities[at].lines.size
+    and every column in table.columns { is_faithful(entities, column) }
+}
+
+spec fn carries(child: Table, position: Size, line: Line, parent: Table) -> Bool {
+  position < child.line_starts.size
+    and parent.key_size <= parent.columns.size
+    and has_copy(
+      child.columns,
+      child.line_starts[position],
+      position,
+      parent.columns[..parent.key_size],
+    )
+    and if line.kind.is_identifying {
+      child.line_starts[position] + parent.key_size <= child.key_size
+    }
+}
+
+spec fn has_copy(columns: [Column], start: Size, position: Size, key: [Column]) -> Bool {
+  start + key.size <= columns.size and every at, column in key {
+    columns[start + at].origin == column.origin
+      and columns[start + at].sql_type == column.sql_type
+      and columns[start + at].line == position
+  }
+}
+
+pub fn Table.key(self) -> [Column] { @columns[..@key_size] }
+
+// Returns the columns that one of an entity's lines carries into its table.
+pub fn Schema.carried(self, child: Size, position: Size) -> [Column] {
+  start = @tables[child].line_starts[position]
+  parent = @entities[child].lines[position].parent
+  @tables[child].columns[start..start + @tables[parent].key_size]
+}
+
+pub fn derive(entities: [Entity]) -> Schema {
+  claim if succeeds { result.entities == entities }
+
+  if not drawing.are_connected(entities) { fail Problem.dangling_line }
+  if not drawing.are_well_linked(entities) { fail Problem.malformed_link }
+
+  table_names = name_tables(entities)
+  identity_order = match ordering.parents_first(
+    entities.map(entity => identifying_parents(entity))
+  ) {
+    :sorted(order) => order
+    :looped(path) => fail Problem.identity_loop(path.reversed().map(at => table_names[at]))
+  }
+
+  // An ordinary line may come from any table, so all the keys are needed before the other columns.
+  keyed = derive_keys(entities, table_names, identity_order)
+  tables = List.filled_by(entities.size, at => with_other_columns(entities, at, keyed))
+  Schema { entities, tables, identity_order }
+}
+
+fn identifying_parents(entity: Entity) -> List<Size> {
+  entity.lines.filter(line => line.kind.is_identifying).map(line => line.parent)
+}
+
+// The names that a person chose are kept, and a linking table's gives way to them.
+fn name_tables(entities: [Entity]) -> List<Name> {
+  claim if succeeds { result.size == entities.size }
+
+  var taken = Set<Text>(), chosen = List<Name>()
+  for entity in entities {
+    name = entity.name else continue
+    if taken.has(name) { fail Problem.duplicate_table(name) }
+    taken.add(name)
+  }
+
+  for entity in entities {
+    name =
+      entity.name else names.reserve(entity.linked().map(end => chosen[end]).join("_"), edit taken)
+    if names.is_reserved_for_tables(name) { fail Problem.reserved_name(name) }
+    chosen.push(name)
+  }
+
+  chosen
+}
+
+// Returns tables that have only their keys' columns.
+fn derive_keys(entities: [Entity], table_names: [Name], order: Order) -> List<Table> {
+  var tables = table_names.map(name => Table { name, line_starts: [] })
+  for at in order.items { tables[at] = with_key(entities, at, tables) }
+  tables
+}
+
+fn with_key(entities: [Entity], at: Size, tables: [Table]) -> Table {
+  entity = entities[at]
+  var table = Table { name: tables[at].name, line_starts: List.filled(entity.lines.size, 0) }
+  var taken = own_names(entity, table.name)
+  for position, line in entity.lines {
+    if line.kind.is_identifying { table.carry(position, line, tables[line.parent], edit taken) }
+  }
+
+  table.add_own(entities, at, is_key: true)
+  table.key_size = table.columns.size
+  if table.key_size == 0 { fail Problem.no_key(table.name) }
+  if table.key_size > max_key_size { fail Problem.wide_key(table.name, max_key_size) }
+  table
+}
+
+fn with_other_columns(entities: [Entity], at: Size, keyed: [Table]) -> Table {
+  entity = entities[at]
+  var table = copy keyed[at], taken = own_names(entity, table.name)
+  for column in table.columns { taken.add(column.name) }
+
+  table.add_own(entities, at, is_key: false)
+  for position, line in entity.lines {
+    if not line.kind.is_identifying { table.carry(position, line, keyed[line.parent], edit taken) }
+  }
+
+  if table.columns.size > max_columns { fail Problem.wide_table(table.name, max_columns) }
+  table
+}
+
+// The names that a person chose are kept, and a carried column's gives way to them.
+fn own_names(entity: Entity, table_name: Name) -> Set<Text> {
+  var taken = Set<Text>()
+  for field in entity.fields {
+    if names.is_reserved_for_fields(field.name) { fail Problem.reserved_name(field.name) }
+    if taken.has(field.name) { fail Problem.duplicate_field(table_name, field.name) }
+    taken.add(field.name)
+  }
+
+  taken
+}
+
+// Adds the entity's own fields that are in its key, or else those that aren't.
+fn Table.add_own(edit self, entities: [Entity], at: Size, is_key: Bool) {
+  for position, field in entities[at].fields {
+    if (field.kind is :key) != is_key { continue }
+    @columns.push(Column {
+      name: field.name,
+      sql_type: field.sql_type,
+      origin: Origin { entity: at, field: position },
+      line: none,
+      is_optional: field.kind is :optional,
+    })
+  }
+}
+
+fn Table.carry(edit self, position: Size, line: Line, parent: Table, edit taken: Set<Text>) {
+  @line_starts[position] = @columns.size
+  for column in parent.key() {
+    name = names.reserve(carried_name(column, line, parent.name, @name), edit taken)
+    @columns.push(Column { ..column, name, line: position, is_optional: line.kind is :optional })
+  }
+}
+
+// A column that the parent inherited already says where it's from, so order_id stays order_id.
+fn carried_name(column: Column, line: Line, parent: Name, child: Name) -> Text {
+  if line.role is some(role) { return names.qualified(role, column.name) }
+  if parent == child { return names.qualified("parent", column.name) }
+  if column.line is none { names.qualified(parent, column.name) } else { column.name }
+}
