@@ -1,4 +1,6 @@
 // Derives the tables from a drawing, by carrying each key along the lines that leave its box.
+part proofs/schema
+
 import ./drawing { Entity, Line }
 import ./names { Name }
 import ./ordering { Order }
@@ -34,10 +36,7 @@ pub type Schema {
   pub readonly tables: List<Table>,
   identity_order: Order,
 }
-  claim @tables.size == @entities.size and @identity_order.places.size == @entities.size
-  claim every entity in @entities {
-    every line in entity.lines { line.parent < @entities.size }
-  }
+  claim @tables.size == @entities.size and has_parents(@entities)
 
   // Every table has a key, and every column has the type of the field that it's derived from.
   claim every at, table in @tables { table.key_size > 0 and is_sound(@entities, at, table) }
@@ -50,46 +49,53 @@ pub type Schema {
   }
 
   // Identity only flows forward in one order, so it can't come back round.
-  claim every at, entity in @entities {
-    every line in entity.lines {
-      if line.kind.is_identifying {
-        @identity_order.places[line.parent] < @identity_order.places[at]
-      }
-    }
-  }
+  claim is_identity_order(@entities, @identity_order.places)
 
-spec fn is_faithful(entities: [Entity], column: Column) -> Bool {
-  column.origin.entity < entities.size
-    and column.origin.field < entities[column.origin.entity].fields.size
-    and column.sql_type == entities[column.origin.entity].fields[column.origin.field].sql_type
+// A column has its origin's type. One that wasn't carried here is the entity's field of that name.
+spec fn is_faithful(entities: [Entity], at: Size, column: Column) -> Bool {
+  entity = entities.get(column.origin.entity) else return false
+  field = entity.fields.get(column.origin.field) else return false
+  column.sql_type == field.sql_type
+    and if column.line is none { column.origin.entity == at and column.name == field.name }
 }
 
 spec fn is_sound(entities: [Entity], at: Size, table: Table) -> Bool {
-  table.key_size <= table.columns.size
+  at < entities.size
+    and table.key_size <= table.columns.size
     and table.line_starts.size == entities[at].lines.size
-    and every column in table.columns { is_faithful(entities, column) }
+    and every column in table.columns { is_faithful(entities, at, column) }
+}
+
+spec fn has_parents(entities: [Entity]) -> Bool {
+  every entity in entities {
+    every line in entity.lines { line.parent < entities.size }
+  }
+}
+
+spec fn is_identity_order(entities: [Entity], places: [Size]) -> Bool {
+  places.size == entities.size and every at, entity in entities {
+    every line in entity.lines {
+      line.parent < places.size and if line.kind.is_identifying { places[line.parent] < places[at] }
+    }
+  }
 }
 
 spec fn carries(child: Table, position: Size, line: Line, parent: Table) -> Bool {
-  position < child.line_starts.size
-    and parent.key_size <= parent.columns.size
-    and has_copy(
-      child.columns,
-      child.line_starts[position],
-      position,
-      parent.columns[..parent.key_size],
-    )
-    and if line.kind.is_identifying {
-      child.line_starts[position] + parent.key_size <= child.key_size
+  start = child.line_starts.get(position) else return false
+  has_copy(child.columns, start, position, parent)
+    and if line.kind.is_identifying { start + parent.key_size <= child.key_size }
+}
+
+spec fn has_copy(columns: [Column], start: Size, position: Size, parent: Table) -> Bool {
+  parent.key_size <= parent.columns.size
+    and start + parent.key_size <= columns.size
+    and every at in 0..parent.key_size {
+      is_copy(columns[start + at], position, parent.columns[at])
     }
 }
 
-spec fn has_copy(columns: [Column], start: Size, position: Size, key: [Column]) -> Bool {
-  start + key.size <= columns.size and every at, column in key {
-    columns[start + at].origin == column.origin
-      and columns[start + at].sql_type == column.sql_type
-      and columns[start + at].line == position
-  }
+spec fn is_copy(column: Column, position: Size, source: Column) -> Bool {
+  column.origin == source.origin and column.sql_type == source.sql_type and column.line == position
 }
 
 pub fn Table.key(self) -> [Column] { @columns[..@key_size] }
@@ -117,11 +123,14 @@ pub fn derive(entities: [Entity]) -> Schema {
 
   // An ordinary line may come from any table, so all the keys are needed before the other columns.
   keyed = derive_keys(entities, table_names, identity_order)
-  tables = List.filled_by(entities.size, at => with_other_columns(entities, at, keyed))
-  Schema { entities, tables, identity_order }
+  Schema { entities, tables: finish_tables(entities, keyed), identity_order }
 }
 
 fn identifying_parents(entity: Entity) -> List<Size> {
+  claim every line in entity.lines {
+    if line.kind.is_identifying { result.has(line.parent) }
+  }
+
   entity.lines.filter(line => line.kind.is_identifying).map(line => line.parent)
 }
 
@@ -148,16 +157,61 @@ fn name_tables(entities: [Entity]) -> List<Name> {
 
 // Returns tables that have only their keys' columns.
 fn derive_keys(entities: [Entity], table_names: [Name], order: Order) -> List<Table> {
+  proved require table_names.size == entities.size, is_identity_order(entities, order.places)
+  claim if succeeds { are_keyed(entities, result) }
+
   var tables = table_names.map(name => Table { name, line_starts: [] })
-  for at in order.items { tables[at] = with_key(entities, at, tables) }
+  for place, next in order.items {
+    invariant tables.size == entities.size
+    invariant every at, table in tables {
+      if order.places[at] < place { is_keyed(entities, at, table, tables) }
+    }
+
+    tables[next] = with_key(entities, next, tables)
+  }
+
+  tables
+}
+
+fn finish_tables(entities: [Entity], keyed: [Table]) -> List<Table> {
+  proved require has_parents(entities), are_keyed(entities, keyed)
+  claim if succeeds {
+    result.size == keyed.size
+      and every at, table in result { is_finished(entities, at, table, keyed) }
+  }
+
+  var tables = List<Table>()
+  for next in 0..entities.size {
+    invariant tables.size == next
+    invariant every at, table in tables { is_finished(entities, at, table, keyed) }
+
+    tables.push(with_other_columns(entities, next, keyed))
+  }
+
   tables
 }
 
 fn with_key(entities: [Entity], at: Size, tables: [Table]) -> Table {
+  proved require at < entities.size, tables.size == entities.size
+  proved require every line in entities[at].lines {
+    if line.kind.is_identifying {
+      line.parent < tables.size and is_sound(entities, line.parent, tables[line.parent])
+    }
+  }
+
+  claim if succeeds { is_keyed(entities, at, result, tables) }
+
   entity = entities[at]
   var table = Table { name: tables[at].name, line_starts: List.filled(entity.lines.size, 0) }
   var taken = own_names(entity, table.name)
   for position, line in entity.lines {
+    invariant is_sound(entities, at, table)
+    invariant every done in 0..position {
+      if entity.lines[done].kind.is_identifying {
+        has_copy(table.columns, table.line_starts[done], done, tables[entity.lines[done].parent])
+      }
+    }
+
     if line.kind.is_identifying { table.carry(position, line, tables[line.parent], edit taken) }
   }
 
@@ -169,12 +223,23 @@ fn with_key(entities: [Entity], at: Size, tables: [Table]) -> Table {
 }
 
 fn with_other_columns(entities: [Entity], at: Size, keyed: [Table]) -> Table {
+  proved require at < entities.size, has_parents(entities), are_keyed(entities, keyed)
+  claim if succeeds { is_finished(entities, at, result, keyed) }
+
   entity = entities[at]
   var table = copy keyed[at], taken = own_names(entity, table.name)
   for column in table.columns { taken.add(column.name) }
 
   table.add_own(entities, at, is_key: false)
   for position, line in entity.lines {
+    invariant is_sound(entities, at, table) and table.key_size == keyed[at].key_size
+    invariant begins_with(table.columns, keyed[at].columns)
+    invariant every other, each in entity.lines {
+      if other < position or each.kind.is_identifying {
+        carries(table, other, each, keyed[each.parent])
+      }
+    }
+
     if not line.kind.is_identifying { table.carry(position, line, keyed[line.parent], edit taken) }
   }
 
@@ -196,7 +261,13 @@ fn own_names(entity: Entity, table_name: Name) -> Set<Text> {
 
 // Adds the entity's own fields that are in its key, or else those that aren't.
 fn Table.add_own(edit self, entities: [Entity], at: Size, is_key: Bool) {
+  proved require is_sound(entities, at, self)
+  claim is_sound(entities, at, self) and begins_with(@columns, old @columns)
+  claim @key_size == old @key_size and @line_starts == old @line_starts
+
   for position, field in entities[at].fields {
+    invariant is_sound(entities, at, self) and begins_with(@columns, old @columns)
+
     if (field.kind is :key) != is_key { continue }
     @columns.push(Column {
       name: field.name,
@@ -209,8 +280,24 @@ fn Table.add_own(edit self, entities: [Entity], at: Size, is_key: Bool) {
 }
 
 fn Table.carry(edit self, position: Size, line: Line, parent: Table, edit taken: Set<Text>) {
+  claim begins_with(@columns, old @columns) and @key_size == old @key_size
+  claim @columns.size == old @columns.size + parent.key_size
+  claim has_copy(@columns, old @columns.size, position, parent)
+  claim every at in old @columns.size..@columns.size {
+    is_copy(@columns[at], position, parent.columns[at - old @columns.size])
+  }
+
+  claim @line_starts.size == old @line_starts.size and every other, start in @line_starts {
+    start == if other == position { old @columns.size } else { (old @line_starts)[other] }
+  }
+
   @line_starts[position] = @columns.size
-  for column in parent.key() {
+  for done, column in parent.key() {
+    invariant begins_with(@columns, old @columns) and @columns.size == old @columns.size + done
+    invariant every at in old @columns.size..@columns.size {
+      is_copy(@columns[at], position, parent.columns[at - old @columns.size])
+    }
+
     name = names.reserve(carried_name(column, line, parent.name, @name), edit taken)
     @columns.push(Column { ..column, name, line: position, is_optional: line.kind is :optional })
   }
