@@ -1,0 +1,96 @@
+// Works out an order in which the tables can be created.
+import graph
+import ./drawing { Entity, Line, LineKind }
+import ./ordering { Order }
+import ./schema { Schema }
+
+// `lines` are the positions of the entity's lines whose references this step declares.
+pub data Step { entity: Size, lines: List<Size> }
+
+// Each of `creations` creates a table. After all of those, each of `additions` adds the references
+// that its table had to be created without.
+pub data Plan { creations: List<Step>, additions: List<Step> }
+
+pub fn plan(source: Schema) -> Plan {
+  // Every table is created, and only once.
+  claim every at in 0..source.entities.size {
+    any step in result.creations { step.entity == at }
+  }
+
+  claim every place, step in result.creations {
+    step.entity < source.entities.size
+      and every earlier in 0..place { result.creations[earlier].entity != step.entity }
+  }
+
+  // No table is created with a reference to one that doesn't exist yet.
+  claim every place, step in result.creations {
+    every position in step.lines {
+      any earlier in 0..place {
+        result.creations[earlier].entity == source.entities[step.entity].lines[position].parent
+      }
+    }
+  }
+
+  // Each reference is declared either with its table or afterward, and not both.
+  claim result.additions.size == result.creations.size and every place, step in result.creations {
+    result.additions[place].entity == step.entity
+      and every position in 0..source.entities[step.entity].lines.size {
+        step.lines.has(position) != result.additions[place].lines.has(position)
+      }
+  }
+
+  entities = source.entities
+  :sorted(order) = ordering.parents_first(without_loops(entities))
+    else panic("the lines that would close a loop were left out")
+
+  Plan {
+    creations: order.items.map(at => step_for(entities, at, order, is_ready: true)),
+    additions: order.items.map(at => step_for(entities, at, order, is_ready: false)),
+  }
+}
+
+// Picks the lines whose parents are created before the entity, or else the other lines.
+fn step_for(entities: [Entity], at: Size, order: Order, is_ready: Bool) -> Step {
+  claim result.entity == at
+  claim every position in result.lines { position < entities[at].lines.size }
+  claim every position, line in entities[at].lines {
+    result.lines.has(position) == ((order.places[line.parent] < order.places[at]) == is_ready)
+  }
+
+  var lines = List<Size>()
+  for position, line in entities[at].lines {
+    if (order.places[line.parent] < order.places[at]) == is_ready { lines.push(position) }
+  }
+
+  Step { entity: at, lines }
+}
+
+// A loop is broken at an optional line if it has one, so that rows can be inserted in the tables'
+// order too. Identifying lines go first, and are all kept, since they have no loops of their own.
+const strongest_first: [LineKind; 4] = [:linking, :identifying, :required, :optional]
+
+// Returns each entity's parents, leaving out each line that closes a loop with the stronger ones.
+fn without_loops(entities: [Entity]) -> List<List<Size>> {
+  claim result.size == entities.size
+
+  // Only a line within a component can be on a loop, so the others need no search.
+  component = graph.Graph
+    .of(entities, (edit edges, entity) => {
+      for line in entity.lines { edges.add(line.parent) }
+    })
+    .strongly_connected_components().labels
+
+  var kept = List.filled(entities.size, List<Size>())
+  for kind in strongest_first {
+    for child, entity in entities {
+      for line in entity.lines {
+        if line.kind != kind { continue }
+        closes_loop = component[child] == component[line.parent]
+          and graph.reachable([line.parent], at => kept[at]).has(child)
+        if not closes_loop { kept[child].push(line.parent) }
+      }
+    }
+  }
+
+  kept
+}
