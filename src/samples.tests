@@ -1,7 +1,8 @@
 // Drawings that several modules' tests share.
 import ./drawing { Drawing, Field, FieldKind, LineKind }
 import ./names { Name }
-import ./sql_type
+import ./schema
+import ./sql_type { SqlType }
 
 pub fn field(name: Name, spelling: Str, kind: FieldKind = :required) -> Field {
   Field { name, sql_type: sql_type.parse(spelling) else panic("no such type"), kind }
@@ -31,4 +32,53 @@ pub fn shop() -> Drawing {
   result.entities[0].fields.push(field("email", "varchar(80)", :optional))
   result.entities[2].fields = [field("quantity", "integer"), field("number", "smallint", :key)]
   result
+}
+
+// Few entities and few names, so that generated lines often form loops and names often clash.
+pub type Pick = Int where 0 <= it < 6
+pub type Word = a | b | id | a_id | b_id | a_b
+pub type Stroke = line(Pick, Pick, LineKind) | field(Pick, Word, SqlType, FieldKind)
+
+pub fn five_entities() -> Drawing { drawn(["a", "b", "a_b", "order", "e"]) }
+
+// Returns the drawing with one more line or field, whether or not that's allowed.
+pub fn with_stroke(before: Drawing, stroke: Stroke) -> Drawing {
+  var after = copy before
+  count = before.entities.size
+  match stroke {
+    :line(first, second, :linking) => _ = after.add_many_to_many(first % count, second % count)
+    :line(parent, child, kind) => _ = after.add_line(parent % count, child % count, kind)
+    :field(at, word, chosen, kind) => {
+      after.entities[at % count].fields.push(Field { name: word.name, sql_type: chosen, kind })
+    }
+  }
+
+  after
+}
+
+// Returns a valid drawing, by leaving out the strokes that are refused.
+pub fn generated(strokes: [Stroke]) -> Drawing {
+  var result = five_entities()
+  for stroke in strokes.first_items(25) {
+    next = with_stroke(result, stroke)
+    _ = schema.derive(next.entities) catch _ { continue }
+    result = next
+  }
+
+  result
+}
+
+// Returns whether lines that pass `follows` lead from a parent, `from`, down to `to`, in no steps
+// or more. It's slow and plain, to check the program's own searches.
+pub fn leads_to(picture: Drawing, from: Size, to: Size, follows: fn(LineKind) -> Bool) -> Bool {
+  var reached = Set.of([from])
+  for _ in picture.entities {
+    for child, entity in picture.entities {
+      if entity.lines.any(line => follows(line.kind) and reached.has(line.parent)) {
+        reached.add(child)
+      }
+    }
+  }
+
+  reached.has(to)
 }

@@ -107,3 +107,37 @@ test "a table can have 1,600 columns, counting those that are carried" {
   _ = picture.add_line(0, 0, :optional)
   expect derive(picture.entities) fails Problem.wide_table("a", 1600)
 }
+
+test "a line is refused for a loop just when it would close a loop of identity" (
+  strokes: List<samples.Stroke>,
+  first: samples.Pick,
+  second: samples.Pick,
+  is_identifying: Bool,
+) {
+  var picture = samples.generated(strokes)
+  (parent, child) = (first % picture.entities.size, second % picture.entities.size)
+  closes_loop = is_identifying
+    and samples.leads_to(picture, child, parent, kind => kind is :identifying | :linking)
+
+  _ = picture.add_line(parent, child, if is_identifying { :identifying } else { :required })
+  _ = derive(picture.entities) catch e {
+    expect if closes_loop { e is :identity_loop(_) } else { e is :wide_key(_, _) }
+    return
+  }
+
+  expect not closes_loop
+}
+
+test "every typed field is a column, and is in the key if it's marked so" (
+  strokes: List<samples.Stroke>,
+) {
+  picture = samples.generated(strokes)
+  for at, table in derive(picture.entities).tables {
+    for own in picture.entities[at].fields {
+      position = table.columns.find_where(column => column.name == own.name) else panic("it's lost")
+      expect table.columns[position].sql_type == own.sql_type
+      expect (position < table.key_size) == (own.kind is :key)
+      expect table.columns[position].is_optional == (own.kind is :optional)
+    }
+  }
+}

@@ -1,0 +1,46 @@
+// Writes the table definitions. Every name is quoted, since order and user are words of SQL.
+import ./creation { Plan, Step }
+import ./schema { Column, Schema }
+
+pub const heading =
+  "-- Exported by erd. Change the diagram, since the next export replaces this file."
+
+pub fn script(source: Schema, plan: Plan) -> Text {
+  var out = "{heading}\n"
+  for step in plan.creations { out.add("\n{create_table(source, step)}\n") }
+
+  if plan.additions.any(step => not step.lines.is_empty()) {
+    out.add("\n-- Circular references, which can be added now that their tables exist.\n")
+  }
+
+  for step in plan.additions {
+    for position in step.lines {
+      out.add("ALTER TABLE {quoted(source.tables[step.entity].name)}\n")
+      out.add("  ADD {foreign_key(source, step.entity, position)};\n")
+    }
+  }
+
+  out
+}
+
+fn create_table(source: Schema, step: Step) -> Text {
+  table = source.tables[step.entity]
+  var clauses = table.columns.map(column => definition(column))
+  clauses.push("PRIMARY KEY ({name_list(table.key())})")
+  for position in step.lines { clauses.push(foreign_key(source, step.entity, position)) }
+  "CREATE TABLE {quoted(table.name)} (\n  {clauses.join(",\n  ")}\n);"
+}
+
+fn definition(column: Column) -> Text {
+  "{quoted(column.name)} {column.sql_type}{if column.is_optional { "" } else { " NOT NULL" }}"
+}
+
+fn foreign_key(source: Schema, child: Size, position: Size) -> Text {
+  parent = source.tables[source.entities[child].lines[position].parent]
+  carried = name_list(source.carried(child, position))
+  "FOREIGN KEY ({carried}) REFERENCES {quoted(parent.name)} ({name_list(parent.key())})"
+}
+
+fn name_list(columns: [Column]) -> Text { columns.map(column => quoted(column.name)).join(", ") }
+
+fn quoted(name: Str) -> Text { "\"{name}\"" }

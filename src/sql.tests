@@ -1,0 +1,116 @@
+import ./drawing { Drawing }
+import ./samples { Stroke, drawn }
+
+fn script_for(picture: Drawing) -> Text {
+  source = schema.derive(picture.entities)
+  script(source, creation.plan(source))
+}
+
+test "a composite key is declared and referred to whole" {
+  var picture = samples.shop()
+  _ = picture.add_line(2, picture.add_entity("refund"), :optional)
+  expect script_for(picture).contains("""
+    CREATE TABLE "refund" (
+      "id" integer NOT NULL,
+      "order_id" integer,
+      "line_number" smallint,
+      PRIMARY KEY ("id"),
+      FOREIGN KEY ("order_id", "line_number") REFERENCES "line" ("order_id", "number")
+    );
+    """)
+  expect not script_for(picture).contains("Circular")
+}
+
+test "a circular reference comes after both tables" {
+  expect script_for(drawn(["user", "team"], [(0, 1, :optional), (1, 0, :required)])) == """
+    {heading}
+
+    CREATE TABLE "team" (
+      "id" integer NOT NULL,
+      "user_id" integer,
+      PRIMARY KEY ("id")
+    );
+
+    CREATE TABLE "user" (
+      "id" integer NOT NULL,
+      "team_id" integer NOT NULL,
+      PRIMARY KEY ("id"),
+      FOREIGN KEY ("team_id") REFERENCES "team" ("id")
+    );
+
+    -- Circular references, which can be added now that their tables exist.
+    ALTER TABLE "team"
+      ADD FOREIGN KEY ("user_id") REFERENCES "user" ("id");
+
+    """
+}
+
+// A strict database, which knows only what the script's text has told it.
+data Created { types: Map<Text, Text> = Map(), key: List<Text> = [] }
+data Reference { child: Text, parent: Text, is_late: Bool }
+data Database { tables: Map<Text, Created> = Map(), references: List<Reference> = [] }
+
+fn names_in(text: Str) -> List<Text> {
+  var found = List<Text>()
+  for at, piece in text.split('"').list() {
+    if at % 2 == 1 { found.push(piece) }
+  }
+
+  found
+}
+
+fn run(text: Str) -> Database {
+  var database = Database {}, current = "", table = Created {}
+  for line in text.lines() {
+    clause = line.trim().trim_suffix(",")
+    quotes = names_in(clause)
+    if clause.starts_with("CREATE TABLE") {
+      expect not database.tables.has(quotes[0])
+      (current, table) = (quotes[0], Created {})
+    } else if clause.starts_with("ALTER TABLE") {
+      (current, table) = (quotes[0], database.tables[quotes[0]])
+    } else if clause.starts_with("\"") {
+      expect not table.types.has(quotes[0])
+      table.types[quotes[0]] = clause[quotes[0].size + 3..].trim_suffix(" NOT NULL")
+    } else if clause.starts_with("PRIMARY KEY") {
+      expect not quotes.is_empty() and quotes.all(name => table.types.has(name))
+      table.key = quotes
+    } else if clause.cut_text("REFERENCES") is (own, some(target)) {
+      (parent_name, key) = (names_in(target)[0], names_in(target)[1..].map(name => name))
+      parent = database.tables.get(parent_name) else panic("{parent_name} doesn't exist yet")
+      expect key == parent.key
+      expect names_in(own).map(name => table.types[name]) == key.map(name => parent.types[name])
+      is_late = clause.starts_with("ADD")
+      database.references.push(Reference { child: current, parent: parent_name, is_late })
+    } else if clause == ");" {
+      database.tables[current] = table
+    } else {
+      expect clause.is_empty() or clause.starts_with("--")
+    }
+  }
+
+  database
+}
+
+test "any script runs, has every reference, and puts off only circular ones" (
+  strokes: List<Stroke>,
+) {
+  picture = samples.generated(strokes)
+  table_names: List<Text> = schema.derive(picture.entities).tables.map(table => table.name)
+  database = run(script_for(picture))
+  expect database.tables.size == picture.entities.size
+
+  var drawn_lines = List<(Size, Size)>(), declared = List<(Size, Size)>()
+  for child, entity in picture.entities {
+    for line in entity.lines { drawn_lines.push((child, line.parent)) }
+  }
+
+  for reference in database.references {
+    child = table_names.find(reference.child) else panic("no such table")
+    parent = table_names.find(reference.parent) else panic("no such table")
+    declared.push((child, parent))
+    if reference.is_late { expect samples.leads_to(picture, child, parent, _ => true) }
+  }
+
+  expect declared.sorted() == drawn_lines.sorted()
+}
