@@ -1,0 +1,138 @@
+// Sizes the boxes and keeps them apart. All measures are in character cells.
+import ./schema { Column, Table }
+
+pub data Point { x: Int, y: Int }
+
+// A box's first and last rows are its border, and each row between them is a column of its table.
+pub data Rect { x: Int, y: Int, width: Size, height: Size }
+
+pub table Direction | dx: Int | dy: Int {
+  down              | 0       | 1
+  right             | 1       | 0
+  left              | -1      | 0
+  up                | 0       | -1
+}
+
+// Boxes keep this far apart, side by side or one above the other, so that connectors can pass.
+const column_gap = 7
+const row_gap = 1
+
+// A cell is about twice as tall as it's wide.
+pub const row_weight = 2
+
+pub fn Rect.right(self) -> Int { @x + @width - 1 }
+pub fn Rect.bottom(self) -> Int { @y + @height - 1 }
+pub fn Rect.center(self) -> Point { Point { x: @x + @width / 2, y: @y + @height / 2 } }
+pub fn Rect.row_of(self, column: Size) -> Int { @y + 1 + column }
+
+pub fn Rect.grown(self, columns: Size, rows: Size) -> Rect {
+  Rect { x: @x - columns, y: @y - rows, width: @width + 2 * columns, height: @height + 2 * rows }
+}
+
+fn Rect.crowds(self, other: Rect) -> Bool {
+  @x < other.x + other.width + column_gap
+    and other.x < @x + @width + column_gap
+    and @y < other.y + other.height + row_gap
+    and other.y < @y + @height + row_gap
+}
+
+pub spec fn overlap(a: Rect, b: Rect) -> Bool {
+  max(a.x, b.x) < min(a.x + a.width, b.x + b.width)
+    and max(a.y, b.y) < min(a.y + a.height, b.y + b.height)
+}
+
+// Marks a column as part of the primary key, of a foreign key, or of both.
+pub fn badge(table: Table, at: Size) -> Str {
+  match (at < table.key_size, table.columns[at].line is not none) {
+    (true, true) => "PF"
+    (true, false) => "PK"
+    (false, true) => "FK"
+    (false, false) => "  "
+  }
+}
+
+pub fn type_label(column: Column) -> Text {
+  "{column.sql_type}{if column.is_optional { "?" } else { "" }}"
+}
+
+// Returns a box that fits rows like "│ PK id  integer │", and a title like "┌─ order ─ 12 ┐".
+pub fn box_for(table: Table, corner: Point) -> Rect {
+  claim result.height == table.columns.size + 2
+
+  var name_width = 0, type_width = 0
+  for column in table.columns {
+    name_width = max(name_width, column.name.size)
+    type_width = max(type_width, type_label(column).size)
+  }
+
+  width = max(name_width + type_width + 9, table.name.size + 11)
+  Rect { x: corner.x, y: corner.y, width, height: table.columns.size + 2 }
+}
+
+// Moves a box in one direction until it's clear of the others, which may be no way at all.
+pub fn slide(box: Rect, direction: Direction, others: [Rect]) -> Rect {
+  claim result.width == box.width and result.height == box.height
+  claim every other in others { not result.crowds(other) }
+
+  var moved = box
+  while others.first_where(each => moved.crowds(each)) is some(other) {
+    match direction {
+      :down => moved.y = other.y + other.height + row_gap
+      :right => moved.x = other.x + other.width + column_gap
+      :left => moved.x = other.x - box.width - column_gap
+      :up => moved.y = other.y - box.height - row_gap
+    }
+  }
+
+  moved
+}
+
+pub fn nearest_clear(box: Rect, others: [Rect]) -> Rect {
+  claim result.width == box.width and result.height == box.height
+  claim every other in others { not result.crowds(other) }
+
+  direction = Direction.all.min_by(each => {
+    moved = slide(box, each, others)
+    (moved.x - box.x).abs() + row_weight * (moved.y - box.y).abs()
+  })
+
+  slide(box, direction else panic("there are four directions"), others)
+}
+
+// Moves boxes aside where they crowd each other, as they do when one grows. Higher ones stay put.
+pub fn separate(wanted: [Rect]) -> List<Rect> {
+  claim result.size == wanted.size and every at, box in result { box.height == wanted[at].height }
+  claim every at, box in result {
+    every other in 0..at { not overlap(box, result[other]) }
+  }
+
+  top_first =
+    List<Size>.filled_by(wanted.size, at => at).sorted_by(at => (wanted[at].y, wanted[at].x))
+  var boxes = copy wanted, placed = List<Rect>()
+  for turn, next in top_first {
+    invariant boxes.size == wanted.size
+      and every at, box in boxes { box.height == wanted[at].height }
+    invariant every at in top_first[..turn] { placed.has(boxes[at]) }
+    invariant every at in top_first[..turn] {
+      every other in top_first[..turn] { at == other or not overlap(boxes[at], boxes[other]) }
+    }
+
+    boxes[next] = nearest_clear(wanted[next], placed)
+    placed.push(boxes[next])
+  }
+
+  prove every at in 0..wanted.size { top_first.has(at) }
+  boxes
+}
+
+// Returns the smallest rectangle around these, or an empty one if there are none.
+pub fn bounds(boxes: [Rect]) -> Rect {
+  first = boxes.first() else return Rect { x: 0, y: 0, width: 0, height: 0 }
+  var left = first.x, top = first.y, right = first.right(), bottom = first.bottom()
+  for box in boxes {
+    (left, top) = (min(left, box.x), min(top, box.y))
+    (right, bottom) = (max(right, box.right()), max(bottom, box.bottom()))
+  }
+
+  Rect { x: left, y: top, width: right - left + 1, height: bottom - top + 1 }
+}
