@@ -10,6 +10,7 @@ pub type Problem =
   | reserved_name(Text)
   | dangling_line
   | malformed_link
+  | off_sheet
 
 pub fn Problem.message(self) -> Text {
   match self {
@@ -21,6 +22,7 @@ pub fn Problem.message(self) -> Text {
     :duplicate_field(table, field) => "{table} already has a field called {field}"
     :reserved_name(name) => "databases keep the name {name} for themselves"
     :dangling_line => "a line begins at a table that isn't there"
+    :off_sheet => "a box would be past the edge of the sheet"
     :malformed_link => "a table has to have a name and no linking lines, or link two earlier tables"
   }
 }

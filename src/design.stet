@@ -1,0 +1,65 @@
+// A drawing with everything that's derived from it. Each change makes a new Design, so a change
+// that's refused leaves the old one as it was.
+import ./connectors { Connector }
+import ./creation { Plan }
+import ./drawing { Coordinate, Drawing }
+import ./layout { Point, Rect }
+import ./problem { Problem }
+import ./schema { Schema }
+
+// `boxes` and `connectors` have an item for each entity, at the same position.
+pub type Design {
+  pub readonly drawing: Drawing,
+  pub readonly schema: Schema,
+  pub readonly plan: Plan,
+  pub readonly boxes: List<Rect>,
+  pub readonly connectors: List<List<Connector>>,
+}
+  claim connectors.are_attached(@connectors, @schema, @boxes)
+
+  // Each box has a row for every column, and no box hides any of another.
+  claim @boxes.size == @schema.tables.size and every at, box in @boxes {
+    box.height == @schema.tables[at].columns.size + 2
+      and every other in 0..at { not layout.overlap(box, @boxes[other]) }
+  }
+
+// The result's drawing has the boxes where they are once they've made room for each other.
+pub fn Design.of(take drawn: Drawing) -> Design {
+  claim if succeeds { result.schema.entities == (old drawn).entities }
+
+  derived = schema.derive(drawn.entities)
+  boxes = layout.separate(List.filled_by(drawn.entities.size, at => {
+    layout.box_for(derived.tables[at], Point { x: drawn.entities[at].x, y: drawn.entities[at].y })
+  }))
+
+  for at, box in boxes { place(edit drawn, at, box) }
+
+  routed = connectors.route(derived, boxes)
+  Design {
+    drawing: drawn,
+    plan: creation.plan(derived),
+    schema: derived,
+    boxes,
+    connectors: routed,
+  }
+}
+
+pub fn Design.empty() -> Design {
+  Design.of(Drawing {}) catch _ { panic("nothing can't be wrong") }
+}
+
+// Puts an entity's corner where the box's is.
+pub fn place(edit drawn: Drawing, at: Size, box: Rect) {
+  drawn.entities[at].x = Coordinate.of(box.x) else fail Problem.off_sheet
+  drawn.entities[at].y = Coordinate.of(box.y) else fail Problem.off_sheet
+}
+
+// Returns whether a line's reference has to wait until all the tables exist.
+pub fn Design.is_put_off(self, child: Size, position: Size) -> Bool {
+  @plan.additions.any(step => step.entity == child and step.lines.has(position))
+}
+
+// Returns when an entity's table is created, counting from 1.
+pub fn Design.creation_number(self, at: Size) -> Size {
+  1 + (@plan.creations.find_where(step => step.entity == at) else panic("every table is created"))
+}

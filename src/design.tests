@@ -1,0 +1,73 @@
+import ./samples { Stroke }
+
+// Returns every cell that a run of straight pieces passes through.
+fn cells_of(stroke: [Point]) -> List<Point> {
+  var cells: List<Point> = [stroke[0]]
+  for next in stroke[1..] {
+    var here = cells[cells.size - 1]
+    expect here.x == next.x or here.y == next.y
+    while here != next {
+      here = Point { x: here.x + (next.x - here.x).sign(), y: here.y + (next.y - here.y).sign() }
+      cells.push(here)
+    }
+  }
+
+  cells
+}
+
+fn is_in(box: Rect, cell: Point) -> Bool {
+  box.x <= cell.x <= box.right() and box.y <= cell.y <= box.bottom()
+}
+
+test "wherever the boxes are, a connector touches just its fields' rows, and no other box" (
+  strokes: List<Stroke>,
+  corners: List<(i8, i8)>,
+) {
+  var picture = samples.generated(strokes)
+  for at, (x, y) in corners.first_items(picture.entities.size) {
+    (picture.entities[at].x, picture.entities[at].y) = (x, y / 4)
+  }
+
+  made = Design.of(picture)
+  for child, entity in picture.entities {
+    for position, line in entity.lines {
+      var expected = List<(Size, Int)>(), touched = List<(Size, Int)>()
+      for row in 0..made.schema.tables[line.parent].key_size { expected.push((line.parent, row)) }
+      for row, column in made.schema.tables[child].columns {
+        if column.line == position { expected.push((child, row)) }
+      }
+
+      for cell in made.connectors[child][position].strokes().flat_map(stroke => cells_of(stroke)) {
+        at = made.boxes.find_where(box => is_in(box, cell)) else continue
+        touched.push((at, cell.y - made.boxes[at].y - 1))
+      }
+
+      expect touched.sorted() == expected.sorted()
+    }
+  }
+
+  // What's saved comes back as the same picture.
+  again = Design.of(made.drawing)
+  expect again.boxes == made.boxes and again.connectors == made.connectors
+}
+
+test "a connector uses the sides that face each other" {
+  var picture = samples.drawn(["a", "b"], [(0, 1, :required)])
+  picture.entities[1].x = each(-50, 50)
+  connector = Design.of(picture).connectors[1][0]
+  expect connector.one.side.outward == picture.entities[1].x / 50
+  expect connector.many.side != connector.one.side
+}
+
+test "an inherited key arrives at one side and leaves by the other" {
+  var picture = samples.drawn(["a", "b", "c"], [(0, 1, :identifying), (1, 2, :required)])
+  picture.entities[1].x = 50
+  made = Design.of(picture)
+  expect made.connectors[1][0].many.side is :left and made.connectors[2][0].one.side is :right
+}
+
+test "a box can't be pushed off the sheet" {
+  var picture = samples.drawn(["a", "b"])
+  for edit entity in picture.entities { entity.y = 1_000_000 }
+  expect Design.of(picture) fails Problem.off_sheet
+}
