@@ -1,0 +1,110 @@
+// Draws the diagram as an SVG picture, with the same layout as the screen.
+import markup
+import ./connectors { Connector }
+import ./design { Design }
+import ./layout { Point, Rect }
+
+pub const heading =
+  "<!-- Exported by erd. Change the diagram, since the next export replaces this file. -->"
+
+// A cell's size in pixels, which suits a 15-pixel monospace font.
+const cell_width = 9
+const cell_height = 22
+
+const text_color = "#1f2937"
+const muted_color = "#6b7280"
+const key_color = "#b45309"
+const identifying_color = "#2563eb"
+const put_off_color = "#c026d3"
+
+pub fn picture(source: Design) -> Text {
+  var shapes = List<Html>(), extent = source.boxes.map(box => box.grown(3, 1))
+  for child, list in source.connectors {
+    for position, connector in list {
+      shapes.push(draw_connector(connector, line_color(source, child, position)))
+      extent.append(connector.path.map(point => Rect {
+        x: point.x,
+        y: point.y,
+        width: 1,
+        height: 1,
+      }))
+    }
+  }
+
+  for at in 0..source.boxes.size { shapes.push(draw_box(source, at)) }
+
+  area = layout.bounds(extent).grown(1, 1)
+  (x, y) = (area.x * cell_width, area.y * cell_height)
+  (width, height) = (area.width * cell_width, area.height * cell_height)
+  document: Html = """
+    <svg xmlns="http://www.w3.org/2000/svg" width="{width}" height="{height}" viewBox="{x} {y} {width} {height}" font-family="monospace" font-size="15">
+    <rect x="{x}" y="{y}" width="{width}" height="{height}" fill="white"/>
+    {shapes}</svg>
+    """
+  "{heading}\n{document.text()}\n"
+}
+
+fn line_color(source: Design, child: Size, position: Size) -> Str {
+  if source.is_put_off(child, position) { return put_off_color }
+  if source.drawing.entities[child].lines[position].kind.is_identifying {
+    identifying_color
+  } else {
+    muted_color
+  }
+}
+
+// Returns the pixel at the middle of a cell.
+fn middle(cell: Point) -> (Int, Int) {
+  (cell.x * cell_width + cell_width / 2, cell.y * cell_height + cell_height / 2)
+}
+
+fn draw_connector(connector: Connector, color: Str) -> Html {
+  var steps = List<Text>()
+  for stroke in connector.strokes() {
+    for at, point in stroke {
+      (x, y) = middle(point)
+      steps.push("{if at == 0 { "M" } else { "L" }}{x} {y}")
+    }
+  }
+
+  // The one end has a bar, and the many end has a crow's foot.
+  for row in 0..connector.one.rows {
+    (bar_x, bar_y) = middle(connector.one.beside(row, 1))
+    (foot_x, foot_y) = middle(connector.many.beside(row, 0))
+    reach = 12 * connector.many.side.outward
+    steps.push("M{bar_x} {bar_y - 6}v12 M{foot_x} {foot_y - 6}l{reach} 6l{-reach} 6")
+  }
+
+  """
+    <path d="{steps.join(" ")}" fill="none" stroke="{color}" stroke-width="1.5" stroke-linejoin="round"/>
+
+    """
+}
+
+fn draw_box(source: Design, at: Size) -> Html {
+  (box, table) = (source.boxes[at], source.schema.tables[at])
+  (left, top) = (box.x * cell_width + cell_width / 2, box.y * cell_height - 4)
+  width = (box.width - 1) * cell_width
+  (start, end) = (left + 12, left + width - 12)
+  header_color = if source.drawing.entities[at].is_linking() { "#0f766e" } else { "#334155" }
+
+  var rows = List<Html>()
+  for row, column in table.columns {
+    y = box.row_of(row) * cell_height + 16
+    color = if row < table.key_size { key_color } else { muted_color }
+    rows.push("""
+      <text x="{start}" y="{y}" fill="{color}" font-size="12">{layout.badge(table, row).trim()}</text>
+      <text x="{start + 3 * cell_width}" y="{y}" fill="{text_color}">{column.name}</text>
+      <text x="{end}" y="{y}" fill="{muted_color}" text-anchor="end">{layout.type_label(column)}</text>
+
+      """)
+  }
+
+  """
+    <rect x="{left}" y="{top}" width="{width}" height="{(box.height - 1) * cell_height + 10}" fill="#f8fafc" stroke="{header_color}"/>
+    <rect x="{left}" y="{top}" width="{width}" height="{cell_height + 2}" fill="{header_color}"/>
+    <text x="{start}" y="{top + 17}" fill="white" font-weight="bold">{table.name}</text>
+    <text x="{end}" y="{top + 17}" fill="#cbd5e1" font-size="12" text-anchor="end">{source.creation_number(at)}</text>
+    {rows}
+    """
+}
