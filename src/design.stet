@@ -45,7 +45,7 @@ pub fn Design.of(take drawn: Drawing) -> Design {
 }
 
 pub fn Design.empty() -> Design {
-  Design.of(Drawing {}) catch _ { panic("nothing can't be wrong") }
+  Design.of(Drawing { entities: [] }) catch _ { panic("nothing can't be wrong") }
 }
 
 // Puts an entity's corner where the box's is.

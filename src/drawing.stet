@@ -1,5 +1,6 @@
 // What the person drew: boxes, their own fields, and the lines between them. Nothing that can be
 // derived is kept here, so nothing derived can be out of date.
+import json { Json }
 import ./names { Name }
 import ./sql_type { SqlType }
 
@@ -30,7 +31,10 @@ pub data Entity {
   lines: List<Line> = [],
 }
 
-pub data Drawing { entities: List<Entity> = [] }
+pub data Drawing { entities: List<Entity> }
+
+pub Drawing is Json { is_saved = true }
+Field is Json { sql_type as "type" }
 
 // Returns the two ends of a linking table, and nothing for any other entity.
 pub fn Entity.linked(self) -> List<Size> {

@@ -10,7 +10,7 @@ pub fn field(name: Name, spelling: Str, kind: FieldKind = :required) -> Field {
 
 // Returns entities with these names, and a line for each (parent, child, kind).
 pub fn drawn(entity_names: [Name], lines: [(Size, Size, LineKind)] = []) -> Drawing {
-  var result = Drawing {}
+  var result = Drawing { entities: [] }
   for name in entity_names { _ = result.add_entity(name) }
   for (parent, child, kind) in lines {
     if kind is :linking {

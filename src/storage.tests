@@ -1,0 +1,77 @@
+import system { FakeDisk }
+import tasks
+import ./samples { Stroke, drawn }
+
+with Fs, Disk, FileInfo, FileControl = FakeDisk.new()
+
+fn saved_names() -> List<Text> {
+  (loaded, _) = load("shop")
+  (loaded else panic("nothing is saved")).schema.tables.map(table => table.name)
+}
+
+test "what's saved is loaded as it was" (strokes: List<Stroke>) {
+  run_as_written()
+  made = Design.of(samples.generated(strokes))
+  var (nothing, file) = load("shop")
+  expect nothing is none
+  file.save("shop", made.drawing)
+  expect load("shop").0?.drawing == made.drawing
+}
+
+test "a file that isn't a valid diagram is refused, with the reason" {
+  (entities, reason) = each(
+    (`7`, "isn't a diagram"),
+    (`[{"name":"a b"}]`, "entities[0].name"),
+    (`[{"name":"a","color":"red"}]`, "color"),
+    (`[{"name":"a","x":1000001}]`, "entities[0].x"),
+    (`[{"name":"a","fields":[{"name":"id","type":"blob"}]}]`, "must be a type"),
+    (`[{"name":"a"}]`, "a would have no key"),
+    (`[{}]`, "has to have a name"),
+    (`[{"name":"a","lines":[{"parent":1,"kind":"required"}]}]`, "isn't there"),
+    (`[{"name":"a","lines":[{"parent":0,"kind":"identifying"}]}]`, "its own identity"),
+  )
+  Fs.files["shop/diagram.json"] = copy "\{\"entities\":{entities}}".bytes
+  _ = load("shop") catch e {
+    expect e.message.contains(reason)
+    return
+  }
+
+  panic("it was loaded")
+}
+
+test "of two editors that save at once, one is told, and the other's work is kept" {
+  simulate(only: [], () => {
+    were_saved = tasks.map_index(2, editor => {
+      var file = DrawingFile { expected: [] }
+      file.save("shop", drawn(["t{editor}"])) catch _ { return false }
+      true
+    })
+
+    expect were_saved.count(was_saved => was_saved) == 1
+    expect saved_names() == [if were_saved[0] { "t0" } else { "t1" }]
+  })
+}
+
+test "whatever fails in a save, the file is whole, and the next save works" {
+  var (_, file) = load("shop")
+  file.save("shop", drawn(["first"]))
+  simulate(() => {
+    file.save("shop", drawn(["second"])) catch _ {}
+  })
+
+  expect saved_names() == ["first"] or saved_names() == ["second"]
+
+  file.save("shop", drawn(["third"]))
+  expect saved_names() == ["third"]
+}
+
+test "an export replaces an earlier one, and no other file" {
+  export("shop", Design.of(drawn(["first"])))
+  export("shop", Design.of(drawn(["second"])))
+  name = each("shop/schema.sql", "shop/diagram.svg")
+  expect Fs.files[name].contains("second")
+
+  Fs.files[name] = copy "mine".bytes
+  expect export("shop", Design.empty()) fails Failure { .. }
+  expect Fs.files[name] == "mine"
+}
