@@ -20,6 +20,8 @@ const row_gap = 1
 // A cell is about twice as tall as it's wide.
 pub const row_weight = 2
 
+pub fn Point.cell(self) -> Rect { Rect { x: @x, y: @y, width: 1, height: 1 } }
+pub fn Rect.at(self, column: Int, row: Int) -> Point { Point { x: @x + column, y: @y + row } }
 pub fn Rect.right(self) -> Int { @x + @width - 1 }
 pub fn Rect.bottom(self) -> Int { @y + @height - 1 }
 pub fn Rect.center(self) -> Point { Point { x: @x + @width / 2, y: @y + @height / 2 } }

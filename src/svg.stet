@@ -2,7 +2,7 @@
 import markup
 import ./connectors { Connector }
 import ./design { Design }
-import ./layout { Point, Rect }
+import ./layout { Point }
 
 pub const heading =
   "<!-- Exported by erd. Change the diagram, since the next export replaces this file. -->"
@@ -22,12 +22,7 @@ pub fn picture(source: Design) -> Text {
   for child, list in source.connectors {
     for position, connector in list {
       shapes.push(draw_connector(connector, line_color(source, child, position)))
-      extent.append(connector.path.map(point => Rect {
-        x: point.x,
-        y: point.y,
-        width: 1,
-        height: 1,
-      }))
+      extent.append(connector.path.map(point => point.cell()))
     }
   }
 

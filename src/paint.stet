@@ -1,0 +1,170 @@
+// Draws the diagram on the terminal's cells.
+import extra/tui { Frame, Style }
+import ./connectors { Connector }
+import ./design { Design }
+import ./layout { Point, Rect }
+import ./schema { Column }
+
+// A box, and one of its rows or else its title.
+pub data Cursor { entity: Size, row: Size? = none }
+
+// `corner` is the point of the sheet at the frame's top left. `target` is the box that a new line
+// would go to.
+pub data Scene { corner: Point, cursor: Cursor? = none, target: Size? = none }
+
+const muted = Style { dim: true }
+const selected = Style { color: :cyan, bold: true }
+
+// The directions that a connector leaves a cell in, as bits, and the character for each set of
+// them.
+const up_arm = 1
+const down_arm = 2
+const left_arm = 4
+const right_arm = 8
+
+const wire_glyphs: [Str; 16] = [
+  " ", "│", "│", "│", "─", "╯", "╮", "┤", "─", "╰", "╭", "├", "─", "┴", "┬", "┼",
+]
+
+// `parent` is the entity that the connector comes from.
+type Wire { arms: Int, parent: Size, style: Style }
+
+pub fn diagram(edit frame: Frame, source: Design, scene: Scene) {
+  for at in 0..source.boxes.size { draw_box(edit frame, source, scene, at) }
+
+  // The selected line goes last, so that it shows where it runs along with others.
+  var lines = List<(Size, Size)>()
+  for child, list in source.connectors {
+    for position in 0..list.size { lines.push((child, position)) }
+  }
+
+  chosen = selected_line(source, scene)
+  lines.sort_by(line => line == chosen)
+
+  visible = Rect { x: scene.corner.x, y: scene.corner.y, width: frame.columns, height: frame.rows }
+  var wires = Map<Point, Wire>()
+  for (child, position) in lines {
+    style = if (child, position) == chosen { selected } else { line_style(source, child, position) }
+    parent = source.drawing.entities[child].lines[position].parent
+    for cell, arms in arms_of(source.connectors[child][position].strokes(), visible) {
+      wires[cell] = Wire { arms: merged_arms(wires.get(cell), arms, parent), parent, style }
+    }
+  }
+
+  for cell, wire in wires {
+    put(edit frame, scene, cell, wire_glyphs[wire.arms], wire.style)
+  }
+
+  for (child, position) in lines {
+    draw_ends(edit frame, scene, source.connectors[child][position], wires)
+  }
+}
+
+fn put(edit frame: Frame, scene: Scene, at: Point, text: Str, style: Style) {
+  frame.put(at.x - scene.corner.x, at.y - scene.corner.y, text, style)
+}
+
+fn selected_column(source: Design, scene: Scene) -> Column? {
+  cursor = try scene.cursor
+  source.schema.tables[cursor.entity].columns[try cursor.row]
+}
+
+fn selected_line(source: Design, scene: Scene) -> (Size, Size)? {
+  ((try scene.cursor).entity, try (try selected_column(source, scene)).line)
+}
+
+fn line_style(source: Design, child: Size, position: Size) -> Style {
+  if source.is_put_off(child, position) { return Style { color: :magenta } }
+  is_identifying = source.drawing.entities[child].lines[position].kind.is_identifying
+  Style { color: if is_identifying { :yellow } else { :usual } }
+}
+
+// Returns the arms of each visible cell that the strokes pass through.
+fn arms_of(strokes: [List<Point>], visible: Rect) -> Map<Point, Int> {
+  var cells = Map<Point, Int>()
+  for stroke in strokes {
+    for at in 1..stroke.size {
+      piece = layout.bounds([stroke[at - 1].cell(), stroke[at].cell()])
+      for y in max(piece.y, visible.y)..=min(piece.bottom(), visible.bottom()) {
+        for x in max(piece.x, visible.x)..=min(piece.right(), visible.right()) {
+          edit arms = cells.get_or_insert(Point { x, y }, 0)
+          if y > piece.y { arms |= up_arm }
+          if y < piece.bottom() { arms |= down_arm }
+          if x > piece.x { arms |= left_arm }
+          if x < piece.right() { arms |= right_arm }
+        }
+      }
+    }
+  }
+
+  cells
+}
+
+// Lines from one key join. Where others cross, the upright one passes over, so as not to look
+// joined.
+fn merged_arms(below: Wire?, arms: Int, parent: Size) -> Int {
+  wire = below else return arms
+  is_crossing = wire.parent != parent and (wire.arms & arms) == 0
+  if is_crossing { up_arm | down_arm } else { wire.arms | arms }
+}
+
+fn draw_ends(edit frame: Frame, scene: Scene, connector: Connector, wires: Map<Point, Wire>) {
+  foot = if connector.many.side is :left { "<" } else { ">" }
+  for (end, mark) in [(connector.one, "1"), (connector.many, foot)] {
+    for row in 0..end.rows {
+      (border, outside) = (end.beside(row, 0), end.beside(row, 1))
+      if wires.get(border) is some(wire) {
+        put(edit frame, scene, border, if end.side is :left { "┤" } else { "├" }, wire.style)
+      }
+
+      if wires.get(outside) is some(wire) { put(edit frame, scene, outside, mark, wire.style) }
+    }
+  }
+}
+
+// Returns a box's corners, from left to right and top to bottom, and then its edge across.
+fn outline(source: Design, scene: Scene, at: Size) -> [Str; 5] {
+  if (scene.target else scene.cursor?.entity) == at { return ["╒", "╕", "╘", "╛", "═"] }
+  if source.drawing.entities[at].is_linking() {
+    ["╭", "╮", "╰", "╯", "┄"]
+  } else {
+    ["┌", "┐", "└", "┘", "─"]
+  }
+}
+
+fn draw_box(edit frame: Frame, source: Design, scene: Scene, at: Size) {
+  (box, table) = (source.boxes[at], source.schema.tables[at])
+  [top_left, top_right, bottom_left, bottom_right, across] = outline(source, scene, at)
+  border = if scene.target == at {
+    Style { color: :green, bold: true }
+  } else if scene.cursor?.entity == at {
+    selected
+  } else {
+    muted
+  }
+
+  edge = across.repeat(box.width - 2)
+  number = " {source.creation_number(at)} "
+  title = Style { bold: true, reverse: scene.cursor == Cursor { entity: at } }
+  put(edit frame, scene, box.at(0, 0), "{top_left}{edge}{top_right}", border)
+  put(edit frame, scene, box.at(2, 0), " {table.name} ", title)
+  put(edit frame, scene, box.at(box.width - 1 - number.size, 0), number, muted)
+  put(edit frame, scene, box.at(0, box.height - 1), "{bottom_left}{edge}{bottom_right}", border)
+
+  // Every field that shares its origin with the selected one is lit, to show how far a key reaches.
+  origin = selected_column(source, scene)?.origin
+  for row, column in table.columns {
+    is_current = scene.cursor == Cursor { entity: at, row }
+    is_lit = column.origin == origin
+    base = if is_lit { Style { ..selected, reverse: is_current } } else { Style {} }
+    label = layout.type_label(column)
+    put(edit frame, scene, box.at(0, 1 + row), "│", border)
+    frame.append(
+      " {layout.badge(table, row)} ",
+      if is_lit { base } else { Style { color: :yellow } },
+    )
+    frame.append(column.name.pad_end(box.width - 7 - label.size), base)
+    frame.append("{label} ", if is_lit { base } else { muted })
+    frame.append("│", border)
+  }
+}
