@@ -4,9 +4,7 @@ import ./connectors { Connector }
 import ./design { Design }
 import ./layout { Point, Rect }
 import ./schema { Column }
-
-// A box, and one of its rows or else its title.
-pub data Cursor { entity: Size, row: Size? = none }
+import ./selection { Cursor }
 
 // `corner` is the point of the sheet at the frame's top left. `target` is the box that a new line
 // would go to.

@@ -1,21 +1,10 @@
 import ./drawing { Drawing }
-import ./samples
+import ./samples { placed_shop }
 
 fn painted(picture: Drawing, corner: Point, size: (Int, Int)) -> Text {
   var frame = Frame.new(size)
   diagram(edit frame, Design.of(picture), Scene { corner })
   frame.text()
-}
-
-fn placed_shop() -> Drawing {
-  var picture = samples.shop()
-  _ = picture.add_line(2, picture.add_entity("refund"), :required)
-  _ = picture.add_line(0, 0, :optional)
-  for at, (x, y) in [(0, 0), (40, 0), (40, 7), (0, 7), (0, 17), (0, 12), (40, 15)] {
-    (picture.entities[at].x, picture.entities[at].y) = (x, y)
-  }
-
-  picture
 }
 
 test "boxes, lines, a linking table, a key of two fields and a loop" {

@@ -82,3 +82,15 @@ pub fn leads_to(picture: Drawing, from: Size, to: Size, follows: fn(LineKind) ->
 
   reached.has(to)
 }
+
+// The shop in two columns, with refunds of its lines, and customers who refer each other.
+pub fn placed_shop() -> Drawing {
+  var picture = shop()
+  _ = picture.add_line(2, picture.add_entity("refund"), :required)
+  _ = picture.add_line(0, 0, :optional)
+  for at, (x, y) in [(0, 0), (40, 0), (40, 7), (0, 7), (0, 17), (0, 12), (40, 15)] {
+    (picture.entities[at].x, picture.entities[at].y) = (x, y)
+  }
+
+  picture
+}

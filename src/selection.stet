@@ -1,0 +1,55 @@
+// What's selected, and how the arrow keys move that around.
+import ./design { Design }
+import ./layout { Direction, Rect }
+
+// A box, and one of its rows or else its title.
+pub data Cursor { entity: Size, row: Size? = none }
+
+// What a row stands for in the drawing. Rows change places as keys change, and these don't.
+pub type Part = title | field(Size) | line(Size)
+
+pub fn Cursor.part(self, source: Design) -> Part {
+  column = source.schema.tables[@entity].columns[@row else return :title]
+  if column.line is some(position) { :line(position) } else { :field(column.origin.field) }
+}
+
+pub fn cursor_at(source: Design, entity: Size, part: Part) -> Cursor {
+  table = source.schema.tables[entity]
+  row: Size? = match part {
+    :title => none
+    :field(at) =>
+      table.columns.find_where(column => column.line is none and column.origin.field == at)
+    :line(position) => table.line_starts[position]
+  }
+
+  Cursor { entity, row }
+}
+
+// Up and down go through a box's rows, and then on to the next box that way.
+pub fn Cursor.stepped(self, source: Design, direction: Direction) -> Cursor {
+  row = (@row else -1) + direction.dy
+  if direction.dy != 0 and -1 <= row < source.schema.tables[@entity].columns.size {
+    return Cursor { entity: @entity, row: Size.of(row) }
+  }
+
+  Cursor { entity: neighbor(source.boxes, @entity, direction) else return self }
+}
+
+// Returns the nearest box that's wholly on that side, and prefers those that are in line.
+pub fn neighbor(boxes: [Rect], from: Size, direction: Direction) -> Size? {
+  start = boxes[from]
+  var candidates = List<(Int, Size)>()
+  for at, box in boxes {
+    ahead = match direction {
+      :left => start.x - box.right()
+      :right => box.x - start.right()
+      :up => layout.row_weight * (start.y - box.bottom())
+      :down => layout.row_weight * (box.y - start.bottom())
+    }
+
+    aside = if direction.dy == 0 { layout.row_weight * (box.y - start.y) } else { box.x - start.x }
+    if ahead > 0 { candidates.push((ahead + 2 * aside.abs(), at)) }
+  }
+
+  (try candidates.min()).1
+}
