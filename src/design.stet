@@ -32,7 +32,7 @@ pub fn Design.of(take drawn: Drawing) -> Design {
     layout.box_for(derived.tables[at], Point { x: drawn.entities[at].x, y: drawn.entities[at].y })
   }))
 
-  for at, box in boxes { place(edit drawn, at, box) }
+  for at, box in boxes { place(edit drawn, at, box.at(0, 0)) }
 
   routed = connectors.route(derived, boxes)
   Design {
@@ -48,10 +48,9 @@ pub fn Design.empty() -> Design {
   Design.of(Drawing { entities: [] }) catch _ { panic("nothing can't be wrong") }
 }
 
-// Puts an entity's corner where the box's is.
-pub fn place(edit drawn: Drawing, at: Size, box: Rect) {
-  drawn.entities[at].x = Coordinate.of(box.x) else fail Problem.off_sheet
-  drawn.entities[at].y = Coordinate.of(box.y) else fail Problem.off_sheet
+pub fn place(edit drawn: Drawing, at: Size, corner: Point) {
+  drawn.entities[at].x = Coordinate.of(corner.x) else fail Problem.off_sheet
+  drawn.entities[at].y = Coordinate.of(corner.y) else fail Problem.off_sheet
 }
 
 // Returns whether a line's reference has to wait until all the tables exist.

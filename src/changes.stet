@@ -1,0 +1,170 @@
+// The changes that a person can make to what's selected.
+import ./design { Design }
+import ./drawing { Drawing, Entity, Field, LineKind }
+import ./layout { Direction, Point, Rect }
+import ./names { Name }
+import ./selection { Cursor, Part }
+import ./sql_type { SqlType }
+
+pub type Change = add_table(Name, Point) | on_selected(Edit)
+
+pub type Edit =
+  | add_field(Name, SqlType)
+  | rename(Name?)    // On a carried field, this names its line's role.
+  | retype(SqlType)  // On a carried field, this changes the key that it's derived from.
+  | toggle_key
+  | toggle_optional
+  | connect(Size, LineKind)  // From the selected table, as the parent, to this one.
+  | delete
+  | move_box(Direction)
+  | move_field(Direction)
+
+// A change that makes no sense for what's selected.
+pub table Misuse | message: Str {
+  no_table       | "there's no table yet, so press n to add one"
+  no_field       | "select a field first"
+  no_name        | "a name can't be blank"
+  optional_key   | "a key can't be optional"
+  linking_key    | "a linking table's key always has both its ends"
+  carried_field  | "a carried field goes where its line puts it"
+}
+
+// `cursor` is none only if there are no tables.
+pub data Version { design: Frozen<Design>, cursor: Cursor? }
+
+// Room for a new table and the lines that reach it, around its middle.
+const new_box = Rect { x: -20, y: -3, width: 40, height: 6 }
+
+pub fn applied(before: Version, change: Change) -> Version {
+  var drawn = copy before.design.drawing
+  selected: (Size, Part)? = match change {
+    :add_table(name, corner) => {
+      added = drawn.add_entity(name)
+      design.place(edit drawn, added, corner)
+      (added, :title)
+    }
+    :on_selected(wanted) =>
+      make(edit drawn, before.design, before.cursor else fail Misuse.no_table, wanted)
+  }
+
+  after = Design.of(drawn)
+  cursor = selected.map(((entity, part)) => selection.cursor_at(after, entity, part))
+  Version { design: Frozen.of(after), cursor }
+}
+
+// Changes `drawn`, which starts as the drawing of `source`, and returns what to select.
+fn make(edit drawn: Drawing, source: Design, cursor: Cursor, wanted: Edit) -> (Size, Part)? {
+  (at, part) = (cursor.entity, cursor.part(source))
+  match wanted {
+    :add_field(name, sql_type) => {
+      drawn.entities[at].fields.push(Field { name, sql_type })
+      return (at, :field(drawn.entities[at].fields.size - 1))
+    }
+    :rename(name) => rename(edit drawn.entities[at], part, name)
+    :retype(sql_type) => {
+      origin = source.schema.tables[at].columns[cursor.row else fail Misuse.no_field].origin
+      drawn.entities[origin.entity].fields[origin.field].sql_type = sql_type
+    }
+    :toggle_key => toggle_key(edit drawn.entities[at], part)
+    :toggle_optional => toggle_optional(edit drawn.entities[at], part)
+    :connect(other, :linking) => return (link(edit drawn, source.boxes, at, other), :title)
+    :connect(child, kind) => {
+      // The first row of a table that refers to itself has nothing to refer to.
+      usable: LineKind = if child == at and kind is :required { :optional } else { kind }
+      return (child, :line(drawn.add_line(at, child, usable)))
+    }
+    :delete => return delete(edit drawn, at, part)
+    :move_box(direction) => design.place(edit drawn, at, moved_corner(source.boxes, at, direction))
+    :move_field(direction) => return (at, move_field(edit drawn.entities[at], part, direction))
+  }
+
+  (at, part)
+}
+
+fn rename(edit entity: Entity, part: Part, name: Name?) {
+  match part {
+    :title if name is none and not entity.is_linking() => fail Misuse.no_name
+    :title => entity.name = name
+    :field(at) => entity.fields[at].name = name else fail Misuse.no_name
+    :line(at) => entity.lines[at].role = name
+  }
+}
+
+fn toggle_key(edit entity: Entity, part: Part) {
+  match part {
+    :title => fail Misuse.no_field
+    :field(at) => entity.fields[at].kind = if entity.fields[at].kind is :key {
+      :required
+    } else {
+      :key
+    }
+    :line(at) => entity.lines[at].kind = match entity.lines[at].kind {
+      :linking => fail Misuse.linking_key
+      :identifying => :required
+      :required | :optional => :identifying
+    }
+  }
+}
+
+fn toggle_optional(edit entity: Entity, part: Part) {
+  match part {
+    :title => fail Misuse.no_field
+    :field(at) => entity.fields[at].kind = match entity.fields[at].kind {
+      :key => fail Misuse.optional_key
+      :required => :optional
+      :optional => :required
+    }
+    :line(at) => entity.lines[at].kind = match entity.lines[at].kind {
+      :linking | :identifying => fail Misuse.optional_key
+      :required => :optional
+      :optional => :required
+    }
+  }
+}
+
+// Adds a linking table, as near as it fits to halfway between its ends.
+fn link(edit drawn: Drawing, boxes: [Rect], first: Size, second: Size) -> Size {
+  (a, b) = (boxes[first].center(), boxes[second].center())
+  wanted = Rect { ..new_box, x: new_box.x + (a.x + b.x) / 2, y: new_box.y + (a.y + b.y) / 2 }
+  added = drawn.add_many_to_many(first, second)
+  design.place(edit drawn, added, layout.nearest_clear(wanted, boxes).at(5, 1))
+  added
+}
+
+// Deleting a carried field deletes its line, and for a many-to-many line that's the linking table.
+fn delete(edit drawn: Drawing, at: Size, part: Part) -> (Size, Part)? {
+  match part {
+    :field(position) => _ = drawn.entities[at].fields.remove(position)
+    :line(position) if drawn.entities[at].lines[position].kind is not :linking => {
+      _ = drawn.entities[at].lines.remove(position)
+    }
+    :title | :line(_) => {
+      drawn.remove_entity(at)
+      return if drawn.entities.is_empty() { none } else { (max(at - 1, 0), :title) }
+    }
+  }
+
+  (at, :title)
+}
+
+// A box that meets others jumps over them.
+fn moved_corner(boxes: [Rect], at: Size, direction: Direction) -> Point {
+  box = boxes[at]
+  stepped = Rect { ..box, x: box.x + layout.row_weight * direction.dx, y: box.y + direction.dy }
+  layout.slide(stepped, direction, boxes.filter(other => other != box)).at(0, 0)
+}
+
+// Swaps a field with the next one that way. Keys are listed first, so they only swap with keys.
+fn move_field(edit entity: Entity, part: Part, direction: Direction) -> Part {
+  :field(at) = part else fail if part is :title { Misuse.no_field } else { Misuse.carried_field }
+  is_key = entity.fields[at].kind is :key
+  other = if direction is :up {
+    entity.fields[..at].find_last_where(field => (field.kind is :key) == is_key)
+  } else {
+    entity.fields[at + 1..].find_where(field => (field.kind is :key) == is_key).map(n => at + 1 + n)
+  }
+
+  to = other else return part
+  entity.fields.swap(at, to)
+  :field(to)
+}
