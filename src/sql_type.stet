@@ -68,5 +68,5 @@ fn parse_number(text: Str) -> Size? { Size.of(try text.trim().parse_digits(10)) 
 
 // Lists the types for a person to choose from.
 pub fn choices() -> Text {
-  Simple.all.map(simple => simple.spelling).join(", ") + ", varchar(80), char(2), numeric(10,2)"
+  Simple.all.map(simple => simple.name).join(" ") + " varchar(80) char(2) numeric(10,2)"
 }

@@ -1,0 +1,75 @@
+// The words under the diagram, which say what's selected or being asked for.
+import ./app { Question }
+import ./design { Design }
+import ./drawing { LineKind }
+import ./schema { Origin }
+import ./selection { Cursor }
+import ./sql_type
+
+pub fn selected(source: Design, current: Cursor?) -> Text {
+  cursor = current else return ""
+  table = source.schema.tables[cursor.entity]
+  row = cursor.row else {
+    kind = if source.drawing.entities[cursor.entity].is_linking() {
+      "linking table"
+    } else {
+      "table"
+    }
+
+    return "{table.name}: {kind}, number {source.creation_number(cursor.entity)} of {source.boxes.size} to be created"
+  }
+
+  column = table.columns[row]
+  if column.line is some(position) {
+    later = if source.is_put_off(cursor.entity, position) {
+      ", circular, so added later"
+    } else {
+      ""
+    }
+
+    return "{column.name}: derived from {origin_name(source, column.origin)}{later}"
+  }
+
+  copies =
+    source.schema.tables.sum(each => each.columns.count(other => other.origin == column.origin)) - 1
+  carried = if copies > 0 { ", carried into {copies.with_noun("field", "fields")}" } else { "" }
+  field = source.drawing.entities[cursor.entity].fields[column.origin.field]
+  "{column.name}: {field.kind.name} field of {table.name}{carried}"
+}
+
+fn origin_name(source: Design, origin: Origin) -> Text {
+  field = source.drawing.entities[origin.entity].fields[origin.field]
+  "{source.schema.tables[origin.entity].name}.{field.name}"
+}
+
+pub fn new_line(source: Design, cursor: Cursor, kind: LineKind, target: Size) -> Text {
+  (from, to) = (source.schema.tables[cursor.entity].name, source.schema.tables[target].name)
+  match kind {
+    :required | :optional => "One {from} to many {to}"
+    :identifying => "One {from} to many {to}, as part of the key of {to}"
+    :linking => "Many {from} to many {to}"
+  }
+}
+
+// Returns the prompt, and the help that goes under it.
+pub fn question(source: Design, current: Cursor?, asked: Question) -> (Text, Text) {
+  if asked is :new_table {
+    return ("New table:", "Type its name and press Enter. Esc cancels.")
+  }
+
+  cursor = current else panic("the other questions are only asked about something")
+  table = source.schema.tables[cursor.entity]
+  if asked is :new_field {
+    return ("New field of {table.name}:", "NAME TYPE, or Esc. {sql_type.choices()}")
+  }
+
+  column = table.columns[cursor.row else return ("Rename {table.name}:", renaming_help)]
+  if asked is :new_type {
+    return ("Type of {origin_name(source, column.origin)}:", sql_type.choices())
+  }
+
+  if column.line is none { return ("Rename {column.name}:", renaming_help) }
+  ("Role of this line:", "The role manager carries id as manager_id. Leave it blank for no role.")
+}
+
+const renaming_help = "Ctrl-U clears the name. Enter renames it, and Esc cancels."
