@@ -26,6 +26,9 @@ pub type App {
   pub readonly mode: Mode = :browsing,
   pub typed: Text = "",
   pub notice: Notice? = none,
+  pub wants_export: Bool = false,
+  pub save_failure: Text? = none,
+  saved_revision: Size = 0,
 }
 
 data Mistyped { message: Text }
@@ -37,6 +40,13 @@ pub fn App.new(take first: Design) -> App {
 
 pub fn App.design(self) -> read Design { @history.now.design.value }
 pub fn App.cursor(self) -> Cursor? { @history.now.cursor }
+
+pub fn App.is_saved(self) -> Bool { @saved_revision == @history.revision }
+
+pub fn App.mark_saved(edit self) {
+  @saved_revision = @history.revision
+  @save_failure = none
+}
 
 // Gives the window the screen's size, and scrolls it to what's selected or being picked.
 pub fn App.fit_window(edit self, width: Size, height: Size) {

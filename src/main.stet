@@ -1,46 +1,99 @@
-// program
+// erd FOLDER [--export]
 //
-// Shows a screen on the terminal until the user quits.
+// Edits the database diagram in FOLDER, and saves it as it changes.
 import cli
 import io
 import screen_io { ScreenIo }
+import system
 import terminal
 import extra/term_ui as ui
 import ./app { App }
 import ./design { Design }
+import ./storage { DrawingFile, Failure }
 import ./view
 
-// Draws a database diagram.
-data Options is cli.Cli {}
+// Draws a database diagram, and derives its keys, linking tables and SQL.
+data Options {
+  folder: cli.File,  // where the diagram and its exports are kept
+  export: Bool,      // write schema.sql and diagram.svg, without opening the editor
+}
+
+Options is cli.Cli { folder as "FOLDER" }
 
 // How long the program has to finish after a signal such as SIGTERM.
 const time_to_stop = 5s
+const save_interval = 250ms
 
-// Takes over the terminal, runs the view until it ends, and then puts the terminal back.
-fn run_on_screen(edit app: App) -> ui.Ending {
-  (ending, received) = terminal.full_screen(time_to_stop, screen => with ScreenIo = screen.io() {
+// Without Alt, an Esc that's followed at once by a letter is two keys.
+fn screen_options() -> ui.Options { ui.Options { uses_mouse: false, uses_alt: false } }
+
+type State { app: App, file: DrawingFile }
+
+fn save_changes(folder: Path, edit state: State) {
+  if state.app.is_saved() { return }
+  state.file.save(folder, state.app.design().drawing)
+  state.app.mark_saved()
+}
+
+// Does the file work that the editor is waiting for. A save that fails is tried again.
+fn write_files(folder: Path, edit state: State) {
+  if not state.app.is_saved() and ui.every("save", save_interval) {
+    save_changes(folder, edit state) catch e { state.app.save_failure = e.message }
+  }
+
+  if replace(edit state.app.wants_export, false) {
+    storage.export(folder, state.app.design()) catch e { return state.app.refuse(e.message) }
+    state.app.notice = :done("Exported {storage.sql_name} and {storage.svg_name}.")
+  }
+}
+
+fn run_editor(folder: Path, title: Str) -> ui.Ending {
+  (loaded, file) = storage.load(folder)
+  var state = State { app: App.new(loaded else Design.empty()), file }
+  outcome = terminal.full_screen(time_to_stop, screen => with ScreenIo = screen.io() {
     ui.run(
-      edit app,
-      ui.Options { uses_mouse: false, uses_alt: false },
-      (edit draft, edit provider) => with ui.View = edit provider { view.show(edit draft) },
+      edit state,
+      screen_options(),
+      (edit draft, edit provider) => with ui.View = edit provider {
+        view.show(edit draft.app, title)
+        write_files(folder, edit draft)
+      },
     )
-  })
+  }) catch e {
+    save_at_exit(folder, edit state)
+    fail Failure { message: "can't use the terminal: {e}" }
+  }
 
   // If a signal stopped the program, it exits by that signal once main has returned.
+  (ending, received) = outcome
   if received is some(signal) { Signals.exit_with_signal(signal) }
+  save_at_exit(folder, edit state)
   ending
 }
 
-fn main() -> u8 {
-  _ = cli.read<Options>("program") catch e { return cli.report(e) }
-  var app = App.new(Design.empty())
-  ending = run_on_screen(edit app) catch e {
-    return io.report(1, "program: can't use the terminal: {e}")
+fn save_at_exit(folder: Path, edit state: State) {
+  save_changes(folder, edit state) catch e {
+    Console.print(storage.encode(state.app.design().drawing).trim_end())
+    fail Failure { message: "can't save the diagram, so it's printed above: {e.message}" }
+  }
+}
+
+fn run(options: Options) -> u8 {
+  folder = options.folder.path()
+  if options.export {
+    (loaded, _) = storage.load(folder)
+    storage.export(folder, loaded
+      else fail Failure { message: "that folder has no {storage.drawing_name}" })
+    return 0
   }
 
-  // Save the user's work however it ended, but act on what they chose only after a quit.
-  match ending {
+  match run_editor(folder, options.folder.text()) {
     :quit => 0
     :interrupted => 130  // as a shell reports Ctrl-C
   }
+}
+
+fn main() -> u8 {
+  options = cli.read<Options>("erd") catch e { return cli.report(e) }
+  run(options) catch failure { io.report(1, "erd: {system.unquoted_line(failure.message)}") }
 }

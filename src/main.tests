@@ -1,34 +1,99 @@
 // These tests run the real main on a fake terminal. Time is simulated, so waiting takes no time.
 import sockets { FakeSignals }
-import system { FakeEnv, FakeLog, FakeStdin, FakeStdout }
+import system { FakeDisk, FakeEnv, FakeLog, FakeStdin, FakeStdout }
+import tasks
 import unix { FakeTerminal }
 
-with Env = FakeEnv.new(),
+with Env = FakeEnv { vars: Map(), arguments: ["shop"] },
+  Fs, Disk, FileInfo, FileControl = FakeDisk.new(),
   Log = FakeLog.new(),
   Signals = FakeSignals.new(),
   Stdin = FakeStdin { input: [], stays_open: true },
   Stdout, Console = FakeStdout.new(),
   Terminal = FakeTerminal.new()
 
+fn saved_names() -> List<Text> {
+  loaded = storage.load("shop").0 else return []
+  loaded.schema.tables.map(table => table.name)
+}
+
 test "q quits, and the terminal is put back" {
   // If the q were lost, the program would rightly keep running.
   run_as_written()
   Stdin.after(2s, "q")
   expect main() == 0 and Terminal.mode is :normal
-  expect Stdout.out.contains("empty")
+  expect Stdout.out.contains("empty") and Fs.files.is_empty()
 }
 
-test "Ctrl-C isn't a success" {
+test "a diagram is saved, and carries on where it was" {
   run_as_written()
-  Stdin.after(1s, "\x03")
-  expect main() == 130
+  Stdin.after(1s, "npost\r\rq")
+  expect main() == 0 and saved_names() == ["post"]
+
+  Stdin.after(1s, "ntag\r\rm\rq")
+  expect main() == 0 and saved_names() == ["post", "tag", "tag_post"]
 }
 
-test "the terminal is put back after SIGTERM" {
+test "a change, or its undoing, is saved within a moment while the editor runs" {
+  run_as_written()
+  Stdin.after(1s, "npost\r\r")
+  Stdin.after(2s, "u")
+  Stdin.after(3s, "q")
+  _ = tasks.map_index(2, task => {
+    if task == 0 { return main() }
+    _ = tasks.sleep(1500ms)
+    expect saved_names() == ["post"]
+    _ = tasks.sleep(1s)
+    expect saved_names() == []
+    0
+  })
+}
+
+test "Ctrl-C isn't a success, but the work is saved" {
+  run_as_written()
+  Stdin.after(1s, "npost\r\x03")
+  expect main() == 130 and saved_names() == ["post"]
+}
+
+test "the work is saved and the terminal is put back after SIGTERM" {
   run_as_written()  // If the signal were lost, the program would rightly keep running.
-  Signals.after(1s, :term)
+  Stdin.after(1s, "npost\r")
+  Signals.after(1100ms, :term)
   _ = main()
-  expect Terminal.mode is :normal and Signals.exit_signal == :term
+  expect Terminal.mode is :normal and Signals.exit_signal == :term and saved_names() == ["post"]
+}
+
+test "work that can't be saved is flagged, and printed at the end" {
+  run_as_written()
+  Fs.free_bytes = 0
+  Stdin.after(1s, "npost\r\r")
+  Stdin.after(2s, "q")
+  expect main() == 1
+  expect Stdout.out.contains("NOT SAVED") and Stdout.out.contains(`"name": "post"`)
+}
+
+test "a file that isn't a diagram is left alone" {
+  run_as_written()
+  Fs.files["shop/diagram.json"] = copy "shopping list".bytes
+  expect main() == 1 and Fs.files["shop/diagram.json"] == "shopping list"
+}
+
+test "e exports, and --export gives the same files with no terminal" {
+  run_as_written()
+  Stdin.after(1s, "npost\r\re")
+  Stdin.after(2s, "q")
+  expect main() == 0 and Stdout.out.contains("Exported")
+  expect Fs.files["shop/schema.sql"].contains(`CREATE TABLE "post"`)
+
+  exported = copy Fs.files
+  for name in ["shop/schema.sql", "shop/diagram.svg"] { _ = Fs.files.swap_remove(name) }
+  (Env.arguments, Terminal.attached) = (["shop", "--export"], false)
+  expect main() == 0 and Fs.files == exported
+}
+
+test "--export needs a diagram" {
+  Env.arguments = ["shop", "--export"]
+  expect main() == 1 and Fs.files.is_empty()
 }
 
 test "it says so if there's no terminal" {

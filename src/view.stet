@@ -18,12 +18,13 @@ const direction_keys: [(Direction, Key, Char); 4] = [
 ]
 
 // This runs again after every key or timer, so it changes the diagram only inside a handler.
-pub fn show(edit state: App) {
+pub fn show(edit state: App, title: Str) {
   ui.intercept_keys(_ => {
     state.notice = none
     false
   })
 
+  header(state, title)
   sheet(edit state)
   ui.separator()
   match state.mode {
@@ -38,6 +39,18 @@ pub fn show(edit state: App) {
       if ui.is_pressed(:escape) { state.cancel() }
     }
   }
+}
+
+fn header(state: App, title: Str) {
+  if state.save_failure is some(reason) {
+    return ui.label(" NOT SAVED: {reason}", style: Style { color: :red, reverse: true })
+  }
+
+  ui.row(gap: 2, padding: (1, 0), style: Style { reverse: true }, () => {
+    ui.label(title, style: Style { bold: true }, width: :fill)
+    ui.label(state.design().boxes.size.with_noun("table", "tables"))
+    ui.label(if state.is_saved() { " saved" } else { "saving" })
+  })
 }
 
 fn sheet(edit state: App) {
@@ -86,7 +99,7 @@ fn browse(edit state: App) {
   ui.label(captions.selected(state.design(), state.cursor()))
   hints(state, """
     n table  a field  1 one-to-many  i identifying  m many-to-many  HJKL move box
-    r rename  t type  p key  o optional  d delete  u undo  q quit
+    r rename  t type  p key  o optional  d delete  u undo  e export  q quit
     """)
 
   selection_keys(edit state)
@@ -111,5 +124,6 @@ fn browse(edit state: App) {
   if ui.is_pressed(:char('u')) { state.undo() }
   if ui.is_pressed(:char('U')) { state.redo() }
   if ui.is_pressed(:char('c')) { state.center_window() }
+  if ui.is_pressed(:char('e')) { state.wants_export = true }
   if ui.is_pressed(:char('q')) { ui.quit() }
 }

@@ -10,7 +10,9 @@ fn Driver.new(size: (Int, Int) = (80, 24)) -> Driver {
 // Types the keys, and returns the text on the screen.
 fn Driver.press(edit self, keys: Str) -> ignorable Text {
   @session.send_keys(keys, uses_alt: false)
-  @session.render((edit provider) => with ui.View = edit provider { show(edit @state) }).text()
+  @session
+    .render((edit provider) => with ui.View = edit provider { show(edit @state, "shop") })
+    .text()
 }
 
 // Adds customer and order, with a line between them, and selects order's customer_id.
@@ -20,8 +22,7 @@ test "two tables are drawn and joined" {
   var driver = Driver.new()
   expect driver.press("").contains("Press n to add a table")
   screen = driver.press(two_tables)
-  expect screen.starts_with("""
-
+  expect screen.contains("""
         ┌─ customer ───────── 1 ┐             ╒═ order ══════════════ 2 ╕
         │ PK id         integer ├1─────────╮  │ PK id           integer │
         │    email  varchar(80) │          ╰─<┤ FK customer_id  integer │
@@ -33,7 +34,7 @@ test "a connector follows a box that's moved by letters or by Shift and arrows" 
   var driver = Driver.new()
   driver.press(two_tables)
   lines = driver.press(each("JJJ", "\x1b[1;2B".repeat(3))).lines().map(line => Text(line))
-  expect lines[2].contains("integer ├1") and lines[6].contains("<┤ FK customer_id")
+  expect lines[3].contains("integer ├1") and lines[7].contains("<┤ FK customer_id")
 }
 
 test "a type that's changed on a carried field changes its key, and can be undone" {
