@@ -16,6 +16,7 @@ pub type Mode =
   | browsing
   | asking(Question)
   | picking(LineKind, Size)  // A line from the selected table is being drawn to this one.
+  | reading(Text)            // A page of text covers the diagram.
 
 // A notice lasts until the next key.
 pub type Notice = done(Text) | refused(Text)
@@ -145,12 +146,13 @@ fn given_name(source: Design, cursor: Cursor) -> Name? {
   }
 }
 
+pub fn App.open_page(edit self, take text: Text) { @mode = :reading(text) }
 pub fn App.cancel(edit self) { @mode = :browsing }
 
 // Finishes the line or answers the question. If that's refused, the person can try again.
 pub fn App.confirm(edit self) {
   change: Change = match @mode {
-    :browsing => return
+    :browsing | :reading(_) => return
     :picking(kind, target) => :on_selected(:connect(target, kind))
     :asking(question) if @typed.is_blank() and question is not :new_name => return @cancel()
     :asking(question) => @answer(question) catch e { return @refuse(e.message) }

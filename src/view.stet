@@ -3,9 +3,12 @@ import extra/term_ui as ui
 import extra/tui { Key, Style }
 import ./app { App, Question }
 import ./captions
+import ./drawing { LineKind }
 import ./layout { Direction }
 import ./paint { Scene }
+import ./sql
 
+const help: Str = embed "help.txt"
 const muted = Style { dim: true }
 const prompt_style = Style { color: :green, bold: true }
 
@@ -25,19 +28,11 @@ pub fn show(edit state: App, title: Str) {
   })
 
   header(state, title)
-  sheet(edit state)
-  ui.separator()
   match state.mode {
     :browsing => browse(edit state)
     :asking(question) => ask(edit state, question)
-    :picking(kind, target) => {
-      cursor = state.cursor() else panic("a line starts at the selected table")
-      ui.label(captions.new_line(state.design(), cursor, kind, target), style: prompt_style)
-      hints(state, "Arrows or Tab pick the other table. Enter draws the line, and Esc cancels.")
-      selection_keys(edit state)
-      if ui.is_pressed(:enter) { state.confirm() }
-      if ui.is_pressed(:escape) { state.cancel() }
-    }
+    :picking(kind, target) => pick(edit state, kind, target)
+    :reading(text) => if page(text) { state.cancel() }
   }
 }
 
@@ -64,6 +59,19 @@ fn sheet(edit state: App) {
       ui.canvas((edit frame) => paint.diagram(edit frame, state.design(), scene))
     }
   })
+
+  ui.separator()
+}
+
+// Returns true when the page is closed.
+fn page(text: Str) -> Bool {
+  lines = text.lines()
+  ui.scroll_list("page", lines.size, at => ui.text(" {lines[at]}"))
+  ui.separator()
+  ui.label("Up, Down, Page Up and Page Down scroll. Esc goes back.", style: muted)
+  if ui.is_pressed(:char('j')) { ui.scroll_by("page", 1) }
+  if ui.is_pressed(:char('k')) { ui.scroll_by("page", -1) }
+  ui.is_pressed(:escape) or ui.is_pressed(:char('q'))
 }
 
 // The last rows have the notice if there is one, and otherwise say what can be done.
@@ -75,7 +83,19 @@ fn hints(state: App, usual: Str) {
   })
 }
 
+fn pick(edit state: App, kind: LineKind, target: Size) {
+  sheet(edit state)
+  cursor = state.cursor() else panic("a line starts at the selected table")
+  ui.label(captions.new_line(state.design(), cursor, kind, target), style: prompt_style)
+  hints(state, "Arrows or Tab pick the other table. Enter draws the line, and Esc cancels.")
+
+  selection_keys(edit state)
+  if ui.is_pressed(:enter) { state.confirm() }
+  if ui.is_pressed(:escape) { state.cancel() }
+}
+
 fn ask(edit state: App, question: Question) {
+  sheet(edit state)
   (prompt, hint) = captions.question(state.design(), state.cursor(), question)
   ui.row(gap: 1, () => {
     ui.label(prompt, style: prompt_style)
@@ -96,10 +116,11 @@ fn selection_keys(edit state: App) {
 }
 
 fn browse(edit state: App) {
+  sheet(edit state)
   ui.label(captions.selected(state.design(), state.cursor()))
   hints(state, """
     n table  a field  1 one-to-many  i identifying  m many-to-many  HJKL move box
-    r rename  t type  p key  o optional  d delete  u undo  e export  q quit
+    r rename  t type  p key  d delete  u undo  s SQL  e export  ? all keys  q quit
     """)
 
   selection_keys(edit state)
@@ -124,6 +145,11 @@ fn browse(edit state: App) {
   if ui.is_pressed(:char('u')) { state.undo() }
   if ui.is_pressed(:char('U')) { state.redo() }
   if ui.is_pressed(:char('c')) { state.center_window() }
+  if ui.is_pressed(:char('?')) { state.open_page(help) }
+  if ui.is_pressed(:char('s')) {
+    state.open_page(sql.script(state.design().schema, state.design().plan))
+  }
+
   if ui.is_pressed(:char('e')) { state.wants_export = true }
   if ui.is_pressed(:char('q')) { ui.quit() }
 }

@@ -73,8 +73,18 @@ test "the selected row stays on a small screen" {
   expect driver.press("\tjj").contains("│    email")
 }
 
+test "the SQL and the help can be read to their ends" {
+  var driver = Driver.new((80, 12))
+  expect driver.press(two_tables + "s").contains(`CREATE TABLE "customer"`)
+  expect driver.press("j".repeat(20)).contains(`REFERENCES "customer" ("id")`)
+  expect driver.press("q").contains("FK customer_id") and not driver.session.has_quit()
+
+  expect driver.press("?").contains("Getting around")
+  expect driver.press("\x1b[F").contains("third to be created")
+}
+
 test "no keys break the editor, at any size" (choices: List<u8>, columns: u8, rows: u8) {
-  keys = "nnaart1im\r\r\r\r\t\t\x1bpo[]duUchjklHJKL".char_list()
+  keys = "nnaart1im\r\r\r\r\t\t\x1bpo[]duUcs?hjklHJKL".char_list()
   var driver = Driver.new((columns % 100, rows % 30))
   driver.press(each("", two_tables))
   for choice in choices.first_items(40) { driver.press("{keys[choice % keys.size]}") }

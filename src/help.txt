@@ -1,0 +1,34 @@
+Getting around
+  arrows, h j k l     select a row, or the next box that way
+  Tab, Shift-Tab      select the next or previous table
+  Shift-arrows, HJKL  move the box
+  c                   put the box in the middle of the screen
+
+Tables and fields
+  n   add a table, which starts with the key id
+  a   add fields, such as: email varchar(80)
+  r   rename the table or field. On a carried field, give its line a role
+  t   change the field's type, and that of every field derived from it
+  p   put the field in the primary key, or take it out
+  o   make the field optional, or required
+  [ ] move the field up or down
+  d   delete the table or field. On a carried field, delete its line
+
+Lines start at the selected table
+  1   one-to-many: its key is carried into the other table
+  i   identifying: the same, and it becomes part of the other's key
+  m   many-to-many: adds a linking table
+
+The whole diagram, which is saved as you go
+  u U undo, redo
+  s   show the SQL
+  e   export schema.sql and diagram.svg
+  q   quit
+
+Reading the picture
+  PK FK PF   in the primary key, in a foreign key, in both
+  text?      an optional field
+  ├1───<┤    one to many. Yellow is identifying, and magenta is a circular
+             reference, which is added once the tables exist
+  ╭┄┄┄┄┄╮    a linking table
+  ─── 3 ┐    this table is the third to be created
