@@ -22,8 +22,18 @@ type Cell { ground: Ground = :open, users: [u32?; 2] = [none, none] }
 
 // A state is a cell and the axis that a path reaches it along, numbered as 2 * cell + axis.
 // `search` says which search wrote the rest, so that nothing has to be cleared between them.
-type Visit { search: u32 = 0, cost: u32 = 0, previous: u32? = none }
-type Candidate { estimate: Int, cost: Int, state: Int }
+type Visit { search: u32 = 0, cost: Int = 0, previous: u32? = none, is_settled: Bool = false }
+type Candidate { state: Int, cost: Int, remaining: Int }
+
+// The candidates that a search has yet to try. On a crowded sheet, it could try most of the cells
+// to save a crossing or two. So each time it runs out of `patience`, the way that remains counts
+// for more, by `haste`, and it settles for a worse path.
+type Frontier {
+  queue: Heap<Candidate> = Heap(),
+  taken: Int = 0,
+  patience: Int = 1500,
+  haste: Int = 1,
+}
 
 pub type Maze {
   xs: List<Int>,
@@ -94,16 +104,16 @@ pub fn Maze.occupy(edit self, path: [Point], bundle: u32) {
 // Those are all doorsteps, so a path pays for a bend if it leaves or arrives other than sideways.
 pub fn Maze.find_path(edit self, starts: [Point], goals: [Point], bundle: u32) -> List<Point> {
   @search += 1
-  var queue = Heap<Candidate>()
-  for start in starts { @offer(edit queue, 2 * @cell_at(start), 0, none, goals) }
+  var frontier = Frontier {}
+  for start in starts { @offer(edit frontier, 2 * @cell_at(start), 0, none, goals) }
 
-  while queue.pop((a, b) => comes_first(a, b)) is some(next) {
-    if next.cost > @visits[next.state].cost { continue }
+  while frontier.pop() is some(next) {
+    if replace(edit @visits[next.state].is_settled, true) { continue }
     (cell, axis) = (next.state / 2, next.state % 2)
     here = @point_at(cell)
     if goals.has(here) {
       if axis == 0 { return @trace_back(next.state) }
-      @offer(edit queue, 2 * cell, next.cost + bend_cost, u32(next.state), goals)
+      @offer(edit frontier, 2 * cell, next.cost + bend_cost, u32(next.state), goals)
     }
 
     for direction in Direction.all {
@@ -115,15 +125,32 @@ pub fn Maze.find_path(edit self, starts: [Point], goals: [Point], bundle: u32) -
       length = distance(here, Point { x: @xs[column], y: @ys[row] })
       entry = @cells[neighbor].entry_cost(new_axis, length, bundle) else continue
       cost = next.cost + entry + if new_axis == axis { 0 } else { bend_cost }
-      @offer(edit queue, 2 * neighbor + new_axis, cost, u32(next.state), goals)
+      @offer(edit frontier, 2 * neighbor + new_axis, cost, u32(next.state), goals)
     }
   }
 
   panic("boxes are kept apart, so there's always a way round them")
 }
 
-// Of two equal estimates, the one that has come further is nearer to the goal.
-fn comes_first(a: Candidate, b: Candidate) -> Bool { (a.estimate, b.cost) < (b.estimate, a.cost) }
+fn Frontier.push(edit self, candidate: Candidate) {
+  haste = @haste
+  @queue.push(candidate, (a, b) => comes_first(a, b, haste))
+}
+
+fn Frontier.pop(edit self) -> Candidate? {
+  @taken += 1
+  if @taken == @patience {
+    (@patience, @haste) = (2 * @patience, 4 * @haste)
+    @queue = Heap.of(copy @queue.unordered(), (a, b) => comes_first(a, b, @haste))
+  }
+
+  haste = @haste
+  @queue.pop((a, b) => comes_first(a, b, haste))
+}
+
+fn comes_first(a: Candidate, b: Candidate, haste: Int) -> Bool {
+  (a.cost + haste * a.remaining, a.remaining) < (b.cost + haste * b.remaining, b.remaining)
+}
 
 fn distance(a: Point, b: Point) -> Int { (a.x - b.x).abs() + layout.row_weight * (a.y - b.y).abs() }
 
@@ -140,22 +167,20 @@ fn Cell.entry_cost(self, axis: Int, length: Int, bundle: u32) -> Int? {
 
 fn Maze.offer(
   edit self,
-  edit queue: Heap<Candidate>,
+  edit frontier: Frontier,
   state: Int,
   cost: Int,
   previous: u32?,
   goals: [Point],
 ) {
-  if @visits[state].search == @search and @visits[state].cost <= cost { return }
-  @visits[state] = Visit { search: @search, cost: u32(cost), previous }
+  visit = @visits[state]
+  if visit.search == @search and (visit.is_settled or visit.cost <= cost) { return }
+  @visits[state] = Visit { search: @search, cost, previous }
 
   here = @point_at(state / 2)
   var remaining = Int.max_value()
   for goal in goals { remaining = min(remaining, distance(here, goal)) }
-  queue.push(
-    Candidate { estimate: cost + remaining * step_cost, cost, state },
-    (a, b) => comes_first(a, b),
-  )
+  frontier.push(Candidate { state, cost, remaining: remaining * step_cost })
 }
 
 fn Maze.trace_back(self, last: Int) -> List<Point> {

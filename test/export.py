@@ -1,0 +1,58 @@
+#!/usr/bin/env python3
+"""Exports a large, tangled diagram with the built program, and gives the result to SQLite."""
+import json
+import os
+import random
+import re
+import sqlite3
+import subprocess
+from xml.etree import ElementTree
+
+COUNT = 300
+TYPES = ["integer", "uuid", "varchar(8)", "numeric(10,2)"]
+
+# Each table has two ordinary lines from anywhere, and is identified by the next, in chains of five.
+rng = random.Random(1)
+entities = []
+for at in range(COUNT):
+    lines = [{"parent": rng.randrange(COUNT), "kind": kind} for kind in ["required", "optional"]]
+    if at % 5 != 4:
+        lines.append({"parent": at + 1, "kind": "identifying"})
+    key = {"name": "id", "type": rng.choice(TYPES), "kind": "key"}
+    entities.append(
+        {"name": f"t{at}", "x": at % 20 * 50, "y": at // 20 * 22, "fields": [key], "lines": lines}
+    )
+
+os.mkdir("large")
+with open("large/diagram.json", "w") as file:
+    json.dump({"entities": entities}, file)
+subprocess.run([os.environ["PROGRAM"], "--export", "large"], check=True, timeout=50)
+
+database = sqlite3.connect(":memory:")
+
+
+def types(table, columns):
+    found = {row[1]: row[2] for row in database.execute(f"PRAGMA table_info({table})")}
+    return [found[name] for name in re.findall(r'"(\w+)"', columns)]
+
+
+# SQLite accepts a reference to a missing table, and can't add one later, so those are checked here.
+with open("large/schema.sql") as file:
+    statements = re.sub(r"--.*", "", file.read()).split(";")[:-1]
+created, reference_count = set(), 0
+for statement in statements:
+    verb, table = re.match(r'\s*(CREATE|ALTER) TABLE ("\w+")', statement).groups()
+    if verb == "CREATE":
+        database.execute(statement)
+    for own, parent, key in re.findall(r'FOREIGN KEY (\(.*?\)) REFERENCES ("\w+") (\(.*?\))', statement):
+        assert parent in created, statement
+        assert types(table, own) == types(parent, key), statement
+        reference_count += 1
+    created.add(table)
+
+line_count = sum(len(entity["lines"]) for entity in entities)
+assert len(created) == COUNT and reference_count == line_count
+assert database.execute("PRAGMA foreign_key_check").fetchall() == []
+
+picture = ElementTree.parse("large/diagram.svg")
+assert len(picture.findall("{http://www.w3.org/2000/svg}path")) == line_count
