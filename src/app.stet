@@ -123,7 +123,7 @@ pub fn App.redo(edit self) {
 
 pub fn App.begin_line(edit self, kind: LineKind) {
   cursor = @cursor() else return @refuse(Misuse.no_table.message)
-  @mode = :picking(kind, (cursor.entity + 1) % @design().boxes.size)
+  @mode = :picking(kind, cursor.entity)
 }
 
 pub fn App.ask(edit self, question: Question) {

@@ -30,7 +30,7 @@ test "a diagram is saved, and carries on where it was" {
   Stdin.after(1s, "npost\r\rq")
   expect main() == 0 and saved_names() == ["post"]
 
-  Stdin.after(1s, "ntag\r\rm\rq")
+  Stdin.after(1s, "ntag\r\rm\t\rq")
   expect main() == 0 and saved_names() == ["post", "tag", "tag_post"]
 }
 

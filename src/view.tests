@@ -16,7 +16,7 @@ fn Driver.press(edit self, keys: Str) -> ignorable Text {
 }
 
 // Adds customer and order, with a line between them, and selects order's customer_id.
-const two_tables = "ncustomer\remail varchar(80)\r\rnorder\r\r\t1\r"
+const two_tables = "ncustomer\remail varchar(80)\r\rnorder\r\r\t1\t\r"
 
 test "two tables are drawn and joined" {
   var driver = Driver.new()
@@ -46,7 +46,7 @@ test "a type that's changed on a carried field changes its key, and can be undon
 
 test "a many-to-many line adds a linking table" {
   var driver = Driver.new()
-  expect driver.press(two_tables + "m").contains("Many order to many customer")
+  expect driver.press(two_tables + "mh").contains("Many order to many customer")
   screen = driver.press("\r")
   expect screen.contains("order_customer: linking table, number 3 of 3")
   expect screen.contains("PF order_id") and screen.contains("PF customer_id")
@@ -54,8 +54,8 @@ test "a many-to-many line adds a linking table" {
 
 test "a loop of identity is refused, and another loop is put off" {
   var driver = Driver.new()
-  expect driver.press(two_tables + "pi\r").contains("inherit its own identity: customer → order")
-  expect driver.press("\x1b1\r").contains("derived from customer.id, circular, so added later")
+  expect driver.press(two_tables + "pih\r").contains("inherit its own identity: customer → order")
+  expect driver.press("\x1b1h\r").contains("derived from customer.id, circular, so added later")
 }
 
 test "a mistyped answer stays, to be corrected" {
