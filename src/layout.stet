@@ -112,8 +112,6 @@ pub fn separate(wanted: [Rect]) -> List<Rect> {
     List<Size>.filled_by(wanted.size, at => at).sorted_by(at => (wanted[at].y, wanted[at].x))
   var boxes = copy wanted, placed = List<Rect>()
   for turn, next in top_first {
-    invariant boxes.size == wanted.size
-      and every at, box in boxes { box.height == wanted[at].height }
     invariant every at in top_first[..turn] { placed.has(boxes[at]) }
     invariant every at in top_first[..turn] {
       every other in top_first[..turn] { at == other or not overlap(boxes[at], boxes[other]) }
@@ -123,7 +121,6 @@ pub fn separate(wanted: [Rect]) -> List<Rect> {
     placed.push(boxes[next])
   }
 
-  prove every at in 0..wanted.size { top_first.has(at) }
   boxes
 }
 

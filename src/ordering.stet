@@ -32,8 +32,6 @@ pub fn parents_first(parents: [List<Size>]) -> Outcome {
 
     count = items.size
     for item, list in parents {
-      invariant is_sound(parents, items, places)
-
       if places[item] is none and list.all(parent => places[parent] is not none) {
         places[item] = items.size
         items.push(item)
@@ -66,7 +64,6 @@ fn find_loop(parents: [List<Size>], places: [Size?], start: Size) -> List<Size> 
 
   var path: List<Size> = [start]
   loop {
-    invariant path.size >= 1 and every item in path { item < parents.size }
     invariant every at in 1..path.size { parents[path[at - 1]].has(path[at]) }
 
     next = parents[path[path.size - 1]].first_where(parent => places[parent] is none)

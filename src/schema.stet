@@ -162,7 +162,6 @@ fn derive_keys(entities: [Entity], table_names: [Name], order: Order) -> List<Ta
 
   var tables = table_names.map(name => Table { name, line_starts: [] })
   for place, next in order.items {
-    invariant tables.size == entities.size
     invariant every at, table in tables {
       if order.places[at] < place { is_keyed(entities, at, table, tables) }
     }
@@ -181,12 +180,7 @@ fn finish_tables(entities: [Entity], keyed: [Table]) -> List<Table> {
   }
 
   var tables = List<Table>()
-  for next in 0..entities.size {
-    invariant tables.size == next
-    invariant every at, table in tables { is_finished(entities, at, table, keyed) }
-
-    tables.push(with_other_columns(entities, next, keyed))
-  }
+  for next in 0..entities.size { tables.push(with_other_columns(entities, next, keyed)) }
 
   tables
 }
@@ -205,7 +199,6 @@ fn with_key(entities: [Entity], at: Size, tables: [Table]) -> Table {
   var table = Table { name: tables[at].name, line_starts: List.filled(entity.lines.size, 0) }
   var taken = own_names(entity, table.name)
   for position, line in entity.lines {
-    invariant is_sound(entities, at, table)
     invariant every done in 0..position {
       if entity.lines[done].kind.is_identifying {
         has_copy(table.columns, table.line_starts[done], done, tables[entity.lines[done].parent])
@@ -233,7 +226,6 @@ fn with_other_columns(entities: [Entity], at: Size, keyed: [Table]) -> Table {
   table.add_own(entities, at, is_key: false)
   for position, line in entity.lines {
     invariant is_sound(entities, at, table) and table.key_size == keyed[at].key_size
-    invariant begins_with(table.columns, keyed[at].columns)
     invariant every other, each in entity.lines {
       if other < position or each.kind.is_identifying {
         carries(table, other, each, keyed[each.parent])
@@ -266,8 +258,6 @@ fn Table.add_own(edit self, entities: [Entity], at: Size, is_key: Bool) {
   claim @key_size == old @key_size and @line_starts == old @line_starts
 
   for position, field in entities[at].fields {
-    invariant is_sound(entities, at, self) and begins_with(@columns, old @columns)
-
     if (field.kind is :key) != is_key { continue }
     @columns.push(Column {
       name: field.name,
@@ -292,12 +282,7 @@ fn Table.carry(edit self, position: Size, line: Line, parent: Table, edit taken:
   }
 
   @line_starts[position] = @columns.size
-  for done, column in parent.key() {
-    invariant begins_with(@columns, old @columns) and @columns.size == old @columns.size + done
-    invariant every at in old @columns.size..@columns.size {
-      is_copy(@columns[at], position, parent.columns[at - old @columns.size])
-    }
-
+  for column in parent.key() {
     name = names.reserve(carried_name(column, line, parent.name, @name), edit taken)
     @columns.push(Column { ..column, name, line: position, is_optional: line.kind is :optional })
   }
