@@ -33,7 +33,7 @@ pub table Misuse | message: Str {
 pub data Version { design: Frozen<Design>, cursor: Cursor? }
 
 // Room for a new table and the lines that reach it, around its middle.
-const new_box = Rect { x: -20, y: -3, width: 40, height: 6 }
+const new_box = Rect { x: -16, y: -3, width: 32, height: 6 }
 
 pub fn applied(before: Version, change: Change) -> Version {
   var drawn = copy before.design.drawing
@@ -127,7 +127,7 @@ fn link(edit drawn: Drawing, boxes: [Rect], first: Size, second: Size) -> Size {
   (a, b) = (boxes[first].center(), boxes[second].center())
   wanted = Rect { ..new_box, x: new_box.x + (a.x + b.x) / 2, y: new_box.y + (a.y + b.y) / 2 }
   added = drawn.add_many_to_many(first, second)
-  design.place(edit drawn, added, layout.nearest_clear(wanted, boxes).at(5, 1))
+  design.place(edit drawn, added, layout.nearest_gap(wanted, boxes).at(2, 1))
   added
 }
 

@@ -20,6 +20,8 @@ const row_gap = 1
 // A cell is about twice as tall as it's wide.
 pub const row_weight = 2
 
+pub fn distance(a: Point, b: Point) -> Int { (a.x - b.x).abs() + row_weight * (a.y - b.y).abs() }
+
 pub fn Point.cell(self) -> Rect { Rect { x: @x, y: @y, width: 1, height: 1 } }
 pub fn Rect.at(self, column: Int, row: Int) -> Point { Point { x: @x + column, y: @y + row } }
 pub fn Rect.right(self) -> Int { @x + @width - 1 }
@@ -93,12 +95,24 @@ pub fn nearest_clear(box: Rect, others: [Rect]) -> Rect {
   claim result.width == box.width and result.height == box.height
   claim every other in others { not result.crowds(other) }
 
-  direction = Direction.all.min_by(each => {
-    moved = slide(box, each, others)
-    (moved.x - box.x).abs() + row_weight * (moved.y - box.y).abs()
-  })
+  direction =
+    Direction.all.min_by(each => distance(box.center(), slide(box, each, others).center()))
 
   slide(box, direction else panic("there are four directions"), others)
+}
+
+// Like `nearest_clear`, but it also finds a gap nearby that isn't straight across from the box.
+pub fn nearest_gap(box: Rect, others: [Rect]) -> Rect {
+  var best = nearest_clear(box, others)
+  for down in -box.height..=box.height {
+    for across in -box.width..=box.width {
+      moved = Rect { ..box, x: box.x + across, y: box.y + down }
+      is_nearer = distance(box.center(), moved.center()) < distance(box.center(), best.center())
+      if is_nearer and not others.any(other => moved.crowds(other)) { best = moved }
+    }
+  }
+
+  best
 }
 
 // Moves boxes aside where they crowd each other, as they do when one grows. Higher ones stay put.

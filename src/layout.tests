@@ -16,6 +16,11 @@ test "a box slides past all that's in its way, and no further" {
   expect slide(rect(27, 1), :right, others) == rect(27, 1)
 }
 
+test "a gap on the diagonal is found" {
+  others = [rect(0, 0), rect(27, 0), rect(0, 5), rect(0, 10), rect(0, -5)]
+  expect nearest_gap(rect(14, 2), others) == rect(27, 5)
+}
+
 test "a box that grows nudges its neighbors along" {
   expect separate([rect(0, 10), rect(0, 5), rect(0, 0, height: 5)])
     == [rect(0, 11), rect(0, 6), rect(0, 0, height: 5)]

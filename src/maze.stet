@@ -1,5 +1,5 @@
 // Finds paths for lines between the boxes, with few bends and crossings, by an A* search.
-import ./layout { Direction, Point, Rect }
+import ./layout { Direction, Point, Rect, distance }
 
 // The columns and rows around each box that a path may turn in. Empty space between those is
 // crossed in one step, so a search takes no longer when boxes are far apart.
@@ -151,8 +151,6 @@ fn Frontier.pop(edit self) -> Candidate? {
 fn comes_first(a: Candidate, b: Candidate, haste: Int) -> Bool {
   (a.cost + haste * a.remaining, a.remaining) < (b.cost + haste * b.remaining, b.remaining)
 }
-
-fn distance(a: Point, b: Point) -> Int { (a.x - b.x).abs() + layout.row_weight * (a.y - b.y).abs() }
 
 fn Cell.entry_cost(self, axis: Int, length: Int, bundle: u32) -> Int? {
   if @ground is :blocked { return none }
