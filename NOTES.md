@@ -18,3 +18,26 @@
 6. A connector stays attached to its field rows wherever I move the boxes.
 7. I don't lose work: a refused change changes nothing, any change can be undone, and a save never
    damages the diagram or replaces somebody else's file.
+
+## Other rules
+- A name is up to 63 of a-z, 0-9 and _, with a letter first. Capitals are lowered and spaces become _.
+- Names that PostgreSQL or SQLite keep are refused: tables with pg_ or sqlite_ in front or with
+  _pkey in them, and fields such as xmin.
+- A type comes from a fixed list. A field that's given none is text, and a new field is required.
+- A key has at most 32 fields and a table 1,600, as in PostgreSQL. The sheet ends a million cells out.
+- A change that would leave any table with no key is refused, so mark the new key before you unmark
+  or delete the old one.
+- A carried field is called after its parent (customer_id), or its line's role (buyer_id). One that
+  the parent inherited keeps its name. A table's line to itself gives parent_id, and starts optional.
+- A derived name gives way to a typed one, by taking a number (customer_id_2). So a line never takes
+  over a field that you typed.
+- A linking table is called after its two ends until it's renamed. It can have fields and lines of
+  its own, and is deleted, with those, when either end or either half of its line is.
+- A circular reference is broken at an optional line if its loop has one, and never at an
+  identifying line.
+- Boxes keep 7 columns or 1 row apart. One that's moved jumps over others, and one that grows nudges
+  them aside.
+- Undo goes back to when the editor was opened. A run of moves is one step.
+- If another program changes diagram.json while it's open, the editor doesn't save over it. When a
+  save fails for any reason, the top row says so, and the diagram is printed at exit, with code 1.
+- An export only replaces a file that begins with an earlier export's first line.
