@@ -33,8 +33,8 @@
   over a field that you typed.
 - A linking table is called after its two ends until it's renamed. It can have fields and lines of
   its own, and is deleted, with those, when either end or either half of its line is.
-- A circular reference is broken at an optional line if its loop has one, and never at an
-  identifying line.
+- A required line is put off only if it closes a loop that has no optional line. An identifying line
+  never is.
 - Boxes keep 7 columns or 1 row apart. One that's moved jumps over others, and one that grows nudges
   them aside.
 - Undo goes back to when the editor was opened. A run of moves is one step.
