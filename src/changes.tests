@@ -1,5 +1,7 @@
+import ./drawing { Line }
 import ./problem { Problem }
-import ./samples
+import ./samples { Stroke }
+import ./schema
 
 // The shop, with a column selected, or the table's title if `column` is "".
 fn shop_at(table: Str, column: Str = "") -> Version {
@@ -96,4 +98,168 @@ test "what makes no sense is refused" {
   expect shop_at("line", each("order_id", "number"))
     .after(:toggle_optional) fails Misuse.optional_key
   expect shop_at("product_tag", "tag_id").after(:toggle_key) fails Misuse.linking_key
+}
+
+// A plain model of the edits, written from help.txt. It finds what a row stands for by its name and
+// its place, and doesn't use `Cursor.part` or a column's origin.
+
+fn without_places(picture: Drawing) -> List<Entity> {
+  picture.entities.map(entity => Entity { ..entity, x: 0, y: 0 })
+}
+
+// Follows a row back along its lines, to the entity and the field that a person typed.
+fn typed_field(made: Design, at: Size, row: Size) -> (Size, Size) {
+  (entity, columns) = (made.drawing.entities[at], made.schema.tables[at].columns)
+  if columns[row].line is some(position) {
+    key_row = columns[..row].count(column => column.line == position)
+    return typed_field(made, entity.lines[position].parent, key_row)
+  }
+
+  (at, entity.fields.find_where(field => field.name == columns[row].name) else panic("no field"))
+}
+
+fn goes_with(picture: Drawing, at: Size, deleted: Size) -> Bool {
+  at == deleted or picture.entities[at].lines.any(line => {
+    line.kind is :linking and goes_with(picture, line.parent, deleted)
+  })
+}
+
+fn without_table(picture: Drawing, deleted: Size) -> Drawing {
+  kept = List<Size>
+    .filled_by(picture.entities.size, at => at)
+    .filter(at => not goes_with(picture, at, deleted))
+  Drawing {
+    entities: kept.map(at => {
+      entity = picture.entities[at]
+      lines = entity.lines.filter_map(line => Line { ..line, parent: try kept.find(line.parent) })
+      Entity { ..entity, lines }
+    }),
+  }
+}
+
+// Returns the drawing after an edit, or none if the edit makes no sense for what's selected.
+fn modeled(made: Design, cursor: Cursor, wanted: Edit) -> Drawing? {
+  var picture = copy made.drawing
+  at = cursor.entity
+  line: Size? = if cursor.row is some(row) {
+    made.schema.tables[at].columns[row].line
+  } else {
+    none
+  }
+
+  is_half_of_link = line is some(position) and picture.entities[at].lines[position].kind is :linking
+  match wanted {
+    :add_field(name, sql_type) => picture.entities[at].fields.push(Field { name, sql_type })
+    :retype(sql_type) => {
+      (entity, field) = typed_field(made, at, try cursor.row)
+      picture.entities[entity].fields[field].sql_type = sql_type
+    }
+    :connect(other, :linking) => {
+      role: Name? = if other == at { "other" } else { none }
+      lines = [Line { parent: at, kind: :linking }, Line { parent: other, kind: :linking, role }]
+      picture.entities.push(Entity { name: none, lines })
+    }
+    :connect(other, :required) if other == at =>
+      picture.entities[at].lines.push(Line { parent: at, kind: :optional })
+    :connect(other, kind) => picture.entities[other].lines.push(Line { parent: at, kind })
+    :move_box(_) => {}
+    :delete if cursor.row is none or is_half_of_link => return without_table(picture, at)
+    :rename(name) if cursor.row is none => {
+      if name is none and picture.entities[at].linked().is_empty() { return none }
+      picture.entities[at].name = name
+    }
+    else => if line is some(position) {
+      picture.entities[at].lines = try modeled_lines(picture.entities[at].lines, position, wanted)
+    } else {
+      (_, position) = typed_field(made, at, try cursor.row)
+      picture.entities[at].fields =
+        try modeled_fields(picture.entities[at].fields, position, wanted)
+    }
+  }
+
+  picture
+}
+
+fn modeled_lines(take lines: List<Line>, at: Size, wanted: Edit) -> List<Line>? {
+  match (wanted, lines[at].kind) {
+    (:rename(role), _) => lines[at].role = role
+    (:delete, _) => _ = lines.remove(at)
+    (:toggle_key, :required | :optional) => lines[at].kind = :identifying
+    (:toggle_key, :identifying) | (:toggle_optional, :optional) => lines[at].kind = :required
+    (:toggle_optional, :required) => lines[at].kind = :optional
+    else => return none
+  }
+
+  lines
+}
+
+fn modeled_fields(take fields: List<Field>, at: Size, wanted: Edit) -> List<Field>? {
+  match (wanted, fields[at].kind) {
+    (:rename(some(name)), _) => fields[at].name = name
+    (:delete, _) => _ = fields.remove(at)
+    (:toggle_key, :required | :optional) => fields[at].kind = :key
+    (:toggle_key, :key) | (:toggle_optional, :optional) => fields[at].kind = :required
+    (:toggle_optional, :required) => fields[at].kind = :optional
+    (:move_field(direction), kind) => {
+      peers = List<Size>
+        .filled_by(fields.size, other => other)
+        .filter(other => (fields[other].kind is :key) == (kind is :key))
+      next = peers.count(other => other < at) + if direction is :up { -1 } else { 1 }
+      fields.swap(at, peers.get(next) else at)
+    }
+    else => return none
+  }
+
+  fields
+}
+
+fn expect_as_modeled(made: Design, cursor: Cursor, wanted: Edit) {
+  before = Version { design: Frozen.of(made), cursor }
+  expected = modeled(made, cursor, wanted) else {
+    expect before.after(wanted) fails Misuse(_)
+    return
+  }
+
+  _ = schema.derive(expected.entities) catch problem {
+    expect before.after(wanted) fails Problem(reason) and reason == problem
+    return
+  }
+
+  expect without_places(before.after(wanted).design.drawing) == without_places(expected)
+}
+
+test "each edit changes what's selected and nothing else, on every row of a tangled diagram" {
+  made = Design.of(samples.tangled_shop())
+  wanted: Edit = each(
+    :retype(:simple(:uuid)),
+    :rename("renamed"),
+    :rename(none),
+    :delete,
+    :toggle_key,
+    :toggle_optional,
+    :move_field(:up),
+    :move_field(:down),
+  )
+  for entity, table in made.schema.tables {
+    for row in -1..table.columns.size {
+      expect_as_modeled(made, Cursor { entity, row: Size.of(row) }, wanted)
+    }
+  }
+}
+
+test "any edit of any diagram does what the model does" (
+  strokes: List<Stroke>,
+  table: u8,
+  row: u8,
+  wanted: Edit,
+) {
+  made = Design.of(samples.generated(strokes))
+  tables = made.schema.tables
+  entity = table % tables.size
+  cursor = Cursor { entity, row: Size.of(row % (tables[entity].columns.size + 1) - 1) }
+  expect_as_modeled(
+    made,
+    cursor,
+    if wanted is :connect(other, kind) { :connect(other % tables.size, kind) } else { wanted },
+  )
 }

@@ -94,3 +94,18 @@ pub fn placed_shop() -> Drawing {
 
   picture
 }
+
+// The shop, where no rule can get by with a table's first field or line: keys come after other
+// fields, and tables have several lines, some from the same parent and some on loops.
+pub fn tangled_shop() -> Drawing {
+  var picture = placed_shop()
+  picture.entities[3].fields.insert(0, field("title", "text"))
+  picture.entities[3].fields.push(field("weight", "real", :optional))
+  picture.entities[3].fields.push(field("size", "char(2)", :key))
+  _ = picture.add_line(0, 1, :optional)
+  _ = picture.add_line(1, 0, :required)
+  _ = picture.add_line(0, 5, :required)
+  _ = picture.add_many_to_many(5, 6)
+  picture.entities[1].lines[1].role = "payer"
+  picture
+}
