@@ -23,11 +23,7 @@ test "wherever the boxes are, a connector touches just its fields' rows, and no 
   strokes: List<Stroke>,
   corners: List<(i8, i8)>,
 ) {
-  var picture = samples.generated(strokes)
-  for at, (x, y) in corners.first_items(picture.entities.size) {
-    (picture.entities[at].x, picture.entities[at].y) = (x, y / 4)
-  }
-
+  picture = samples.scattered(strokes, corners)
   made = Design.of(picture)
   for child, entity in picture.entities {
     for position, line in entity.lines {

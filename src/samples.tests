@@ -68,6 +68,16 @@ pub fn generated(strokes: [Stroke]) -> Drawing {
   result
 }
 
+// Like `generated`, with the first boxes at these corners.
+pub fn scattered(strokes: [Stroke], corners: [(i8, i8)]) -> Drawing {
+  var result = generated(strokes)
+  for at, (x, y) in corners.first_items(result.entities.size) {
+    (result.entities[at].x, result.entities[at].y) = (x, y / 4)
+  }
+
+  result
+}
+
 // Returns whether lines that pass `follows` lead from a parent, `from`, down to `to`, in no steps
 // or more. It's slow and plain, to check the program's own searches.
 pub fn leads_to(picture: Drawing, from: Size, to: Size, follows: fn(LineKind) -> Bool) -> Bool {

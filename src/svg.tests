@@ -1,4 +1,5 @@
-import ./samples
+import ./drawing { Drawing }
+import ./samples { Stroke }
 
 test "the picture has every table, field and line" {
   text = picture(Design.of(samples.shop()))
@@ -19,4 +20,149 @@ test "a connector runs between the middles of its rows, and a circular one has i
 
 test "an empty diagram is a blank picture" {
   expect picture(Design.empty()).contains(`width="18" height="44"`)
+}
+
+// A reader of the picture, which knows only where its shapes and words are, in pixels.
+data Label { x: Int, y: Int, text: Text }
+data Frame { x: Int, y: Int, width: Int, height: Int }
+data Wire { ends: List<Point> = [], bars: List<Point> = [], feet: List<(Point, Int)> = [] }
+data Seen { labels: List<Label> = [], frames: List<Frame> = [], wires: List<Wire> = [] }
+
+fn number(text: Str) -> Int { text.to_int() else panic("{text} isn't a number") }
+
+fn attribute(tag: Str, name: Str) -> Str {
+  (tag.cut_text(" {name}=\"").1 else panic("{tag} has no {name}")).cut('"').0
+}
+
+fn pixel(text: Str) -> Point {
+  numbers = text.words().map(word => number(word))
+  Point { x: numbers[0], y: numbers[1] }
+}
+
+// A foot is the point between its toes, and how far across from there its heel is.
+fn read_wire(path: Str) -> Wire {
+  var wire = Wire {}
+  for run in path.split('M').list()[1..] {
+    if run.cut('v') is (top, some(length)) {
+      wire.bars.push(Point { ..pixel(top), y: pixel(top).y + number(length.trim()) / 2 })
+    } else if run.split('l').map(part => part) is [toe, out, back] {
+      expect pixel(back) == Point { x: -pixel(out).x, y: pixel(out).y }
+      wire.feet.push((Point { ..pixel(toe), y: pixel(toe).y + pixel(out).y }, pixel(out).x))
+    } else {
+      points = run.split('L').map(point => pixel(point))
+      wire.ends.extend([points[0], points[points.size - 1]])
+    }
+  }
+
+  wire
+}
+
+fn look_at(text: Str) -> Seen {
+  var seen = Seen {}
+  for tag in text.lines().map(line => line.trim()) {
+    if tag.starts_with("<path") { seen.wires.push(read_wire(attribute(tag, "d"))) }
+    if not (tag.starts_with("<text") or tag.starts_with("<rect")) { continue }
+
+    (x, y) = (number(attribute(tag, "x")), number(attribute(tag, "y")))
+    if tag.starts_with("<text") {
+      seen.labels.push(Label { x, y, text: (tag.cut('>').1 else "").cut('<').0 })
+    } else if tag.contains("stroke=") {
+      (width, height) = (number(attribute(tag, "width")), number(attribute(tag, "height")))
+      seen.frames.push(Frame { x, y, width, height })
+    }
+  }
+
+  seen
+}
+
+// Returns the words inside a frame whose letters, which are 12 pixels tall, are at the height `y`.
+fn Seen.words_at(self, frame: Frame, y: Int) -> Text {
+  @labels
+    .filter(label => frame.x < label.x < frame.x + frame.width and label.y - 12 <= y <= label.y)
+    .filter(label => frame.y < label.y < frame.y + frame.height and not label.text.is_empty())
+    .sorted_by(label => label.x)
+    .map(label => label.text)
+    .join(" ")
+}
+
+// Returns what a frame says, from top to bottom.
+fn Seen.rows(self, frame: Frame) -> List<Text> {
+  var rows = List<Text>.filled_by(frame.height, down => @words_at(frame, frame.y + down))
+  rows.dedup()
+  rows.filter(row => not row.is_empty())
+}
+
+// Returns the title and the row of the frame whose side is `across` pixels from a point.
+fn Seen.row_beside(self, point: Point, across: Int = 0) -> Text? {
+  frame = try @frames.first_where(each => {
+    each.y <= point.y <= each.y + each.height
+      and (point.x == each.x - across or point.x == each.x + each.width + across)
+  })
+
+  "{@words_at(frame, frame.y + 12)}: {@words_at(frame, point.y)}"
+}
+
+fn title_text(made: Design, at: Size) -> Text {
+  place = made.plan.creations.map(step => step.entity).find(at) else panic("it isn't created")
+  "{made.schema.tables[at].name} {place + 1}"
+}
+
+fn row_text(made: Design, at: Size, row: Size) -> Text {
+  column = made.schema.tables[at].columns[row]
+  badge = match (row < made.schema.tables[at].key_size, column.line) {
+    (true, none) => "PK "
+    (true, _) => "PF "
+    (false, none) => ""
+    (false, _) => "FK "
+  }
+
+  "{badge}{column.name} {column.sql_type}{if column.is_optional { "?" } else { "" }}"
+}
+
+fn expect_true_picture(drawn: Drawing) {
+  made = Design.of(drawn)
+  seen = look_at(picture(made))
+  expect seen.frames.size == drawn.entities.size
+  for at, table in made.schema.tables {
+    rows = List<Text>.filled_by(table.columns.size, row => row_text(made, at, row))
+    expect seen.rows(seen.frames[at]) == [title_text(made, at)] + rows
+  }
+
+  var wires = seen.wires.reversed()
+  for child, entity in drawn.entities {
+    for position, line in entity.lines {
+      ones = List<Text>.filled_by(made.schema.tables[line.parent].key_size, row => {
+        "{title_text(made, line.parent)}: {row_text(made, line.parent, row)}"
+      })
+
+      var manys = List<Text>()
+      for row, column in made.schema.tables[child].columns {
+        if column.line == position {
+          manys.push("{title_text(made, child)}: {row_text(made, child, row)}")
+        }
+      }
+
+      wire = wires.pop() else panic("a line isn't drawn")
+      expect wire.ends.filter_map(end => seen.row_beside(end)).sorted() == (ones + manys).sorted()
+      expect wire.bars.map(bar => seen.row_beside(bar, across: 9) else "") == ones
+      expect wire.feet.map(((toes, _)) => seen.row_beside(toes) else "") == manys
+      for (toes, reach) in wire.feet {
+        heel = Point { ..toes, x: toes.x + reach }
+        expect seen.row_beside(heel, across: 12) == seen.row_beside(toes)
+      }
+    }
+  }
+
+  expect wires.is_empty()
+}
+
+test "a line has a bar beside each field of its key, and a crow's foot on each that it carries" {
+  expect_true_picture(samples.tangled_shop())
+}
+
+test "the picture of any diagram has its connectors at the right fields" (
+  strokes: List<Stroke>,
+  corners: List<(i8, i8)>,
+) {
+  expect_true_picture(samples.scattered(strokes, corners))
 }
