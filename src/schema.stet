@@ -48,6 +48,17 @@ pub type Schema {
     }
   }
 
+  // A table has no carried column beyond those.
+  claim every at, table in @tables { has_no_strays(@entities[at], table, @tables) }
+
+  // A column is in the key, or may be null, just if its field or its line was drawn that way.
+  claim every at, table in @tables { has_drawn_kinds(@entities[at], table) }
+
+  // No part of a key may be null.
+  claim every table in @tables {
+    every row in 0..table.key_size { not table.columns[row].is_optional }
+  }
+
   // Identity only flows forward in one order, so it can't come back round.
   claim is_identity_order(@entities, @identity_order.places)
 
@@ -64,6 +75,32 @@ spec fn is_sound(entities: [Entity], at: Size, table: Table) -> Bool {
     and table.key_size <= table.columns.size
     and table.line_starts.size == entities[at].lines.size
     and every column in table.columns { is_faithful(entities, at, column) }
+}
+
+spec fn has_drawn_kinds(entity: Entity, table: Table) -> Bool {
+  every row, column in table.columns { has_drawn_kind(entity, column, row < table.key_size) }
+}
+
+spec fn has_drawn_kind(entity: Entity, column: Column, is_key: Bool) -> Bool {
+  if column.line is some(position) {
+    line = entity.lines.get(position) else return false
+    is_key == (line.kind is :identifying | :linking)
+      and column.is_optional == (line.kind is :optional)
+  } else {
+    field = entity.fields.get(column.origin.field) else return false
+    is_key == (field.kind is :key) and column.is_optional == (field.kind is :optional)
+  }
+}
+
+spec fn has_no_strays(entity: Entity, table: Table, tables: [Table]) -> Bool {
+  every row, column in table.columns {
+    if column.line is some(position) {
+      position < entity.lines.size
+        and position < table.line_starts.size
+        and entity.lines[position].parent < tables.size
+        and 0 <= row - table.line_starts[position] < tables[entity.lines[position].parent].key_size
+    }
+  }
 }
 
 spec fn has_parents(entities: [Entity]) -> Bool {
@@ -199,6 +236,11 @@ fn with_key(entities: [Entity], at: Size, tables: [Table]) -> Table {
   var table = Table { name: tables[at].name, line_starts: List.filled(entity.lines.size, 0) }
   var taken = own_names(entity, table.name)
   for position, line in entity.lines {
+    invariant has_no_strays(entity, table, tables)
+    invariant every column in table.columns {
+      column.line is some(done) and done < position and has_drawn_kind(entity, column, true)
+    }
+
     invariant every done in 0..position {
       if entity.lines[done].kind.is_identifying {
         has_copy(table.columns, table.line_starts[done], done, tables[entity.lines[done].parent])
@@ -226,6 +268,11 @@ fn with_other_columns(entities: [Entity], at: Size, keyed: [Table]) -> Table {
   table.add_own(entities, at, is_key: false)
   for position, line in entity.lines {
     invariant is_sound(entities, at, table) and table.key_size == keyed[at].key_size
+    invariant has_no_strays(entity, table, keyed) and has_drawn_kinds(entity, table)
+    invariant every column in table.columns {
+      if column.line is some(done) { done < position or entity.lines[done].kind.is_identifying }
+    }
+
     invariant every other, each in entity.lines {
       if other < position or each.kind.is_identifying {
         carries(table, other, each, keyed[each.parent])
@@ -256,6 +303,9 @@ fn Table.add_own(edit self, entities: [Entity], at: Size, is_key: Bool) {
   proved require is_sound(entities, at, self)
   claim is_sound(entities, at, self) and begins_with(@columns, old @columns)
   claim @key_size == old @key_size and @line_starts == old @line_starts
+  claim every row in old @columns.size..@columns.size {
+    @columns[row].line is none and has_drawn_kind(entities[at], @columns[row], is_key)
+  }
 
   for position, field in entities[at].fields {
     if (field.kind is :key) != is_key { continue }
@@ -275,6 +325,7 @@ fn Table.carry(edit self, position: Size, line: Line, parent: Table, edit taken:
   claim has_copy(@columns, old @columns.size, position, parent)
   claim every at in old @columns.size..@columns.size {
     is_copy(@columns[at], position, parent.columns[at - old @columns.size])
+      and @columns[at].is_optional == (line.kind is :optional)
   }
 
   claim @line_starts.size == old @line_starts.size and every other, start in @line_starts {
