@@ -22,7 +22,8 @@ pub fn qualified(prefix: Name, name: Name) -> Text {
 
 // Returns `wanted`, shortened to fit, and numbered if that name is in `taken`. Adds it to `taken`.
 pub fn reserve(wanted: Str, edit taken: Set<Text>) -> Name {
-  claim not (old taken).has(result)
+  claim not (old taken).has(result) and taken.has(result)
+  claim every name in old taken { taken.has(name) }
 
   var name: Text = wanted.first_bytes(max_size), number = 1
   while taken.has(name) {

@@ -1,7 +1,7 @@
 // Derives the tables from a drawing, by carrying each key along the lines that leave its box.
 part proofs/schema
 
-import ./drawing { Entity, Line }
+import ./drawing { Entity, Field, Line }
 import ./names { Name }
 import ./ordering { Order }
 import ./problem { Problem }
@@ -41,6 +41,16 @@ pub type Schema {
   // Every table has a key, and every column has the type of the field that it's derived from.
   claim every at, table in @tables { table.key_size > 0 and is_sound(@entities, at, table) }
 
+  // Every field that was typed is a column.
+  claim every at, table in @tables { has_every_field(@entities[at], table) }
+
+  // No two tables share a name, nor two columns of a table, and a name that was typed is kept.
+  claim every at, table in @tables {
+    has_distinct_names(table.columns)
+      and (@entities[at].name else table.name) == table.name
+      and every earlier in 0..at { @tables[earlier].name != table.name }
+  }
+
   // Every line carries its parent's whole key, and an identifying one carries it into the key.
   claim every at, entity in @entities {
     every position, line in entity.lines {
@@ -75,6 +85,20 @@ spec fn is_sound(entities: [Entity], at: Size, table: Table) -> Bool {
     and table.key_size <= table.columns.size
     and table.line_starts.size == entities[at].lines.size
     and every column in table.columns { is_faithful(entities, at, column) }
+}
+
+spec fn has_every_field(entity: Entity, table: Table) -> Bool {
+  every position in 0..entity.fields.size { has_field(table.columns, position) }
+}
+
+spec fn has_field(columns: [Column], position: Size) -> Bool {
+  any column in columns { column.line is none and column.origin.field == position }
+}
+
+spec fn has_distinct_names(columns: [Column]) -> Bool {
+  every row, column in columns {
+    every earlier in 0..row { columns[earlier].name != column.name }
+  }
 }
 
 spec fn has_drawn_kinds(entity: Entity, table: Table) -> Bool {
@@ -173,16 +197,31 @@ fn identifying_parents(entity: Entity) -> List<Size> {
 
 // The names that a person chose are kept, and a linking table's gives way to them.
 fn name_tables(entities: [Entity]) -> List<Name> {
-  claim if succeeds { result.size == entities.size }
+  claim if succeeds { result.size == entities.size and are_named(entities, result) }
 
   var taken = Set<Text>(), chosen = List<Name>()
-  for entity in entities {
+  for at, entity in entities {
+    invariant every done in 0..at {
+      if entities[done].name is some(typed) {
+        taken.has(typed) and every earlier in 0..done { entities[earlier].name != typed }
+      }
+    }
+
     name = entity.name else continue
     if taken.has(name) { fail Problem.duplicate_table(name) }
     taken.add(name)
   }
 
-  for entity in entities {
+  for at, entity in entities {
+    invariant chosen.size == at and are_named(entities, chosen)
+    invariant every each in entities {
+      if each.name is some(typed) { taken.has(typed) }
+    }
+
+    invariant every given in chosen {
+      taken.has(given) and every later in at..entities.size { entities[later].name != given }
+    }
+
     name =
       entity.name else names.reserve(entity.linked().map(end => chosen[end]).join("_"), edit taken)
     if names.is_reserved_for_tables(name) { fail Problem.reserved_name(name) }
@@ -196,9 +235,13 @@ fn name_tables(entities: [Entity]) -> List<Name> {
 fn derive_keys(entities: [Entity], table_names: [Name], order: Order) -> List<Table> {
   proved require table_names.size == entities.size, is_identity_order(entities, order.places)
   claim if succeeds { are_keyed(entities, result) }
+  claim if succeeds {
+    every at, table in result { table.name == table_names[at] }
+  }
 
   var tables = table_names.map(name => Table { name, line_starts: [] })
   for place, next in order.items {
+    invariant every at, table in tables { table.name == table_names[at] }
     invariant every at, table in tables {
       if order.places[at] < place { is_keyed(entities, at, table, tables) }
     }
@@ -230,13 +273,16 @@ fn with_key(entities: [Entity], at: Size, tables: [Table]) -> Table {
     }
   }
 
-  claim if succeeds { is_keyed(entities, at, result, tables) }
+  claim if succeeds {
+    is_keyed(entities, at, result, tables) and result.name == tables[at].name
+  }
 
   entity = entities[at]
   var table = Table { name: tables[at].name, line_starts: List.filled(entity.lines.size, 0) }
   var taken = own_names(entity, table.name)
   for position, line in entity.lines {
     invariant has_no_strays(entity, table, tables)
+    invariant are_taken(entity, table.columns, taken) and has_free_names(entity, table.columns)
     invariant every column in table.columns {
       column.line is some(done) and done < position and has_drawn_kind(entity, column, true)
     }
@@ -263,12 +309,18 @@ fn with_other_columns(entities: [Entity], at: Size, keyed: [Table]) -> Table {
 
   entity = entities[at]
   var table = copy keyed[at], taken = own_names(entity, table.name)
-  for column in table.columns { taken.add(column.name) }
+  for row, column in table.columns {
+    invariant are_taken(entity, table.columns[..row], taken)
+
+    taken.add(column.name)
+  }
 
   table.add_own(entities, at, is_key: false)
   for position, line in entity.lines {
     invariant is_sound(entities, at, table) and table.key_size == keyed[at].key_size
     invariant has_no_strays(entity, table, keyed) and has_drawn_kinds(entity, table)
+    invariant has_every_field(entity, table)
+    invariant are_taken(entity, table.columns, taken) and has_distinct_names(table.columns)
     invariant every column in table.columns {
       if column.line is some(done) { done < position or entity.lines[done].kind.is_identifying }
     }
@@ -288,8 +340,15 @@ fn with_other_columns(entities: [Entity], at: Size, keyed: [Table]) -> Table {
 
 // The names that a person chose are kept, and a carried column's gives way to them.
 fn own_names(entity: Entity, table_name: Name) -> Set<Text> {
+  claim if succeeds {
+    has_distinct_fields(entity.fields) and every field in entity.fields { result.has(field.name) }
+  }
+
   var taken = Set<Text>()
-  for field in entity.fields {
+  for position, field in entity.fields {
+    invariant has_distinct_fields(entity.fields[..position])
+    invariant every done in 0..position { taken.has(entity.fields[done].name) }
+
     if names.is_reserved_for_fields(field.name) { fail Problem.reserved_name(field.name) }
     if taken.has(field.name) { fail Problem.duplicate_field(table_name, field.name) }
     taken.add(field.name)
@@ -300,7 +359,17 @@ fn own_names(entity: Entity, table_name: Name) -> Set<Text> {
 
 // Adds the entity's own fields that are in its key, or else those that aren't.
 fn Table.add_own(edit self, entities: [Entity], at: Size, is_key: Bool) {
-  proved require is_sound(entities, at, self)
+  proved require is_sound(entities, at, self) and has_distinct_fields(entities[at].fields)
+  proved require has_free_names(entities[at], @columns)
+  proved require every column in @columns {
+    if column.line is none { has_drawn_kind(entities[at], column, not is_key) }
+  }
+
+  claim has_free_names(entities[at], @columns) and @name == old @name
+  claim every position, field in entities[at].fields {
+    if (field.kind is :key) == is_key { has_field(@columns, position) }
+  }
+
   claim is_sound(entities, at, self) and begins_with(@columns, old @columns)
   claim @key_size == old @key_size and @line_starts == old @line_starts
   claim every row in old @columns.size..@columns.size {
@@ -308,6 +377,17 @@ fn Table.add_own(edit self, entities: [Entity], at: Size, is_key: Bool) {
   }
 
   for position, field in entities[at].fields {
+    invariant has_free_names(entities[at], @columns)
+    invariant every column in @columns {
+      if column.line is none {
+        column.origin.field < position or has_drawn_kind(entities[at], column, not is_key)
+      }
+    }
+
+    invariant every done in 0..position {
+      if (entities[at].fields[done].kind is :key) == is_key { has_field(@columns, done) }
+    }
+
     if (field.kind is :key) != is_key { continue }
     @columns.push(Column {
       name: field.name,
@@ -328,12 +408,17 @@ fn Table.carry(edit self, position: Size, line: Line, parent: Table, edit taken:
       and @columns[at].is_optional == (line.kind is :optional)
   }
 
+  claim @name == old @name and every name in old taken { taken.has(name) }
+  claim has_new_names(@columns, old @columns.size, old taken, taken)
   claim @line_starts.size == old @line_starts.size and every other, start in @line_starts {
     start == if other == position { old @columns.size } else { (old @line_starts)[other] }
   }
 
   @line_starts[position] = @columns.size
   for column in parent.key() {
+    invariant every name in old taken { taken.has(name) }
+    invariant has_new_names(@columns, old @columns.size, old taken, taken)
+
     name = names.reserve(carried_name(column, line, parent.name, @name), edit taken)
     @columns.push(Column { ..column, name, line: position, is_optional: line.kind is :optional })
   }

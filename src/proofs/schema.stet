@@ -7,6 +7,10 @@ spec fn is_keyed(entities: [Entity], at: Size, table: Table, tables: [Table]) ->
     and table.key_size == table.columns.size
     and is_sound(entities, at, table)
     and has_no_strays(entities[at], table, tables)
+    and has_free_names(entities[at], table.columns)
+    and every position, field in entities[at].fields {
+      if field.kind is :key { has_field(table.columns, position) }
+    }
     and has_drawn_kinds(entities[at], table)
     and every position, line in entities[at].lines {
       if line.kind.is_identifying {
@@ -24,7 +28,10 @@ spec fn is_finished(entities: [Entity], at: Size, table: Table, keyed: [Table]) 
   is_sound(entities, at, table)
     and has_no_strays(entities[at], table, keyed)
     and has_drawn_kinds(entities[at], table)
+    and has_every_field(entities[at], table)
+    and has_distinct_names(table.columns)
     and at < keyed.size
+    and table.name == keyed[at].name
     and table.key_size == keyed[at].key_size
     and begins_with(table.columns, keyed[at].columns)
     and every position, line in entities[at].lines {
@@ -34,4 +41,38 @@ spec fn is_finished(entities: [Entity], at: Size, table: Table, keyed: [Table]) 
 
 spec fn begins_with(columns: [Column], first: [Column]) -> Bool {
   first.size <= columns.size and every at, column in first { columns[at] == column }
+}
+
+// Says that the first entities have these names, which are different, and are any that were typed.
+spec fn are_named(entities: [Entity], chosen: [Name]) -> Bool {
+  chosen.size <= entities.size and every at, name in chosen {
+    (entities[at].name else name) == name and every earlier in 0..at { chosen[earlier] != name }
+  }
+}
+
+spec fn has_distinct_fields(fields: [Field]) -> Bool {
+  every at, field in fields {
+    every earlier in 0..at { fields[earlier].name != field.name }
+  }
+}
+
+// Says that the columns' names are different, and leave the typed fields' names free for them.
+spec fn has_free_names(entity: Entity, columns: [Column]) -> Bool {
+  has_distinct_names(columns) and every column in columns {
+    column.line is none or every field in entity.fields { field.name != column.name }
+  }
+}
+
+spec fn are_taken(entity: Entity, columns: [Column], taken: Set<Text>) -> Bool {
+  every field in entity.fields { taken.has(field.name) }
+    and every column in columns { taken.has(column.name) }
+}
+
+// Says that the columns from `first` on have different names, which have been taken since `before`.
+spec fn has_new_names(columns: [Column], first: Size, before: Set<Text>, after: Set<Text>) -> Bool {
+  every row in first..columns.size {
+    not before.has(columns[row].name)
+      and after.has(columns[row].name)
+      and every earlier in first..row { columns[earlier].name != columns[row].name }
+  }
 }
