@@ -46,8 +46,8 @@ test "a circular reference comes after both tables" {
 }
 
 // A strict database, which knows only what the script's text has told it.
-data Created { types: Map<Text, Text> = Map(), key: List<Text> = [] }
-data Reference { child: Text, parent: Text, is_late: Bool }
+data Created { types: Map<Text, Text> = Map(), nullable: Set<Text> = Set(), key: List<Text> = [] }
+data Reference { child: Text, columns: List<Text>, parent: Text, is_late: Bool }
 data Database { tables: Map<Text, Created> = Map(), references: List<Reference> = [] }
 
 fn names_in(text: Str) -> List<Text> {
@@ -72,16 +72,19 @@ fn run(text: Str) -> Database {
     } else if clause.starts_with("\"") {
       expect not table.types.has(quotes[0])
       table.types[quotes[0]] = clause[quotes[0].size + 3..].trim_suffix(" NOT NULL")
+      if not clause.ends_with(" NOT NULL") { table.nullable.add(quotes[0]) }
     } else if clause.starts_with("PRIMARY KEY") {
       expect not quotes.is_empty() and quotes.all(name => table.types.has(name))
+      expect table.key.is_empty() and not quotes.any(name => table.nullable.has(name))
       table.key = quotes
     } else if clause.cut_text("REFERENCES") is (own, some(target)) {
       (parent_name, key) = (names_in(target)[0], names_in(target)[1..].map(name => name))
       parent = database.tables.get(parent_name) else panic("{parent_name} doesn't exist yet")
       expect key == parent.key
-      expect names_in(own).map(name => table.types[name]) == key.map(name => parent.types[name])
+      columns = names_in(own)
+      expect columns.map(name => table.types[name]) == key.map(name => parent.types[name])
       is_late = clause.starts_with("ADD")
-      database.references.push(Reference { child: current, parent: parent_name, is_late })
+      database.references.push(Reference { child: current, columns, parent: parent_name, is_late })
     } else if clause == ");" {
       database.tables[current] = table
     } else {
@@ -113,4 +116,44 @@ test "any script runs, has every reference, and puts off only circular ones" (
   }
 
   expect declared.sorted() == drawn_lines.sorted()
+}
+
+// Compares the database with the drawing itself. Only the names that are derived come from
+// `schema`.
+fn expect_as_drawn(picture: Drawing) {
+  tables = schema.derive(picture.entities).tables
+  database = run(script_for(picture))
+  for at, entity in picture.entities {
+    created = database.tables[tables[at].name]
+    var names = List<Text>(), nullable = Set<Text>(), key = Set<Text>()
+    for field in entity.fields {
+      expect created.types[field.name] == "{field.sql_type}"
+      names.push(field.name)
+      if field.kind is :optional { nullable.add(field.name) }
+      if field.kind is :key { key.add(field.name) }
+    }
+
+    for position, line in entity.lines {
+      carried: List<Text> =
+        tables[at].columns.filter(column => column.line == position).map(column => column.name)
+      declared = database.references.filter(
+        reference => reference.child == tables[at].name and reference.columns == carried
+      )
+      expect declared.map(reference => reference.parent) == [tables[line.parent].name]
+      names.extend(carried)
+      if line.kind is :optional { nullable.extend(carried) }
+      if line.kind is :identifying | :linking { key.extend(carried) }
+    }
+
+    expect created.types.keys().sorted() == names.sorted()
+    expect created.nullable == nullable and Set.of(created.key) == key
+  }
+}
+
+test "a table has just the columns that were drawn, and only the optional ones may be null" {
+  expect_as_drawn(samples.tangled_shop())
+}
+
+test "any script creates the tables that were drawn" (strokes: List<Stroke>) {
+  expect_as_drawn(samples.generated(strokes))
 }

@@ -36,10 +36,14 @@ def types(table, columns):
     return [found[name] for name in re.findall(r'"(\w+)"', columns)]
 
 
+def nullable(table):
+    return {row[1] for row in database.execute(f"PRAGMA table_info({table})") if not row[3]}
+
+
 # SQLite accepts a reference to a missing table, and can't add one later, so those are checked here.
 with open("large/schema.sql") as file:
     statements = re.sub(r"--.*", "", file.read()).split(";")[:-1]
-created, reference_count = set(), 0
+created, reference_count, optional_parents = set(), 0, {}
 for statement in statements:
     verb, table = re.match(r'\s*(CREATE|ALTER) TABLE ("\w+")', statement).groups()
     if verb == "CREATE":
@@ -48,10 +52,17 @@ for statement in statements:
         assert parent in created, statement
         assert types(table, own) == types(parent, key), statement
         reference_count += 1
+        columns = set(re.findall(r'"(\w+)"', own))
+        if columns & nullable(table):
+            assert columns == nullable(table), statement
+            optional_parents.setdefault(table, []).append(parent)
     created.add(table)
 
 line_count = sum(len(entity["lines"]) for entity in entities)
 assert len(created) == COUNT and reference_count == line_count
+assert optional_parents == {
+    f'"{entity["name"]}"': [f'"t{entity["lines"][1]["parent"]}"'] for entity in entities
+}
 assert database.execute("PRAGMA foreign_key_check").fetchall() == []
 
 picture = ElementTree.parse("large/diagram.svg")
