@@ -11,33 +11,48 @@ pub data Step { entity: Size, lines: List<Size> }
 // that its table had to be created without.
 pub data Plan { creations: List<Step>, additions: List<Step> }
 
-pub fn plan(source: Schema) -> Plan {
-  // Every table is created, and only once.
-  claim every at in 0..source.entities.size {
-    any step in result.creations { step.entity == at }
+pub spec fn is_workable(steps: Plan, entities: [Entity]) -> Bool {
+  creates_each_once(steps.creations, entities)
+    and refers_only_back(steps.creations, entities)
+    and declares_each_once(steps, entities)
+}
+
+// Every table is created, and only once.
+spec fn creates_each_once(creations: [Step], entities: [Entity]) -> Bool {
+  has_all = every at in 0..entities.size {
+    any step in creations { step.entity == at }
   }
 
-  claim every place, step in result.creations {
-    step.entity < source.entities.size
-      and every earlier in 0..place { result.creations[earlier].entity != step.entity }
+  has_all and every place, step in creations {
+    step.entity < entities.size
+      and every earlier in 0..place { creations[earlier].entity != step.entity }
   }
+}
 
-  // No table is created with a reference to one that doesn't exist yet.
-  claim every place, step in result.creations {
-    every position in step.lines {
-      any earlier in 0..place {
-        result.creations[earlier].entity == source.entities[step.entity].lines[position].parent
+// No table is created with a reference to one that doesn't exist yet.
+spec fn refers_only_back(creations: [Step], entities: [Entity]) -> Bool {
+  every place, step in creations {
+    step.entity < entities.size and every position in step.lines {
+      position < entities[step.entity].lines.size and any earlier in 0..place {
+        creations[earlier].entity == entities[step.entity].lines[position].parent
       }
     }
   }
+}
 
-  // Each reference is declared either with its table or afterward, and not both.
-  claim result.additions.size == result.creations.size and every place, step in result.creations {
-    result.additions[place].entity == step.entity
-      and every position in 0..source.entities[step.entity].lines.size {
-        step.lines.has(position) != result.additions[place].lines.has(position)
+// Each reference is declared either with its table or afterward, and not both.
+spec fn declares_each_once(steps: Plan, entities: [Entity]) -> Bool {
+  steps.additions.size == steps.creations.size and every place, step in steps.creations {
+    step.entity < entities.size
+      and steps.additions[place].entity == step.entity
+      and every position in 0..entities[step.entity].lines.size {
+        step.lines.count_of(position) + steps.additions[place].lines.count_of(position) == 1
       }
   }
+}
+
+pub fn plan(source: Schema) -> Plan {
+  claim is_workable(result, source.entities)
 
   entities = source.entities
   :sorted(order) = ordering.parents_first(without_loops(entities))
@@ -54,11 +69,18 @@ fn step_for(entities: [Entity], at: Size, order: Order, is_ready: Bool) -> Step 
   claim result.entity == at
   claim every position in result.lines { position < entities[at].lines.size }
   claim every position, line in entities[at].lines {
-    result.lines.has(position) == ((order.places[line.parent] < order.places[at]) == is_ready)
+    result.lines.count_of(position)
+      == if (order.places[line.parent] < order.places[at]) == is_ready { 1 } else { 0 }
   }
 
   var lines = List<Size>()
   for position, line in entities[at].lines {
+    invariant every picked in lines { picked < position }
+    invariant every done, each in entities[at].lines[..position] {
+      lines.count_of(done)
+        == if (order.places[each.parent] < order.places[at]) == is_ready { 1 } else { 0 }
+    }
+
     if (order.places[line.parent] < order.places[at]) == is_ready { lines.push(position) }
   }
 

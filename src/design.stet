@@ -15,6 +15,13 @@ pub type Design {
   pub readonly boxes: List<Rect>,
   pub readonly connectors: List<List<Connector>>,
 }
+  // What's saved has the tables and lines of what's exported, and the boxes where they're shown.
+  claim drawing.have_same_content(@drawing.entities, @schema.entities)
+  claim @boxes.size == @drawing.entities.size and every at, box in @boxes {
+    box.x == @drawing.entities[at].x and box.y == @drawing.entities[at].y
+  }
+
+  claim creation.is_workable(@plan, @schema.entities)
   claim connectors.are_attached(@connectors, @schema, @boxes)
 
   // Each box has a row for every column, and no box hides any of another.
@@ -32,7 +39,14 @@ pub fn Design.of(take drawn: Drawing) -> Design {
     layout.box_for(derived.tables[at], Point { x: drawn.entities[at].x, y: drawn.entities[at].y })
   }))
 
-  for at, box in boxes { place(edit drawn, at, box.at(0, 0)) }
+  for at, box in boxes {
+    invariant drawing.have_same_content(drawn.entities, derived.entities)
+    invariant every done in 0..at {
+      boxes[done].x == drawn.entities[done].x and boxes[done].y == drawn.entities[done].y
+    }
+
+    place(edit drawn, at, box.at(0, 0))
+  }
 
   routed = connectors.route(derived, boxes)
   Design {

@@ -43,6 +43,13 @@ pub fn Entity.linked(self) -> List<Size> {
 
 pub fn Entity.is_linking(self) -> Bool { @lines.any(line => line.kind is :linking) }
 
+// Says that two lists of entities differ only in where the boxes are.
+pub spec fn have_same_content(first: [Entity], second: [Entity]) -> Bool {
+  first.size == second.size and every at, entity in first {
+    Entity { ..entity, x: 0, y: 0 } == Entity { ..second[at], x: 0, y: 0 }
+  }
+}
+
 // Returns whether every line begins at an entity. Only a file that was edited can break this.
 pub fn are_connected(entities: [Entity]) -> Bool {
   entities.all(entity => entity.lines.all(line => line.parent < entities.size))
