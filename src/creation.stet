@@ -1,4 +1,6 @@
 // Works out an order in which the tables can be created.
+part proofs/creation
+
 import graph
 import ./drawing { Entity, Line, LineKind }
 import ./ordering { Order }
@@ -15,6 +17,7 @@ pub spec fn is_workable(steps: Plan, entities: [Entity]) -> Bool {
   creates_each_once(steps.creations, entities)
     and refers_only_back(steps.creations, entities)
     and declares_each_once(steps, entities)
+    and puts_off_only_loops(steps.additions, entities)
 }
 
 // Every table is created, and only once.
@@ -51,9 +54,22 @@ spec fn declares_each_once(steps: Plan, entities: [Entity]) -> Bool {
   }
 }
 
+// A line is put off only if it's on a loop, a required one only if that loop has no optional line,
+// and an identifying one never.
+spec fn puts_off_only_loops(additions: [Step], entities: [Entity]) -> Bool {
+  every step in additions {
+    step.entity < entities.size and every position in step.lines {
+      entities[step.entity].lines.get(position) is some(line)
+        and line.kind is :required | :optional
+        and drawing.closes_loop(entities, step.entity, line)
+    }
+  }
+}
+
 pub fn plan(source: Schema) -> Plan {
   claim is_workable(result, source.entities)
 
+  proof schema.has_no_identity_loop(source)
   entities = source.entities
   :sorted(order) = ordering.parents_first(without_loops(entities))
     else panic("the lines that would close a loop were left out")
@@ -93,7 +109,9 @@ const strongest_first: [LineKind; 4] = [:linking, :identifying, :required, :opti
 
 // Returns each entity's parents, leaving out each line that closes a loop with the stronger ones.
 fn without_loops(entities: [Entity]) -> List<List<Size>> {
-  claim result.size == entities.size
+  claim result.size == entities.size and every child, entity in entities {
+    every line in entity.lines { is_settled(entities, result, child, line) }
+  }
 
   // Only a line within a component can be on a loop, so the others need no search.
   component = graph.Graph
@@ -103,16 +121,51 @@ fn without_loops(entities: [Entity]) -> List<List<Size>> {
     .strongly_connected_components().labels
 
   var kept = List.filled(entities.size, List<Size>())
-  for kind in strongest_first {
+  for turn, kind in strongest_first {
+    invariant if turn < 4 { are_lines(entities, kept, strongest_first[turn]) }
+    invariant are_settled(entities, kept, strongest_first[..turn])
+
     for child, entity in entities {
-      for line in entity.lines {
+      invariant are_lines(entities, kept, kind)
+        and are_settled(entities, kept, strongest_first[..turn])
+      invariant every done in 0..child {
+        every line in entities[done].lines {
+          if line.kind == kind { is_settled(entities, kept, done, line) }
+        }
+      }
+
+      for position, line in entity.lines {
+        invariant are_lines(entities, kept, kind)
+          and are_settled(entities, kept, strongest_first[..turn])
+        invariant every done in 0..child {
+          every each in entities[done].lines {
+            if each.kind == kind { is_settled(entities, kept, done, each) }
+          }
+        }
+
+        invariant every each in entity.lines[..position] {
+          if each.kind == kind { is_settled(entities, kept, child, each) }
+        }
+
         if line.kind != kind { continue }
-        closes_loop = component[child] == component[line.parent]
-          and graph.reachable([line.parent], at => kept[at]).has(child)
-        if not closes_loop { kept[child].push(line.parent) }
+        if component[child] == component[line.parent] {
+          ancestors = ancestors_of(line.parent, kept)
+          proof found_are_ancestors(entities, kept, kind, line.parent, ancestors.keys())
+          if ancestors.has(child) { continue }
+        }
+
+        kept[child].push(line.parent)
       }
     }
   }
 
   kept
+}
+
+// Returns `start`, its parents, theirs, and so on. Every parent is in range, but the proof of
+// `graph.reachable` needs an answer for any number.
+fn ancestors_of(start: Size, parents: [List<Size>]) -> Set<Size> {
+  claim is_search_from(start, parents, result.keys())
+
+  graph.reachable([start], at => parents.get(at) else [])
 }

@@ -50,6 +50,45 @@ pub spec fn have_same_content(first: [Entity], second: [Entity]) -> Bool {
   }
 }
 
+// Says that lines lead down from `ancestor` to `child`, in no steps or more, and that none of them
+// is weaker than `weakest`.
+pub spec fn descends(entities: [Entity], child: Size, ancestor: Size, weakest: LineKind) -> Bool {
+  any steps: Size { descends_within(entities, child, ancestor, weakest, steps) }
+}
+
+pub spec fn descends_within(
+  entities: [Entity],
+  child: Size,
+  ancestor: Size,
+  weakest: LineKind,
+  steps: Size,
+) -> Bool {
+  child == ancestor
+    or (steps > 0 and any next, entity in entities {
+      has_line_from(entity, ancestor, weakest)
+        and descends_within(entities, child, next, weakest, steps - 1)
+    })
+}
+
+pub spec fn has_line_from(entity: Entity, parent: Size, weakest: LineKind) -> Bool {
+  any line in entity.lines {
+    line.parent == parent and strength(line.kind) >= strength(weakest)
+  }
+}
+
+pub spec fn strength(kind: LineKind) -> Int {
+  match kind {
+    :optional => 0
+    :required => 1
+    :identifying | :linking => 2
+  }
+}
+
+// Says that one of a child's lines is on a loop that has no weaker line.
+pub spec fn closes_loop(entities: [Entity], child: Size, line: Line) -> Bool {
+  descends(entities, line.parent, child, line.kind)
+}
+
 // Returns whether every line begins at an entity. Only a file that was edited can break this.
 pub fn are_connected(entities: [Entity]) -> Bool {
   entities.all(entity => entity.lines.all(line => line.parent < entities.size))

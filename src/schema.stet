@@ -1,7 +1,7 @@
 // Derives the tables from a drawing, by carrying each key along the lines that leave its box.
 part proofs/schema
 
-import ./drawing { Entity, Field, Line }
+import ./drawing { Entity, Field, Line, LineKind }
 import ./names { Name }
 import ./ordering { Order }
 import ./problem { Problem }
@@ -157,6 +157,31 @@ spec fn has_copy(columns: [Column], start: Size, position: Size, parent: Table) 
 
 spec fn is_copy(column: Column, position: Size, source: Column) -> Bool {
   column.origin == source.origin and column.sql_type == source.sql_type and column.line == position
+}
+
+// No table inherits its own identity, through however many others.
+pub proof fn has_no_identity_loop(source: Schema) {
+  claim every child, entity in source.entities {
+    every line in entity.lines {
+      if line.kind is :identifying | :linking {
+        not drawing.closes_loop(source.entities, child, line)
+      }
+    }
+  }
+
+  prove every child, entity in source.entities {
+    every line in entity.lines {
+      every steps: Size {
+        if line.kind is :identifying | :linking {
+          not drawing.descends_within(source.entities, line.parent, child, line.kind, steps)
+        }
+      }
+    }
+  } by {
+    identity_flows_forward(
+      source.entities, source.identity_order.places, line.parent, child, line.kind, steps,
+    )
+  }
 }
 
 pub fn Table.key(self) -> [Column] { @columns[..@key_size] }

@@ -76,3 +76,28 @@ spec fn has_new_names(columns: [Column], first: Size, before: Set<Text>, after: 
       and every earlier in first..row { columns[earlier].name != columns[row].name }
   }
 }
+
+proof fn identity_flows_forward(
+  entities: [Entity],
+  places: [Size],
+  child: Size,
+  ancestor: Size,
+  kind: LineKind,
+  steps: Size,
+) {
+  require is_identity_order(entities, places), kind.is_identifying
+  require child < places.size, ancestor < places.size
+  claim if drawing.descends_within(entities, child, ancestor, kind, steps) {
+    places[ancestor] <= places[child]
+  }
+
+  if steps > 0 {
+    prove every next in 0..entities.size {
+      if drawing.descends_within(entities, child, next, kind, steps - 1) {
+        places[next] <= places[child]
+      }
+    } by {
+      identity_flows_forward(entities, places, child, next, kind, steps - 1)
+    }
+  }
+}
