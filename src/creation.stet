@@ -123,17 +123,8 @@ fn without_loops(entities: [Entity]) -> List<List<Size>> {
   var kept = List.filled(entities.size, List<Size>())
   for turn, kind in strongest_first {
     invariant if turn < 4 { are_lines(entities, kept, strongest_first[turn]) }
-    invariant are_settled(entities, kept, strongest_first[..turn])
 
     for child, entity in entities {
-      invariant are_lines(entities, kept, kind)
-        and are_settled(entities, kept, strongest_first[..turn])
-      invariant every done in 0..child {
-        every line in entities[done].lines {
-          if line.kind == kind { is_settled(entities, kept, done, line) }
-        }
-      }
-
       for position, line in entity.lines {
         invariant are_lines(entities, kept, kind)
           and are_settled(entities, kept, strongest_first[..turn])

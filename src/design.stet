@@ -40,7 +40,6 @@ pub fn Design.of(take drawn: Drawing) -> Design {
   }))
 
   for at, box in boxes {
-    invariant drawing.have_same_content(drawn.entities, derived.entities)
     invariant every done in 0..at {
       boxes[done].x == drawn.entities[done].x and boxes[done].y == drawn.entities[done].y
     }

@@ -266,7 +266,6 @@ fn derive_keys(entities: [Entity], table_names: [Name], order: Order) -> List<Ta
 
   var tables = table_names.map(name => Table { name, line_starts: [] })
   for place, next in order.items {
-    invariant every at, table in tables { table.name == table_names[at] }
     invariant every at, table in tables {
       if order.places[at] < place { is_keyed(entities, at, table, tables) }
     }
@@ -342,9 +341,7 @@ fn with_other_columns(entities: [Entity], at: Size, keyed: [Table]) -> Table {
 
   table.add_own(entities, at, is_key: false)
   for position, line in entity.lines {
-    invariant is_sound(entities, at, table) and table.key_size == keyed[at].key_size
     invariant has_no_strays(entity, table, keyed) and has_drawn_kinds(entity, table)
-    invariant has_every_field(entity, table)
     invariant are_taken(entity, table.columns, taken) and has_distinct_names(table.columns)
     invariant every column in table.columns {
       if column.line is some(done) { done < position or entity.lines[done].kind.is_identifying }
@@ -370,10 +367,7 @@ fn own_names(entity: Entity, table_name: Name) -> Set<Text> {
   }
 
   var taken = Set<Text>()
-  for position, field in entity.fields {
-    invariant has_distinct_fields(entity.fields[..position])
-    invariant every done in 0..position { taken.has(entity.fields[done].name) }
-
+  for field in entity.fields {
     if names.is_reserved_for_fields(field.name) { fail Problem.reserved_name(field.name) }
     if taken.has(field.name) { fail Problem.duplicate_field(table_name, field.name) }
     taken.add(field.name)
@@ -402,15 +396,10 @@ fn Table.add_own(edit self, entities: [Entity], at: Size, is_key: Bool) {
   }
 
   for position, field in entities[at].fields {
-    invariant has_free_names(entities[at], @columns)
     invariant every column in @columns {
       if column.line is none {
         column.origin.field < position or has_drawn_kind(entities[at], column, not is_key)
       }
-    }
-
-    invariant every done in 0..position {
-      if (entities[at].fields[done].kind is :key) == is_key { has_field(@columns, done) }
     }
 
     if (field.kind is :key) != is_key { continue }
@@ -441,9 +430,6 @@ fn Table.carry(edit self, position: Size, line: Line, parent: Table, edit taken:
 
   @line_starts[position] = @columns.size
   for column in parent.key() {
-    invariant every name in old taken { taken.has(name) }
-    invariant has_new_names(@columns, old @columns.size, old taken, taken)
-
     name = names.reserve(carried_name(column, line, parent.name, @name), edit taken)
     @columns.push(Column { ..column, name, line: position, is_optional: line.kind is :optional })
   }

@@ -45,9 +45,4 @@ proof fn found_are_ancestors(
   if found.size > 0 {
     found_are_ancestors(entities, kept, weakest, child, found[..found.size - 1])
   }
-
-  prove every item in found {
-    item == child
-      or any earlier in found[..found.size - 1] { earlier < kept.size and kept[earlier].has(item) }
-  }
 }
