@@ -159,15 +159,17 @@ spec fn is_copy(column: Column, position: Size, source: Column) -> Bool {
   column.origin == source.origin and column.sql_type == source.sql_type and column.line == position
 }
 
-// No table inherits its own identity, through however many others.
-pub proof fn has_no_identity_loop(source: Schema) {
-  claim every child, entity in source.entities {
-    every line in entity.lines {
-      if line.kind is :identifying | :linking {
-        not drawing.closes_loop(source.entities, child, line)
-      }
+pub spec fn has_identity_loop(entities: [Entity]) -> Bool {
+  any child, entity in entities {
+    any line in entity.lines {
+      line.kind is :identifying | :linking and drawing.closes_loop(entities, child, line)
     }
   }
+}
+
+// No table inherits its own identity, through however many others.
+pub proof fn has_no_identity_loop(source: Schema) {
+  claim not has_identity_loop(source.entities)
 
   prove every child, entity in source.entities {
     every line in entity.lines {
@@ -196,6 +198,9 @@ pub fn Schema.carried(self, child: Size, position: Size) -> [Column] {
 pub fn derive(entities: [Entity]) -> Schema {
   claim if succeeds { result.entities == entities }
 
+  // No other loop is refused as one of identity.
+  claim if fails :identity_loop(_) { has_identity_loop(entities) }
+
   if not drawing.are_connected(entities) { fail Problem.dangling_line }
   if not drawing.are_well_linked(entities) { fail Problem.malformed_link }
 
@@ -204,7 +209,10 @@ pub fn derive(entities: [Entity]) -> Schema {
     entities.map(entity => identifying_parents(entity))
   ) {
     :sorted(order) => order
-    :looped(path) => fail Problem.identity_loop(path.reversed().map(at => table_names[at]))
+    :looped(path) => {
+      proof path_is_identity_loop(entities, path)
+      fail Problem.identity_loop(path.reversed().map(at => table_names[at]))
+    }
   }
 
   // An ordinary line may come from any table, so all the keys are needed before the other columns.
@@ -216,6 +224,8 @@ fn identifying_parents(entity: Entity) -> List<Size> {
   claim every line in entity.lines {
     if line.kind.is_identifying { result.has(line.parent) }
   }
+
+  claim every parent in result { drawing.has_line_from(entity, parent, :identifying) }
 
   entity.lines.filter(line => line.kind.is_identifying).map(line => line.parent)
 }
@@ -259,6 +269,7 @@ fn name_tables(entities: [Entity]) -> List<Name> {
 // Returns tables that have only their keys' columns.
 fn derive_keys(entities: [Entity], table_names: [Name], order: Order) -> List<Table> {
   proved require table_names.size == entities.size, is_identity_order(entities, order.places)
+  claim never fails :identity_loop(_)
   claim if succeeds { are_keyed(entities, result) }
   claim if succeeds {
     every at, table in result { table.name == table_names[at] }
@@ -278,6 +289,7 @@ fn derive_keys(entities: [Entity], table_names: [Name], order: Order) -> List<Ta
 
 fn finish_tables(entities: [Entity], keyed: [Table]) -> List<Table> {
   proved require has_parents(entities), are_keyed(entities, keyed)
+  claim never fails :identity_loop(_)
   claim if succeeds {
     result.size == keyed.size
       and every at, table in result { is_finished(entities, at, table, keyed) }

@@ -101,3 +101,26 @@ proof fn identity_flows_forward(
     }
   }
 }
+
+// Says that each entity of the path is identified by the next.
+spec fn is_identity_path(entities: [Entity], path: [Size]) -> Bool {
+  0 < path.size <= 1 << 48 and every at in 1..path.size {
+    path[at - 1] < entities.size
+      and drawing.has_line_from(entities[path[at - 1]], path[at], :identifying)
+  }
+}
+
+proof fn path_is_identity_loop(entities: [Entity], path: [Size]) {
+  require is_identity_path(entities, path), path.size >= 2, path[0] == path[path.size - 1]
+  claim has_identity_loop(entities)
+
+  path_descends(entities, path[1..], :identifying)
+  path_descends(entities, path[1..], :linking)
+}
+
+proof fn path_descends(entities: [Entity], path: [Size], kind: LineKind) {
+  require is_identity_path(entities, path)
+  claim drawing.descends_within(entities, path[0], path[path.size - 1], kind, path.size)
+
+  if path.size > 1 { path_descends(entities, path[..path.size - 1], kind) }
+}
