@@ -12,6 +12,14 @@ pub type History {
   future: List<Version> = [],
   is_moving: Bool = false,
 }
+  // Saving goes by the revision, so a new design that kept the old number would never be saved.
+  claim every method {
+    identical(@now.design, old @now.design) or @revision > old @revision
+  }
+  claim every method { @revision >= old @revision }
+
+  // A move that isn't recorded can still be undone, with the one that began its run.
+  claim if @is_moving { @past.size > 0 }
 
 pub fn History.new(take first: Design) -> History {
   cursor: Cursor? = if first.boxes.is_empty() { none } else { Cursor { entity: 0 } }
@@ -20,6 +28,8 @@ pub fn History.new(take first: Design) -> History {
 
 pub fn History.select(edit self, cursor: Cursor) {
   require cursor.entity < @now.design.boxes.size
+  claim @now.cursor == cursor and identical(@now.design, old @now.design) and not @is_moving
+  claim identical(@past, old @past) and identical(@future, old @future)
 
   @now.cursor = cursor
   @is_moving = false
@@ -27,10 +37,22 @@ pub fn History.select(edit self, cursor: Cursor) {
 
 // A run of moves is undone as one, and a change that leaves the drawing as it was isn't recorded.
 pub fn History.apply(edit self, change: Change) {
+  claim fails == (changes.applied(old @now, change) fails _)
   claim if fails { identical(self, old self) }
-  claim identical(self, old self)
-    or identical(@past, old @past + [old @now])
-    or (old @is_moving and change is :on_selected(:move_box(_)) and identical(@past, old @past))
+  claim if changes.applied(old @now, change) returns next {
+    if next.design.drawing == old @now.design.drawing {
+      identical(self, old self)
+    } else {
+      identical(@now, next)
+        and @future.is_empty()
+        and @is_moving == (change is :on_selected(:move_box(_)))
+        and if @is_moving and old @is_moving {
+          identical(@past, old @past)
+        } else {
+          identical(@past, old @past + [old @now])
+        }
+    }
+  }
 
   next = changes.applied(@now, change)
   if next.design.drawing == @now.design.drawing { return }
@@ -46,10 +68,15 @@ pub fn History.apply(edit self, change: Change) {
 pub fn History.undo(edit self) -> Bool {
   claim result == (old @past.size > 0)
   claim if result {
-    identical(@past + [@now], old @past) and identical(@future, old @future + [old @now])
+    identical(@past + [@now], old @past)
+      and identical(@future, old @future + [old @now])
+      and not @is_moving
+  } else {
+    identical(self, old self)
   }
 
   previous = @past.pop() else return false
+  @is_moving = false
   @future.push(@now)
   @replace_now(previous)
   true
@@ -59,10 +86,15 @@ pub fn History.undo(edit self) -> Bool {
 pub fn History.redo(edit self) -> Bool {
   claim result == (old @future.size > 0)
   claim if result {
-    identical(@future + [@now], old @future) and identical(@past, old @past + [old @now])
+    identical(@future + [@now], old @future)
+      and identical(@past, old @past + [old @now])
+      and not @is_moving
+  } else {
+    identical(self, old self)
   }
 
   next = @future.pop() else return false
+  @is_moving = false
   @past.push(@now)
   @replace_now(next)
   true
@@ -71,5 +103,4 @@ pub fn History.redo(edit self) -> Bool {
 fn History.replace_now(edit self, take next: Version) {
   @now = next
   @revision += 1
-  @is_moving = false
 }
