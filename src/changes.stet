@@ -1,8 +1,9 @@
 // The changes that a person can make to what's selected.
 import ./design { Design }
-import ./drawing { Drawing, Entity, Field, LineKind }
+import ./drawing { Drawing, Entity, Field, Line, LineKind }
 import ./layout { Direction, Point, Rect }
 import ./names { Name }
+import ./schema { Column }
 import ./selection { Cursor, Part }
 import ./sql_type { SqlType }
 
@@ -35,7 +36,72 @@ pub data Version { design: Frozen<Design>, cursor: Cursor? }
 // Room for a new table and the lines that reach it, around its middle.
 const new_box = Rect { x: -16, y: -3, width: 32, height: 6 }
 
+spec fn selected_column(source: Design, cursor: Cursor) -> Column? {
+  (try source.schema.tables.get(cursor.entity)).columns.get(try cursor.row)
+}
+
+// Says that `after` is `before` with one entity replaced, apart from where the boxes are.
+spec fn differs_only_at(before: [Entity], after: [Entity], at: Size, entity: Entity) -> Bool {
+  at < before.size and drawing.have_same_content(after, before.with_item_at(at, entity))
+}
+
+// A new type goes to the field that the selected row comes from, and nothing else changes.
+spec fn is_retyped(source: Design, cursor: Cursor, sql_type: SqlType, after: [Entity]) -> Bool {
+  origin = selected_column(source, cursor)?.origin else return false
+  entity = source.drawing.entities.get(origin.entity) else return false
+  field = entity.fields.get(origin.field) else return false
+  fields = entity.fields.with_item_at(origin.field, Field { ..field, sql_type })
+  differs_only_at(source.drawing.entities, after, origin.entity, Entity { ..entity, fields })
+}
+
+// On a carried field, a role goes to that field's line, and a deletion takes it. Nothing else
+// changes. Deleting half of a many-to-many line is left to the tests.
+spec fn is_line_edited(source: Design, cursor: Cursor, wanted: Edit, after: [Entity]) -> Bool {
+  position = selected_column(source, cursor)?.line else return true
+  entity = source.drawing.entities.get(cursor.entity) else return false
+  line = entity.lines.get(position) else return false
+  lines = match wanted {
+    :rename(role) => entity.lines.with_item_at(position, Line { ..line, role })
+    :delete if line.kind is not :linking => entity.lines.without(position)
+    else => return true
+  }
+
+  differs_only_at(source.drawing.entities, after, cursor.entity, Entity { ..entity, lines })
+}
+
+// A many-to-many line adds one table, which has a linking line from each end.
+spec fn is_linked(source: Design, first: Size, second: Size, after: [Entity]) -> Bool {
+  added = after.last() else return false
+  drawing.have_same_content(after[..after.size - 1], source.drawing.entities)
+    and added.lines is [one, other]
+    and (one.parent, one.kind, other.parent, other.kind) == (first, :linking, second, :linking)
+}
+
+spec fn is_made(source: Design, cursor: Cursor, wanted: Edit, after: [Entity]) -> Bool {
+  match wanted {
+    :retype(sql_type) => is_retyped(source, cursor, sql_type, after)
+    :connect(other, :linking) => is_linked(source, cursor.entity, other, after)
+    else => is_line_edited(source, cursor, wanted, after)
+  }
+}
+
 pub fn applied(before: Version, change: Change) -> Version {
+  claim if succeeds and change is :on_selected(wanted) {
+    before.cursor is some(cursor)
+      and is_made(before.design, cursor, wanted, result.design.drawing.entities)
+  }
+
+  // A new type reaches every column that comes from the same field as the selected one.
+  claim if succeeds and change is :on_selected(:retype(sql_type)) {
+    before.cursor is some(cursor)
+      and selected_column(before.design, cursor) is some(selected)
+      and every table in result.design.schema.tables {
+        every column in table.columns {
+          if column.origin == selected.origin { column.sql_type == sql_type }
+        }
+      }
+  }
+
   var drawn = copy before.design.drawing
   selected: (Size, Part)? = match change {
     :add_table(name, corner) => {
@@ -54,6 +120,9 @@ pub fn applied(before: Version, change: Change) -> Version {
 
 // Changes `drawn`, which starts as the drawing of `source`, and returns what to select.
 fn make(edit drawn: Drawing, source: Design, cursor: Cursor, wanted: Edit) -> (Size, Part)? {
+  proved require drawn == source.drawing
+  claim if succeeds { is_made(source, cursor, wanted, drawn.entities) }
+
   (at, part) = (cursor.entity, cursor.part(source))
   match wanted {
     :add_field(name, sql_type) => {
