@@ -3,6 +3,8 @@ import sockets { FakeSignals }
 import system { FakeDisk, FakeEnv, FakeLog, FakeStdin, FakeStdout }
 import tasks
 import unix { FakeTerminal }
+import extra/tui
+import ./samples
 
 with Env = FakeEnv { vars: Map(), arguments: ["shop"] },
   Fs, Disk, FileInfo, FileControl = FakeDisk.new(),
@@ -70,6 +72,63 @@ test "work that can't be saved is flagged, and printed at the end" {
   Stdin.after(2s, "q")
   expect main() == 1
   expect Stdout.out.contains("NOT SAVED") and Stdout.out.contains(`"name": "post"`)
+}
+
+// Returns what a terminal shows after all that has been printed so far.
+fn screen() -> Text {
+  var pane = tui.Pane.new(80, 24, 0)
+  _ = pane.push(Stdout.out)
+  pane.frame(0).text()
+}
+
+test "a save that failed is tried again, and the warning goes once it works" {
+  run_as_written()
+  room = replace(edit Fs.free_bytes, 0)
+  Stdin.after(1s, "npost\r\r")
+  Stdin.after(4s, "q")
+  codes = tasks.map_index(2, task => {
+    if task == 0 { return main() }
+    _ = tasks.sleep(2s)
+    expect screen().contains("NOT SAVED")
+    Fs.free_bytes = room
+    _ = tasks.sleep(1s)
+    expect saved_names() == ["post"] and screen().contains("1 table   saved")
+    0
+  })
+
+  expect codes[0] == 0
+}
+
+test "if another program changes the file meanwhile, both versions survive" {
+  run_as_written()
+  Stdin.after(1s, "npost\r\r")
+  Stdin.after(3s, "ntag\r\r")
+  Stdin.after(4s, "q")
+  codes = tasks.map_index(2, task => {
+    if task == 0 { return main() }
+    _ = tasks.sleep(2s)
+    Fs.files["shop/diagram.json"] = storage.encode(samples.drawn(["theirs"])).into_bytes()
+    0
+  })
+
+  expect codes[0] == 1 and saved_names() == ["theirs"]
+  expect Stdout.out.contains(each("NOT SAVED", `"name": "post"`, `"name": "tag"`))
+}
+
+test "the work is saved if the input ends" {
+  run_as_written()
+  Stdin.stays_open = false
+  Stdin.after(1s, "npost\r\r")
+  expect main() == 130 and saved_names() == ["post"]
+}
+
+test "an export that's refused says so" {
+  run_as_written()
+  Fs.files["shop/schema.sql"] = copy "mine".bytes
+  Stdin.after(1s, "npost\r\re")
+  Stdin.after(2s, "q")
+  expect main() == 0 and Fs.files["shop/schema.sql"] == "mine"
+  expect Stdout.out.contains("isn't an earlier export") and not Stdout.out.contains("Exported")
 }
 
 test "a file that isn't a diagram is left alone" {

@@ -65,13 +65,51 @@ test "whatever fails in a save, the file is whole, and the next save works" {
   expect saved_names() == ["third"]
 }
 
+test "a power cut at any point of a save leaves a whole diagram, and the new one if it was saved" {
+  run_as_written()
+  var (_, file) = load("shop")
+  file.save("shop", drawn(["first"]))
+
+  changes_allowed = each(0..=20)
+  Disk.power_loss_after = changes_allowed
+  var is_saved = true
+  file.save("shop", drawn(["second"])) catch _ { is_saved = false }
+  expect is_saved or changes_allowed < 20  // Otherwise a save has steps that aren't tried here.
+
+  Disk.restart(each(0..9))
+  expect saved_names() == ["second"] or (not is_saved and saved_names() == ["first"])
+}
+
+test "a checkout isn't saved over, even if it's a version that this editor saved earlier" {
+  run_as_written()
+  var (_, file) = load("shop")
+  file.save("shop", drawn(["first"]))
+  if each(true, false) { file = load("shop").1 }
+  file.save("shop", drawn(["second"]))
+
+  checked_out = encode(each(drawn(["first"]), drawn(["other"]), drawn([]))).into_bytes()
+  Fs.files["shop/diagram.json"] = checked_out
+  for _ in 0..2 {
+    expect file.save("shop", drawn(["third"])) fails Failure { .. }
+  }
+
+  expect Fs.files["shop/diagram.json"] == checked_out
+}
+
+test "a diagram that can't be read isn't taken for a new one" {
+  Fs.files["shop/diagram.json"] = encode(drawn(["first"])).into_bytes()
+  Fs.denied = ["shop/diagram.json"]
+  expect load("shop") fails Failure { .. }
+}
+
 test "an export replaces an earlier one, and no other file" {
   export("shop", Design.of(drawn(["first"])))
   export("shop", Design.of(drawn(["second"])))
   name = each("shop/schema.sql", "shop/diagram.svg")
   expect Fs.files[name].contains("second")
 
-  Fs.files[name] = copy "mine".bytes
+  mine = concat(["mine", each(List<u8>(), copy Fs.files[name])])
+  Fs.files[name] = mine
   expect export("shop", Design.empty()) fails Failure { .. }
-  expect Fs.files[name] == "mine"
+  expect Fs.files[name] == mine
 }
