@@ -31,6 +31,15 @@ pub type App {
   pub save_failure: Text? = none,
   saved_revision: Size = 0,
 }
+  claim @saved_revision <= @history.revision
+
+  // Once the design has changed, it doesn't count as saved until it's marked so.
+  claim every method except [mark_saved] {
+    if @saved_revision == @history.revision {
+      old @saved_revision == old @history.revision
+        and identical(@history.now.design, old @history.now.design)
+    }
+  }
 
 data Mistyped { message: Text }
 

@@ -29,7 +29,16 @@ fn screen_options() -> ui.Options { ui.Options { uses_mouse: false, uses_alt: fa
 
 type State { app: App, file: DrawingFile }
 
+claim never uses App.mark_saved except [save_changes]
+
 fn save_changes(folder: Path, edit state: State) {
+  // The editor is only marked as saved just after the drawing that it shows has been.
+  claim before App.mark_saved(editor) {
+    last DrawingFile.save(_, _, drawn) returned _ and drawn == editor.history.now.design.drawing
+  }
+
+  claim if succeeds { state.app.is_saved() }
+
   if state.app.is_saved() { return }
   state.file.save(folder, state.app.design().drawing)
   state.app.mark_saved()
