@@ -77,13 +77,18 @@ test "a linking table's name gives way to a typed one" {
 
 test "what a database couldn't create is refused" {
   expect derive(drawn(["a", "a"]).entities) fails Problem.duplicate_table("a")
-  expect derive(drawn([each("pg_class", "a_pkey")]).entities) fails Problem.reserved_name(_)
+  expect derive(
+    drawn([each("pg_class", "sqlite_master", "a_pkey")]).entities
+  ) fails Problem.reserved_name(_)
 
   var picture = drawn(["a"])
   picture.entities[0].fields.push(field("id", "text"))
   expect derive(picture.entities) fails Problem.duplicate_field("a", "id")
-  picture.entities[0].fields = [field("xmin", "real", :key)]
-  expect derive(picture.entities) fails Problem.reserved_name("xmin")
+  for kept in ["tableoid", "xmin", "xmax", "cmin", "cmax", "ctid"] {
+    picture.entities[0].fields = [field(kept, "real", :key)]
+    expect derive(picture.entities) fails Problem.reserved_name(name) and name == kept
+  }
+
   picture.entities[0].fields = [field("note", "text")]
   expect derive(picture.entities) fails Problem.no_key("a")
 }

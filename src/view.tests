@@ -1,5 +1,7 @@
 // A Session runs the view with no terminal.
+import ./changes { Edit }
 import ./design { Design }
+import ./samples
 
 type Driver { state: App, session: ui.Session }
 
@@ -42,6 +44,68 @@ test "a type that's changed on a carried field changes its key, and can be undon
   expect driver.press(two_tables + "t").contains("Type of customer.id:")
   expect driver.press("uuid\r").count("uuid") == 2
   expect driver.press("u").count("uuid") == 0 and driver.press("U").count("uuid") == 2
+}
+
+// Opens the tangled shop, and goes to a row of a table, counting its title as -1.
+fn Driver.at(table: Size, row: Int) -> Driver {
+  first = Design.of(samples.tangled_shop())
+  var driver = Driver { state: App.new(first), session: ui.Session.new((120, 40)) }
+  driver.press("\t".repeat(table) + "j".repeat(row + 1))
+  driver
+}
+
+test "each key makes the change that the help says, and u takes it back" {
+  (keys, wanted): (Str, Edit) = each(
+    ("anote\r\r", :add_field("note", :simple(:text))),
+    ("r\x15mass\r", :rename("mass")),
+    ("tuuid\r", :retype(:simple(:uuid))),
+    ("p", :toggle_key),
+    ("o", :toggle_optional),
+    ("[", :move_field(:up)),
+    ("d", :delete),
+    ("\x1b[3~", :delete),
+    ("1\t\r", :connect(4, :required)),
+    ("i\t\r", :connect(4, :identifying)),
+    ("m\t\r", :connect(4, :linking)),
+    ("H", :move_box(:left)),
+    ("J", :move_box(:down)),
+    ("K", :move_box(:up)),
+    ("L", :move_box(:right)),
+  )
+  var driver = Driver.at(3, 3)
+  before = copy driver.state.history.now
+  driver.press(keys)
+  expect driver.state.design().drawing
+    == changes.applied(before, :on_selected(wanted)).design.drawing
+  expect driver.state.design().drawing != before.design.drawing
+
+  driver.press("u")
+  expect driver.state.design().drawing == before.design.drawing
+}
+
+test "] moves a field down" {
+  var driver = Driver.at(3, 2)
+  driver.press("]")
+  expect driver.state.design().drawing.entities[3].fields.map(field => field.name)
+    == ["weight", "id", "title", "size"]
+}
+
+test "a question is about the selected row" {
+  (table, row, key, shown) = each(
+    (3, -1, "r", "Rename product: product"),
+    (3, 3, "r", "Rename weight: weight"),
+    (1, 2, "r", "Role of this line: payer"),
+    (2, 4, "t", "Type of product.size:"),
+  )
+  var driver = Driver.at(table, row)
+  expect driver.press(key).contains(shown)
+}
+
+test "only a line that's put off is called circular" {
+  (table, row, is_circular) = each((0, 2, true), (0, 3, false), (1, 1, true), (2, 3, false))
+  var driver = Driver.at(table, row)
+  screen = driver.press("")
+  expect screen.contains("derived from") and screen.contains("circular") == is_circular
 }
 
 test "a many-to-many line adds a linking table" {
