@@ -1,5 +1,5 @@
 import ./drawing { Drawing }
-import ./samples { placed_shop }
+import ./samples { Stroke, placed_shop }
 
 fn painted(picture: Drawing, corner: Point, size: (Int, Int)) -> Text {
   var frame = Frame.new(size)
@@ -41,4 +41,36 @@ test "a small window shows just its part of the whole picture" (x: u8, y: u8) {
   for row, line in part.lines() {
     expect line.pad_end(20).char_list() == whole[top + row][left..left + 20]
   }
+}
+
+// Reads each row off the screen, with the cell on each side of its box.
+fn expect_marked_rows(picture: Drawing) {
+  made = Design.of(picture)
+  area = layout.bounds(made.boxes).grown(1, 0)
+  screen = painted(picture, area.at(0, 0), (area.width, area.height))
+    .lines()
+    .map(line => line.pad_end(area.width).char_list())
+  for at, box in made.boxes {
+    table = made.schema.tables[at]
+    is_parent = picture.entities.any(entity => entity.lines.any(line => line.parent == at))
+    for row, column in table.columns {
+      cells = screen[box.y - area.y + 1 + row][box.x - area.x - 1..box.x - area.x + box.width + 1]
+      shown = cells.map(cell => "{cell}").join("")
+      expect shown.contains(" {column.name} ") and shown.contains(" {column.sql_type}")
+      expect (shown.starts_with("1┤") or shown.ends_with("├1"))
+        == (is_parent and row < table.key_size)
+      expect (shown.starts_with("<┤") or shown.ends_with("├>")) == (column.line is not none)
+    }
+  }
+}
+
+test "a 1 is beside each key that's carried, and a crow's foot beside each carried field" {
+  expect_marked_rows(samples.tangled_shop())
+}
+
+test "the screen of any diagram has its connectors at the right fields" (
+  strokes: List<Stroke>,
+  corners: List<(i8, i8)>,
+) {
+  expect_marked_rows(samples.scattered(strokes, corners))
 }

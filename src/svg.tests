@@ -18,6 +18,14 @@ test "a connector runs between the middles of its rows, and a circular one has i
   expect picture(Design.of(drawn)).count(put_off_color) == 1
 }
 
+test "each line has the color of its own kind" {
+  var drawn = samples.drawn(["a", "b"], [(0, 1, :identifying), (0, 1, :required)])
+  _ = drawn.add_line(1, 1, :optional)
+  paths = picture(Design.of(drawn)).lines().filter(tag => tag.contains("<path"))
+  expect paths.map(tag => attribute(tag, "stroke"))
+    == [identifying_color, muted_color, put_off_color]
+}
+
 test "an empty diagram is a blank picture" {
   expect picture(Design.empty()).contains(`width="18" height="44"`)
 }
