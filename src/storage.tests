@@ -86,6 +86,7 @@ test "a checkout isn't saved over, even if it's a version that this editor saved
   file.save("shop", drawn(["first"]))
   if each(true, false) { file = load("shop").1 }
   file.save("shop", drawn(["second"]))
+  if each(true, false) { file = load("shop").1 }
 
   checked_out = encode(each(drawn(["first"]), drawn(["other"]), drawn([]))).into_bytes()
   Fs.files["shop/diagram.json"] = checked_out
