@@ -22,7 +22,8 @@
 ## Other rules
 - A name is up to 63 of a-z, 0-9 and _, with a letter first. Capitals are lowered and spaces become _.
 - Names that PostgreSQL or SQLite keep are refused: tables with pg_ or sqlite_ in front or with
-  _pkey in them, and fields such as xmin.
+  _pkey in them, and fields such as xmin. So is a change that would give a linking table such a
+  name, as a many-to-many line from a table called pg would.
 - A type comes from a fixed list. A field that's given none is text, and a new field is required.
 - A key has at most 32 fields and a table 1,600, as in PostgreSQL. The sheet ends a million cells out.
 - A change that would leave any table with no key is refused, so mark the new key before you unmark

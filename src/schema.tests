@@ -93,6 +93,11 @@ test "what a database couldn't create is refused" {
   expect derive(picture.entities) fails Problem.no_key("a")
 }
 
+test "a linking table isn't given a name that databases keep" {
+  picture = drawn(each(["pg", "a"], ["a", "pkey"]), [(0, 1, :linking)])
+  expect derive(picture.entities) fails Problem.reserved_name(_)
+}
+
 test "a key that doubles at each step is stopped as soon as it's too wide" {
   var picture = drawn(List<Name>.filled_by(100, at => "t{at}"))
   for at in 1..100 {
