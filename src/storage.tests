@@ -97,6 +97,18 @@ test "a checkout isn't saved over, even if it's a version that this editor saved
   expect Fs.files["shop/diagram.json"] == checked_out
 }
 
+test "another editor's work isn't saved over, even if this one once tried to save the same" {
+  run_as_written()
+  var (_, mine) = load("shop")
+  var (_, theirs) = load("shop")
+  theirs.save("shop", drawn(["first"]))
+  expect mine.save("shop", drawn(["second"])) fails Failure { .. }
+
+  theirs.save("shop", drawn(["second"]))
+  expect mine.save("shop", drawn(["third"])) fails Failure { .. }
+  expect saved_names() == ["second"]
+}
+
 test "a diagram that can't be read isn't taken for a new one" {
   Fs.files["shop/diagram.json"] = encode(drawn(["first"])).into_bytes()
   Fs.denied = ["shop/diagram.json"]
