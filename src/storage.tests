@@ -109,6 +109,26 @@ test "another editor's work isn't saved over, even if this one once tried to sav
   expect saved_names() == ["second"]
 }
 
+// There are few versions, so that the two editors often arrive at the same one.
+type Version = first | second | third
+type Editor = Int where 0 <= it < 2
+
+test "a save works just if it replaces nothing that its editor hasn't seen there" (
+  saves: List<(Editor, Version)>,
+) {
+  run_as_written()
+  var files = List.filled(2, load("shop").1)
+  var on_disk: Version? = none, seen = List<Version?>.filled(2, none)
+  for (editor, version) in saves.first_items(20) {
+    var is_saved = true
+    files[editor].save("shop", drawn([version.name])) catch _ { is_saved = false }
+    expect is_saved == (on_disk == seen[editor] or on_disk == version)
+
+    if is_saved { (on_disk, seen[editor]) = (version, version) }
+    expect on_disk is some(kept) and saved_names() == [kept.name]
+  }
+}
+
 test "a diagram that can't be read isn't taken for a new one" {
   Fs.files["shop/diagram.json"] = encode(drawn(["first"])).into_bytes()
   Fs.denied = ["shop/diagram.json"]
