@@ -10,10 +10,14 @@ pub const drawing_name = "diagram.json"
 pub const sql_name = "schema.sql"
 pub const svg_name = "diagram.svg"
 
+// Editors take turns to check a file and replace it. The screen is frozen while one waits for its
+// turn, so that wait is short.
+const lock_wait = 2s
+
 pub data Failure { message: Text }
 
 // `expected` is what the file may hold if only this program has touched it. A save that failed
-// may still have replaced it, so there can be several.
+// may still have replaced it, so there can be two.
 pub type DrawingFile { expected: List<List<u8>> }
 
 // Returns the saved design, or none if the folder doesn't have one yet.
@@ -40,14 +44,16 @@ pub fn encode(drawn: Drawing) -> Text { json.pretty(json.encode(drawn)) + "\n" }
 // Refuses to replace what another editor, or a checkout, has put there since this one read it.
 pub fn DrawingFile.save(edit self, folder: Path, drawn: Drawing) {
   contents = encode(drawn).into_bytes()
-  @expected.push_unique(contents)
-  replace_file(
-    folder,
-    drawing_name,
-    contents,
-    may_replace: found => @expected.any(each => each == found),
-    refusal: "another program has changed {drawing_name}",
-  )
+  write_in(folder, () => io.update("{folder}/{drawing_name}", wait: lock_wait, found => {
+    if found is some(bytes) and bytes != contents and not @expected.any(each => each == bytes) {
+      fail Failure { message: "another program has changed {drawing_name}" }
+    }
+
+    // Only from here on can the file get these contents, even if the save then fails.
+    @expected = if found is some(bytes) { [copy bytes, contents] } else { [contents] }
+    contents
+  }))
+
   @expected = [contents]
 }
 
@@ -57,30 +63,20 @@ pub fn export(folder: Path, source: Design) {
 }
 
 fn replace_export(folder: Path, name: Str, heading: Str, contents: Str) {
-  replace_file(
-    folder,
-    name,
-    contents,
-    may_replace: found => found.starts_with(heading),
-    refusal: "{name} isn't an earlier export, so it was left alone",
-  )
+  write_in(folder, () => io.update("{folder}/{name}", wait: lock_wait, found => {
+    if found is some(bytes) and not bytes.starts_with(heading) {
+      fail Failure { message: "{name} isn't an earlier export, so it was left alone" }
+    }
+
+    copy contents.bytes
+  }))
 }
 
-// Other editors wait between the check and the save. The screen is frozen meanwhile, so a wait for
-// one of them is short.
-fn replace_file(
-  folder: Path,
-  name: Str,
-  contents: [u8],
-  may_replace: pure fn([u8]) -> Bool,
-  refusal: Str,
-) {
+// Makes the folder if need be, and puts a disk's failure in words for the person.
+fn write_in(folder: Path, write: fn() fails Failure | io.Error) {
   {
     io.make_folders(folder)
-    io.update("{folder}/{name}", wait: 2s, found => {
-      if found is some(bytes) and not may_replace(bytes) { fail Failure { message: refusal } }
-      copy contents
-    })
+    write()
   } catch io.Error(e) {
     fail Failure { message: e.unquoted() }
   }

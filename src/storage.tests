@@ -65,6 +65,18 @@ test "whatever fails in a save, the file is whole, and the next save works" {
   expect saved_names() == ["third"]
 }
 
+test "after several saves that may have failed partway, the next one works" {
+  var (_, file) = load("shop")
+  simulate(() => {
+    for name in ["first", "second", "third"] {
+      file.save("shop", drawn([name])) catch _ {}
+    }
+  })
+
+  file.save("shop", drawn(["fourth"]))
+  expect saved_names() == ["fourth"]
+}
+
 test "a power cut at any point of a save leaves a whole diagram, and the new one if it was saved" {
   run_as_written()
   var (_, file) = load("shop")
