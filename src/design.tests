@@ -47,6 +47,57 @@ test "wherever the boxes are, a connector touches just its fields' rows, and no 
   expect again.boxes == made.boxes and again.connectors == made.connectors
 }
 
+// Lines from different keys may cross, but if they run along or turn in the same cell, nobody can
+// tell which goes where.
+fn expect_lines_apart(picture: Drawing) {
+  made = Design.of(picture)
+  var owners = Map<(Point, Bool), Size>()
+  for child, list in made.connectors {
+    for position, connector in list {
+      parent = picture.entities[child].lines[position].parent
+      for stroke in connector.strokes() {
+        for at in 1..stroke.size {
+          is_upright = stroke[at - 1].x == stroke[at].x
+          for cell in cells_of(stroke[at - 1..at + 1]) {
+            expect owners.get_or_insert((cell, is_upright), parent) == parent
+          }
+        }
+      }
+    }
+  }
+}
+
+test "six lines between boxes that are close together don't run into each other" {
+  var picture = samples.drawn(
+    ["t0", "t1", "t2", "t3", "t4", "t5", "t6", "t7"],
+    [
+      (5, 0, :required),
+      (3, 0, :required),
+      (7, 3, :required),
+      (7, 4, :required),
+      (5, 4, :required),
+      (0, 5, :identifying),
+    ],
+  )
+  boxes = [
+    (23, 1, 0),
+    (27, 5, 3),
+    (12, 13, 0),
+    (65, 1, 0),
+    (31, 3, 2),
+    (0, 5, 3),
+    (34, 12, 2),
+    (10, 4, 0),
+  ]
+  for at, (x, y, field_count) in boxes {
+    edit entity = picture.entities[at]
+    (entity.x, entity.y) = (x, y)
+    for number in 0..field_count { entity.fields.push(samples.field("f{number}", "text")) }
+  }
+
+  expect_lines_apart(picture)
+}
+
 test "a connector uses the sides that face each other" {
   var picture = samples.drawn(["a", "b"], [(0, 1, :required)])
   picture.entities[1].x = each(-50, 50)
