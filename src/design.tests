@@ -98,6 +98,12 @@ test "six lines between boxes that are close together don't run into each other"
   expect_lines_apart(picture)
 }
 
+// The seeds are fixed, since some sheets have no room for every line, and then lines do overlap.
+test "in a thousand crowded diagrams, lines from different keys only meet to cross" {
+  set_time_limit(120s)
+  for seed in 0..1000 { expect_lines_apart(samples.crowded(u64(seed))) }
+}
+
 test "a connector uses the sides that face each other" {
   var picture = samples.drawn(["a", "b"], [(0, 1, :required)])
   picture.entities[1].x = each(-50, 50)

@@ -1,4 +1,5 @@
 // Drawings that several modules' tests share.
+import random
 import ./drawing { Drawing, Field, FieldKind, LineKind }
 import ./names { Name }
 import ./schema
@@ -76,6 +77,23 @@ pub fn scattered(strokes: [Stroke], corners: [(i8, i8)]) -> Drawing {
   }
 
   result
+}
+
+// Eight tables, pushed together on one screen, with eleven lines between them at random.
+pub fn crowded(seed: u64) -> Drawing {
+  var rng = random.new(seed), picture = drawn(List<Name>.filled_by(8, at => "t{at}"))
+  for edit entity in picture.entities {
+    (entity.x, entity.y) = (rng.below(70), rng.below(14))
+    for number in 0..rng.below(4) { entity.fields.push(field("f{number}", "text")) }
+  }
+
+  for _ in 0..11 {
+    (parent, child) = (rng.below(8), rng.below(8))
+    is_identifying = parent < child and rng.chance(0.3)
+    _ = picture.add_line(parent, child, if is_identifying { :identifying } else { :required })
+  }
+
+  picture
 }
 
 // Returns whether lines that pass `follows` lead from a parent, `from`, down to `to`, in no steps
