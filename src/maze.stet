@@ -11,8 +11,11 @@ const step_cost = 3
 const shared_step_cost = 2  // Lines from one key are drawn to run together.
 const bend_cost = 14
 const crossing_cost = 12
-const overlap_cost = 200
-const doorstep_cost = 60
+
+// Two keys' lines that run together can't be told apart, so almost any way round is better. A line
+// across a doorstep can leave a later one no way out but along it.
+const overlap_cost = 3000
+const doorstep_cost = 300
 
 // A cell beside a row where a line may end is a doorstep, which other lines should keep off.
 type Ground = open | doorstep | blocked
@@ -140,7 +143,7 @@ fn Frontier.push(edit self, candidate: Candidate) {
 fn Frontier.pop(edit self) -> Candidate? {
   @taken += 1
   if @taken == @patience {
-    (@patience, @haste) = (2 * @patience, 4 * @haste)
+    (@patience, @haste) = (2 * @patience, 8 * @haste)
     @queue = Heap.of(copy @queue.unordered(), (a, b) => comes_first(a, b, @haste))
   }
 
