@@ -74,3 +74,16 @@ test "the screen of any diagram has its connectors at the right fields" (
 ) {
   expect_marked_rows(samples.scattered(strokes, corners))
 }
+
+test "a line that crosses three from another key isn't joined to them" {
+  var picture = samples.drawn(
+    ["a", "b", "over", "under", "c", "d"],
+    [(0, 1, :required), (2, 3, :required), (0, 4, :required), (0, 5, :required)],
+  )
+  for at, (x, y) in [(0, 5), (55, 4), (25, 0), (25, 16), (55, 9), (55, 14)] {
+    (picture.entities[at].x, picture.entities[at].y) = (x, y)
+  }
+
+  screen = painted(picture, Point { x: 0, y: 0 }, (80, 20))
+  expect screen.contains("─│─") and not screen.contains("┼")
+}
