@@ -1,4 +1,5 @@
 import ./drawing { Drawing }
+import ./layout { Direction }
 import ./samples { Stroke, placed_shop }
 
 fn painted(picture: Drawing, corner: Point, size: (Int, Int)) -> Text {
@@ -86,4 +87,70 @@ test "a line that crosses three from another key isn't joined to them" {
 
   screen = painted(picture, Point { x: 0, y: 0 }, (80, 20))
   expect screen.contains("─│─") and not screen.contains("┼")
+}
+
+table leads(glyph: Char) -> List<Direction> {
+  '─'  => [:left, :right]
+  '│'  => [:up, :down]
+  '╭'  => [:right, :down]
+  '╮'  => [:left, :down]
+  '╰'  => [:right, :up]
+  '╯'  => [:left, :up]
+  '├'  => [:up, :down, :right]
+  '┤'  => [:up, :down, :left]
+  '┬'  => [:left, :right, :down]
+  '┴'  => [:left, :right, :up]
+  '┼'  => [:left, :right, :up, :down]
+  else => []
+}
+
+// Follows a line from a crow's foot as a reader would, along every branch and under upright lines,
+// and returns the cell beyond each 1 that it comes to, which is on the side of a box.
+fn followed(frame: Frame, foot: Point, outward: Direction) -> List<Point> {
+  screen = frame.text().lines().map(line => line.pad_end(frame.columns).char_list())
+  var waiting: List<(Point, Direction)> = [(foot, outward)]
+  var seen = Set<(Point, Direction)>(), found = List<Point>()
+  while waiting.pop() is some((from, heading)) {
+    here = from.cell().at(heading.dx, heading.dy)
+    if seen.has((here, heading)) { continue }
+    seen.add((here, heading))
+
+    glyph = screen[here.y][here.x]
+    if glyph == '1' {
+      found.push(here.cell().at(heading.dx, 0))
+    } else if glyph == '│' {
+      waiting.push((here, heading))
+    } else if glyph is not '<' | '>' {
+      expect leads(glyph).any(way => (way.dx, way.dy) == (-heading.dx, -heading.dy))
+      for way in leads(glyph) {
+        if (way.dx, way.dy) != (-heading.dx, -heading.dy) { waiting.push((here, way)) }
+      }
+    }
+  }
+
+  found
+}
+
+test "on a crowded screen, each crow's foot leads to its own parent and to no other table" {
+  set_time_limit(120s)
+  for seed in 0..200 {
+    made = Design.of(samples.crowded(u64(seed)))
+    area = layout.bounds(made.boxes).grown(7, 4)
+    var frame = Frame.new((area.width, area.height))
+    cursor = Cursor { entity: seed % 8, row: made.schema.tables[seed % 8].columns.size - 1 }
+    diagram(edit frame, made, Scene { corner: area.at(0, 0), cursor })
+
+    for child, entity in made.drawing.entities {
+      for position, line in entity.lines {
+        end = made.connectors[child][position].many
+        foot = Point { x: end.beside(0, 1).x - area.x, y: end.y - area.y }
+        sides = followed(frame, foot, if end.side is :left { :left } else { :right })
+        parent = made.boxes[line.parent]
+        expect not sides.is_empty() and sides.all(side => {
+          (area.x + side.x == parent.x or area.x + side.x == parent.right())
+            and parent.y < area.y + side.y < parent.bottom()
+        })
+      }
+    }
+  }
 }
