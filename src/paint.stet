@@ -24,8 +24,8 @@ const wire_glyphs: [Str; 16] = [
   " ", "│", "│", "│", "─", "╯", "╮", "┤", "─", "╰", "╭", "├", "─", "┴", "┬", "┼",
 ]
 
-// `parent` is the entity that the connector comes from.
-type Wire { arms: Int, parent: Size, style: Style }
+// What passes through a cell. Lines from one key join, so `arms` has an entry for each parent.
+type Wire { arms: Map<Size, Int>, style: Style }
 
 pub fn diagram(edit frame: Frame, source: Design, scene: Scene) {
   for at in 0..source.boxes.size { draw_box(edit frame, source, scene, at) }
@@ -45,13 +45,13 @@ pub fn diagram(edit frame: Frame, source: Design, scene: Scene) {
     style = if (child, position) == chosen { selected } else { line_style(source, child, position) }
     parent = source.drawing.entities[child].lines[position].parent
     for cell, arms in arms_of(source.connectors[child][position].strokes(), visible) {
-      wires[cell] = Wire { arms: merged_arms(wires.get(cell), arms, parent), parent, style }
+      edit wire = wires.get_or_insert(cell, Wire { arms: Map(), style })
+      wire.arms.get_or_insert(parent, 0) |= arms
+      wire.style = style
     }
   }
 
-  for cell, wire in wires {
-    put(edit frame, scene, cell, wire_glyphs[wire.arms], wire.style)
-  }
+  for cell, wire in wires { put(edit frame, scene, cell, wire.glyph(), wire.style) }
 
   for (child, position) in lines {
     draw_ends(edit frame, scene, source.connectors[child][position], wires)
@@ -98,12 +98,13 @@ fn arms_of(strokes: [List<Point>], visible: Rect) -> Map<Point, Int> {
   cells
 }
 
-// Lines from one key join. Where others cross, the upright one passes over, so as not to look
-// joined.
-fn merged_arms(below: Wire?, arms: Int, parent: Size) -> Int {
-  wire = below else return arms
-  is_crossing = wire.parent != parent and (wire.arms & arms) == 0
-  if is_crossing { up_arm | down_arm } else { wire.arms | arms }
+// Where lines from different keys cross, the upright one passes over, so as not to look joined.
+fn Wire.glyph(self) -> Str {
+  if @arms.values().sorted() == [up_arm | down_arm, left_arm | right_arm] { return "│" }
+
+  var joined = 0
+  for _, arms in @arms { joined |= arms }
+  wire_glyphs[joined]
 }
 
 fn draw_ends(edit frame: Frame, scene: Scene, connector: Connector, wires: Map<Point, Wire>) {
