@@ -131,6 +131,11 @@ test "a mistyped answer stays, to be corrected" {
   expect not screen.contains("Can't")
 }
 
+test "a field can be seen as it's typed into a table with the longest name" {
+  var driver = Driver.new()
+  expect driver.press("n{"a".repeat(63)}\rnickname").contains("nickname")
+}
+
 test "the selected row stays on a small screen" {
   var driver = Driver.new((30, 9))
   expect driver.press(two_tables).contains("FK customer_id")
