@@ -136,6 +136,28 @@ test "a field can be seen as it's typed into a table with the longest name" {
   expect driver.press("n{"a".repeat(63)}\rnickname").contains("nickname")
 }
 
+type NameSize = Int where 1 <= it <= 63
+type Columns = Int where 60 <= it <= 160
+
+test "every question leaves room for its answer, whatever the names" (
+  table_size: NameSize,
+  field_size: NameSize,
+  columns: Columns,
+) {
+  var driver = Driver.new((columns, 24))
+  driver.press("n{"t".repeat(table_size)}\r{"f".repeat(field_size)}\r\r")
+  (keys, prompt) = each(
+    ("n", "New table"),
+    ("a", "New field"),
+    ("r", "Rename f"),
+    ("kkr", "Rename t"),
+    ("t", "Type"),
+  )
+  screen = driver.press("{keys}\x15price numeric(8,2)")
+  expect screen.lines()
+    .any(line => line.starts_with(prompt) and line.contains("price numeric(8,2)"))
+}
+
 test "the selected row stays on a small screen" {
   var driver = Driver.new((30, 9))
   expect driver.press(two_tables).contains("FK customer_id")
