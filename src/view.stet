@@ -98,7 +98,8 @@ fn ask(edit state: App, question: Question) {
   sheet(edit state)
   (prompt, hint) = captions.question(state.design(), state.cursor(), question)
   ui.row(gap: 1, () => {
-    ui.label(prompt, style: prompt_style)
+    // A prompt has names in it, which could otherwise leave no room for the answer.
+    ui.label(prompt, style: prompt_style, width: :at_most(state.window.width * 2 / 3))
     if ui.text_input("answer", edit state.typed) { state.confirm() }
   })
 
