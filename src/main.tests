@@ -122,6 +122,29 @@ test "the work is saved if the input ends" {
   expect main() == 130 and saved_names() == ["post"]
 }
 
+// The library ignores these failures once the screen is open, so the editor ends as usual.
+test "the work is saved even if the terminal fails after an edit" {
+  run_as_written()
+  loses_output = each(true, false)
+  Stdin.after(1s, "npost\r\r")
+  Stdin.after(1100ms, "L")
+  Stdin.after(1150ms, "q")
+  codes = tasks.map_index(2, task => {
+    if task == 0 { return main() }
+    _ = tasks.sleep(1050ms)
+    expect saved_names() == []
+    if loses_output {
+      Stdout.write_unbuffered.answer_next(:failed(:other))
+    } else {
+      Terminal.attached = false
+    }
+
+    0
+  })
+
+  expect codes[0] == 0 and saved_names() == ["post"]
+}
+
 test "an export that's refused says so" {
   run_as_written()
   Fs.files["shop/schema.sql"] = copy "mine".bytes
@@ -148,6 +171,35 @@ test "e exports, and --export gives the same files with no terminal" {
   for name in ["shop/schema.sql", "shop/diagram.svg"] { _ = Fs.files.swap_remove(name) }
   (Env.arguments, Terminal.attached) = (["shop", "--export"], false)
   expect main() == 0 and Fs.files == exported
+}
+
+// This has every part of the format, for `stet test --thorough` to damage.
+const sample = """
+  \{"entities": [
+    \{"name": "user", "x": -4, "y": 1,
+      "fields": [
+        \{"name": "id", "type": "uuid", "kind": "key"},
+        \{"name": "email", "type": "varchar(80)", "kind": "optional"}],
+      "lines": [\{"parent": 0, "kind": "optional"}, \{"parent": 1, "kind": "required"}]},
+    \{"name": "line", "x": 42, "y": 1,
+      "fields": [\{"name": "code", "type": "char(2)", "kind": "key"}],
+      "lines": [\{"parent": 0, "kind": "identifying", "role": "buyer"}]},
+    \{"x": 20, "y": 12,
+      "fields": [\{"name": "price", "type": "numeric(8,2)", "kind": "required"}],
+      "lines": [\{"parent": 1, "kind": "linking"}, \{"parent": 0, "kind": "linking"}]}]}
+  """
+
+test "a file with every part of the format is exported" {
+  Fs.files["shop/diagram.json"] = copy sample.bytes
+  Env.arguments = ["shop", "--export"]
+  expect main() == 0
+  expect Fs.files["shop/schema.sql"].contains("""
+    CREATE TABLE "line_user" (
+      "buyer_id" uuid NOT NULL,
+      "line_code" char(2) NOT NULL,
+      "user_id" uuid NOT NULL,
+      "price" numeric(8,2) NOT NULL,
+    """)
 }
 
 test "--export needs a diagram" {
