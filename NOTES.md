@@ -1,11 +1,20 @@
 # Notes
 
 ## Open questions
-- **Which SQL?** The brief names no database. The export is standard SQL within PostgreSQL's limits.
+- **Which SQL?** The brief names no database. The export has PostgreSQL's types and limits.
   SQLite can run its tables, but has no `ALTER TABLE … ADD FOREIGN KEY` for the separate steps.
 - **Is a table that refers to itself a circular reference?** Taken as yes, so it's a separate step.
 - **If one key reaches a table along two lines, is that one field or two?** Taken as two, since
   merging them would force both lines to agree on a value, which nobody drew.
+- **May lines overlap when there's no room?** Taken as yes, with no warning, since the boxes stay where
+  they were put. Two keys' lines then look joined, as they do in about a quarter of diagrams with 40
+  tables joined at random. The alternatives are to warn, or to move boxes apart.
+- **Where should work go that can't be saved?** It's printed at exit, so it's lost if the terminal is
+  closed while the top row says NOT SAVED. The alternative is a second file in the folder.
+- **Should a linking table with a reserved name get another?** For now the line is refused. Drawing it
+  from the other end usually works. The alternative is to invent a name, such as link_pg_tag.
+- **Should a loop of required lines be deferrable?** Its references are checked at once, so the first
+  rows can't be inserted one at a time. The alternative is `DEFERRABLE` on the separate step.
 
 ## Rules that must always hold
 1. When I change a key's type, every field derived from it changes too, however far away.
@@ -38,7 +47,11 @@
   never is.
 - Boxes keep 7 columns or 1 row apart. One that's moved jumps over others, and one that grows nudges
   them aside.
+- A box that's wider than the screen shows only its left part.
+- Deleting a field or a line selects its table, so a second `d` deletes the table.
 - Undo goes back to when the editor was opened. A run of moves is one step.
 - If another program changes diagram.json while it's open, the editor doesn't save over it. When a
-  save fails for any reason, the top row says so, and the diagram is printed at exit, with code 1.
+  save fails for any reason, the top row says so, and the diagram is printed at exit, with code 1
+  unless a signal ended it.
+- The folder may be a link, but diagram.json may not: it can't be saved through one.
 - An export only replaces a file that begins with an earlier export's first line.
