@@ -125,8 +125,9 @@ pub fn Maze.find_path(edit self, starts: [Point], goals: [Point], bundle: u32) -
 
       neighbor = row * @xs.size + column
       new_axis = direction.dy.abs()
-      length = distance(here, Point { x: @xs[column], y: @ys[row] })
-      entry = @cells[neighbor].entry_cost(new_axis, length, bundle) else continue
+      there = Point { x: @xs[column], y: @ys[row] }
+      length = distance(here, there)
+      entry = @cells[neighbor].entry_cost(new_axis, length, bundle, goals.has(there)) else continue
       cost = next.cost + entry + if new_axis == axis { 0 } else { bend_cost }
       @offer(edit frontier, 2 * neighbor + new_axis, cost, u32(next.state), goals)
     }
@@ -155,12 +156,13 @@ fn comes_first(a: Candidate, b: Candidate, haste: Int) -> Bool {
   (a.cost + haste * a.remaining, a.remaining) < (b.cost + haste * b.remaining, b.remaining)
 }
 
-fn Cell.entry_cost(self, axis: Int, length: Int, bundle: u32) -> Int? {
+// A line's own doorstep is free, or the search would first try every cheaper cell around it.
+fn Cell.entry_cost(self, axis: Int, length: Int, bundle: u32, is_goal: Bool) -> Int? {
   if @ground is :blocked { return none }
   if @users[axis] == bundle { return length * shared_step_cost }
 
   var cost = length * step_cost
-  if @ground is :doorstep { cost += doorstep_cost }
+  if @ground is :doorstep and not is_goal { cost += doorstep_cost }
   if @users[axis] is not none { cost += length * overlap_cost }
   if @users[1 - axis] is some(user) and user != bundle { cost += crossing_cost }
   cost
