@@ -4,6 +4,7 @@ import system { FakeDisk, FakeEnv, FakeLog, FakeStdin, FakeStdout }
 import tasks
 import unix { FakeTerminal }
 import extra/tui
+import ./names { Name }
 import ./samples
 
 with Env = FakeEnv { vars: Map(), arguments: ["shop"] },
@@ -113,6 +114,48 @@ test "if another program changes the file meanwhile, both versions survive" {
 
   expect codes[0] == 1 and saved_names() == ["theirs"]
   expect Stdout.out.contains(each("NOT SAVED", `"name": "post"`, `"name": "tag"`))
+}
+
+fn file_with(names: [Name]) -> List<u8> { storage.encode(samples.drawn(names)).into_bytes() }
+
+// Returns the tables in one of the folder's files, by opening it as another folder's diagram.
+fn names_in(name: Str) -> List<Text> {
+  Fs.files["other/diagram.json"] = Fs.files.get("shop/{name}") else return []
+  loaded = storage.load("other").0 else panic("it was just put there")
+  loaded.schema.tables.map(table => table.name)
+}
+
+// Opens the editor, types one of `keys` each second, and returns the exit code. `prepare` is called
+// just before each, with its position, by when the editor has had time to save the one before.
+fn session(keys: [Str], prepare: concurrent fn(Size) fails Failure) -> u8 {
+  run_as_written()
+  for at, typed in keys {
+    if not typed.is_empty() { Stdin.after(1s * (at + 1), typed) }
+  }
+
+  tasks.map_index(2, task => {
+    if task == 0 { return main() }
+    for at in 0..keys.size {
+      _ = tasks.sleep(if at == 0 { 600ms } else { 1s })
+      prepare(at)
+    }
+
+    0
+  })[0]
+}
+
+test "work that can't be saved outlives its terminal" {
+  Fs.files["shop/diagram.json"] = file_with(["customer"])
+  Signals.after(2010ms, :hup)
+  _ = session(["ninvoice\r\r", "npayment\r"], at => {
+    if at == 0 {
+      Fs.files["shop/diagram.json"] = file_with(["customer", "product"])
+    }
+  })
+
+  expect names_in("unsaved-1.json") == ["customer", "invoice", "payment"]
+  expect not Fs.files.has("shop/unsaved-2.json")
+  expect Fs.files["shop/diagram.json"] == file_with(["customer", "product"])
 }
 
 test "the work is saved if the input ends" {
