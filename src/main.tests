@@ -158,6 +158,54 @@ test "work that can't be saved outlives its terminal" {
   expect Fs.files["shop/diagram.json"] == file_with(["customer", "product"])
 }
 
+table FolderFile | file: Str {
+  diagram        | "diagram.json"
+  first_copy     | "unsaved-1.json"
+  second_copy    | "unsaved-2.json"
+}
+
+type Event =
+  | i_add_a_table
+  | they_write(FolderFile)
+  | they_remove(FolderFile)
+  | disk_fills
+  | disk_is_freed
+
+test "whatever happened, closing leaves my drawing in one file, and other people's as they were" (
+  generated: List<Event>,
+) {
+  events = generated.first_items(8)
+  var keys = List<Text>(), mine = List<Text>(), theirs = Set<Text>()
+  for at, event in events {
+    keys.push(if event is :i_add_a_table { "nt{at}\r\r" } else { "" })
+    match event {
+      :i_add_a_table => mine.push("t{at}")
+      :they_write(which) => theirs.add(which.file)
+      :they_remove(which) => _ = theirs.swap_remove(which.file)
+      :disk_fills | :disk_is_freed => {}
+    }
+  }
+
+  closing_key = each("q", "\x03", "")
+  keys.push("nlatest\r\r{closing_key}")
+  mine.push("latest")
+  if closing_key.is_empty() { Signals.after(1s * keys.size + 10ms, :hup) }
+
+  room = Fs.free_bytes
+  _ = session(keys.map(typed => typed[..]), at => match events.get(at) else :disk_is_freed {
+    :i_add_a_table => {}
+    :they_write(which) => Fs.files["shop/{which.file}"] = file_with(["theirs"])
+    :they_remove(which) => _ = Fs.files.swap_remove("shop/{which.file}")
+    :disk_fills => Fs.free_bytes = 0
+    :disk_is_freed => Fs.free_bytes = room
+  })
+
+  for name in theirs { expect Fs.files["shop/{name}"] == file_with(["theirs"]) }
+  left = io.list_names("shop").filter(name => not theirs.has(name))
+  expect left.size == 1 and names_in(left[0]) == mine
+  expect left[0] == "diagram.json" or theirs.has("diagram.json")
+}
+
 test "the work is saved if the input ends" {
   run_as_written()
   Stdin.stays_open = false
