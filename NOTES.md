@@ -9,8 +9,9 @@
 - **May lines overlap when there's no room?** Taken as yes, with no warning, since the boxes stay where
   they were put. Two keys' lines then look joined, as they do in about a quarter of diagrams with 40
   tables joined at random. The alternatives are to warn, or to move boxes apart.
-- **Where should work go that can't be saved?** It's printed at exit, so it's lost if the terminal is
-  closed while the top row says NOT SAVED. The alternative is a second file in the folder.
+- **Does a drawing that was saved need a copy if another program then replaces it?** Taken as no, since
+  no save failed. Otherwise an idle editor would leave a copy after every checkout, or after another
+  editor had carried its work on.
 - **Should a linking table with a reserved name get another?** For now the line is refused. Drawing it
   from the other end usually works. The alternative is to invent a name, such as link_pg_tag.
 - **Should a loop of required lines be deferrable?** Its references are checked at once, so the first
@@ -27,6 +28,8 @@
 6. A connector stays attached to its field rows wherever I move the boxes.
 7. I don't lose work: a refused change changes nothing, any change can be undone, and a save never
    damages the diagram or replaces somebody else's file.
+8. While the folder can be written, closing the editor or its terminal leaves my latest drawing in a
+   file there, and costs nobody else theirs.
 
 ## Other rules
 - A name is up to 63 of a-z, 0-9 and _, with a letter first. Capitals are lowered and spaces become _.
@@ -53,5 +56,10 @@
 - If another program changes diagram.json while it's open, the editor doesn't save over it. When a
   save fails for any reason, the top row says so, and the diagram is printed at exit, with code 1
   unless a signal ended it.
+- A drawing whose save fails is kept as unsaved-N.json, with the lowest N from 1 that's free. An editor
+  has one such copy, writes it at each failed save, and removes it once a save succeeds. The top row and
+  the message at exit name it only if its last write worked.
+- A copy is its editor's only while it holds what that editor wrote. If somebody changes, protects or
+  removes it, the editor takes the lowest free N again.
 - The folder may be a link, but diagram.json may not: it can't be saved through one.
 - An export only replaces a file that begins with an earlier export's first line.

@@ -19,7 +19,10 @@ pub type Mode =
   | reading(Text)            // A page of text covers the diagram.
 
 // A notice lasts until the next key.
-pub type Notice = done(Text) | refused(Text)
+pub type Notice = done(Text) | warning(Text) | refused(Text)
+
+// `kept_in` names the copy that got the drawing instead, unless that failed too.
+pub data SaveFailure { reason: Text, kept_in: Text? }
 
 pub type App {
   pub readonly history: History,
@@ -28,7 +31,7 @@ pub type App {
   pub typed: Text = "",
   pub notice: Notice? = none,
   pub wants_export: Bool = false,
-  pub save_failure: Text? = none,
+  pub save_failure: SaveFailure? = none,
   saved_revision: Size = 0,
 }
   claim @saved_revision <= @history.revision

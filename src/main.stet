@@ -7,9 +7,9 @@ import screen_io { ScreenIo }
 import system
 import terminal
 import extra/term_ui as ui
-import ./app { App }
+import ./app { App, Notice, SaveFailure }
 import ./design { Design }
-import ./storage { DrawingFile, Failure }
+import ./storage { DrawingFile, Failure, UnsavedCopy }
 import ./view
 
 // Draws a database diagram, and derives its keys, linking tables and SQL.
@@ -27,9 +27,10 @@ const save_interval = 250ms
 // Without Alt, an Esc that's followed at once by a letter is two keys.
 fn screen_options() -> ui.Options { ui.Options { uses_mouse: false, uses_alt: false } }
 
-type State { app: App, file: DrawingFile }
+type State { app: App, file: DrawingFile, unsaved: UnsavedCopy }
 
 claim never uses App.mark_saved except [save_changes]
+claim never uses UnsavedCopy.remove except [save_or_keep]
 
 fn save_changes(folder: Path, edit state: State) {
   // The editor is only marked as saved just after the drawing that it shows has been.
@@ -44,10 +45,28 @@ fn save_changes(folder: Path, edit state: State) {
   state.app.mark_saved()
 }
 
+// Saves the drawing, or else keeps it in the editor's copy and says why.
+fn save_or_keep(folder: Path, edit state: State) -> SaveFailure? {
+  // A drawing that isn't saved always goes to the copy, which is only removed once it is saved.
+  claim (result is none) == state.app.is_saved()
+  claim state.app.is_saved() or UnsavedCopy.keep called
+  claim before UnsavedCopy.keep(_, _, drawn) { drawn == (old state).app.history.now.design.drawing }
+  claim before UnsavedCopy.remove(_, _) { save_changes returned _ }
+
+  save_changes(folder, edit state) catch e {
+    kept_in: Text? = state.unsaved.keep(folder, state.app.design().drawing) catch _ { none }
+    return SaveFailure { reason: e.message, kept_in }
+  }
+
+  // If this fails, no work is lost, and it's tried again after the next save and at exit.
+  state.unsaved.remove(folder) catch _ {}
+  none
+}
+
 // Does the file work that the editor is waiting for. A save that fails is tried again.
 fn write_files(folder: Path, edit state: State) {
   if not state.app.is_saved() and ui.every("save", save_interval) {
-    save_changes(folder, edit state) catch e { state.app.save_failure = e.message }
+    state.app.save_failure = save_or_keep(folder, edit state)
   }
 
   if replace(edit state.app.wants_export, false) {
@@ -56,9 +75,20 @@ fn write_files(folder: Path, edit state: State) {
   }
 }
 
+fn notice_of_copies(folder: Path) -> Notice? {
+  copies = storage.list_copies(folder) catch e {
+    return :warning("Can't look for unsaved copies: {e.message}.")
+  }
+
+  if copies.is_empty() { return none }
+  count = copies.size.with_noun("unsaved copy", "unsaved copies")
+  :warning("This folder has {count} of the diagram: {copies.join(", ")}.")
+}
+
 fn run_editor(folder: Path, title: Str) -> ui.Ending {
   (loaded, file) = storage.load(folder)
-  var state = State { app: App.new(loaded else Design.empty()), file }
+  var state = State { app: App.new(loaded else Design.empty()), file, unsaved: UnsavedCopy.new() }
+  state.app.notice = notice_of_copies(folder)
   outcome = terminal.full_screen(time_to_stop, screen => with ScreenIo = screen.io() {
     ui.run(
       edit state,
@@ -81,10 +111,10 @@ fn run_editor(folder: Path, title: Str) -> ui.Ending {
 }
 
 fn save_at_exit(folder: Path, edit state: State) {
-  save_changes(folder, edit state) catch e {
-    Console.print(storage.encode(state.app.design().drawing).trim_end())
-    fail Failure { message: "can't save the diagram, so it's printed above: {e.message}" }
-  }
+  failure = save_or_keep(folder, edit state) else return
+  Console.print(storage.encode(state.app.design().drawing).trim_end())
+  kept = failure.kept_in.map(name => " and kept in {name}") else ""
+  fail Failure { message: "can't save the diagram, so it's printed above{kept}: {failure.reason}" }
 }
 
 fn run(options: Options) -> u8 {

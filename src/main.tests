@@ -73,6 +73,7 @@ test "work that can't be saved is flagged, and printed at the end" {
   Stdin.after(2s, "q")
   expect main() == 1
   expect Stdout.out.contains("NOT SAVED") and Stdout.out.contains(`"name": "post"`)
+  expect not Stdout.out.contains("kept in") and not Log.lines.any(line => line.contains("kept in"))
 }
 
 // Returns what a terminal shows after all that has been printed so far.
@@ -81,6 +82,8 @@ fn screen() -> Text {
   _ = pane.push(Stdout.out)
   pane.frame(0).text()
 }
+
+fn top_row() -> Text { screen().lines()[0].trim() }
 
 test "a save that failed is tried again, and the warning goes once it works" {
   run_as_written()
@@ -147,15 +150,58 @@ fn session(keys: [Str], prepare: concurrent fn(Size) fails Failure) -> u8 {
 test "work that can't be saved outlives its terminal" {
   Fs.files["shop/diagram.json"] = file_with(["customer"])
   Signals.after(2010ms, :hup)
-  _ = session(["ninvoice\r\r", "npayment\r"], at => {
-    if at == 0 {
-      Fs.files["shop/diagram.json"] = file_with(["customer", "product"])
-    }
+  _ = session(["ninvoice\r\r", "npayment\r"], at => if at == 0 {
+    Fs.files["shop/diagram.json"] = file_with(["customer", "product"])
+  } else {
+    expect top_row()
+      == "NOT SAVED, kept in unsaved-1.json: another program has changed diagram.json"
   })
 
   expect names_in("unsaved-1.json") == ["customer", "invoice", "payment"]
   expect not Fs.files.has("shop/unsaved-2.json")
   expect Fs.files["shop/diagram.json"] == file_with(["customer", "product"])
+}
+
+test "a copy that's already there is announced and left alone, and q names the new one" {
+  Fs.files["shop/unsaved-1.json"] = file_with(["earlier"])
+  code = session(["ninvoice\r\r", "q"], at => if at == 0 {
+    expect screen().contains("This folder has 1 unsaved copy of the diagram: unsaved-1.json.")
+    Fs.files["shop/diagram.json"] = file_with(["product"])
+  })
+
+  expect code == 1 and Stdout.out.contains(`"name": "invoice"`)
+  expect Log.lines.any(line => line.contains("printed above and kept in unsaved-2.json: another"))
+  expect names_in("unsaved-2.json") == ["invoice"]
+  expect Fs.files["shop/unsaved-1.json"] == file_with(["earlier"])
+}
+
+test "the copy goes once the diagram is put back and the save works" {
+  Fs.files["shop/diagram.json"] = file_with(["customer"])
+  code = session(["ninvoice\r\r", "", "q"], at => match at {
+    0 => {
+      expect not screen().contains("unsaved")
+      Fs.files["shop/diagram.json"] = file_with(["customer", "product"])
+    }
+    1 => {
+      expect names_in("unsaved-1.json") == ["customer", "invoice"]
+      Fs.files["shop/diagram.json"] = file_with(["customer"])
+    }
+    else => expect top_row().ends_with(" saved") and not Fs.files.has("shop/unsaved-1.json")
+  })
+
+  expect code == 0 and saved_names() == ["customer", "invoice"]
+}
+
+test "a copy that has fallen behind stays, but isn't said to have the drawing" {
+  code = session(["ninvoice\r\r", "npayment\r\r", "q"], at => match at {
+    0 => Fs.files["shop/diagram.json"] = file_with(["product"])
+    1 => Fs.free_bytes = 0
+    else => expect top_row().starts_with("NOT SAVED: ")
+  })
+
+  expect code == 1 and Stdout.out.contains(`"name": "payment"`)
+  expect not Log.lines.any(line => line.contains("unsaved"))
+  expect names_in("unsaved-1.json") == ["invoice"]
 }
 
 table FolderFile | file: Str {

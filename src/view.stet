@@ -11,6 +11,7 @@ import ./sql
 const help: Str = embed "help.txt"
 const muted = Style { dim: true }
 const prompt_style = Style { color: :green, bold: true }
+const warning_style = Style { color: :yellow, bold: true }
 
 // Each direction has an arrow and vi's letter. With Shift, they move the box.
 const direction_keys: [(Direction, Key, Char); 4] = [
@@ -37,8 +38,12 @@ pub fn show(edit state: App, title: Str) {
 }
 
 fn header(state: App, title: Str) {
-  if state.save_failure is some(reason) {
-    return ui.label(" NOT SAVED: {reason}", style: Style { color: :red, reverse: true })
+  if state.save_failure is some(failure) {
+    kept = failure.kept_in.map(name => ", kept in {name}") else ""
+    return ui.label(" NOT SAVED{kept}: {failure.reason}", style: Style {
+      color: :red,
+      reverse: true,
+    })
   }
 
   ui.row(gap: 2, padding: (1, 0), style: Style { reverse: true }, () => {
@@ -78,6 +83,7 @@ fn page(text: Str) -> Bool {
 fn hints(state: App, usual: Str) {
   ui.column(height: :fixed(2), () => match state.notice {
     some(:done(text)) => ui.text(text, style: Style { color: :green })
+    some(:warning(text)) => ui.text(text, style: warning_style)
     some(:refused(text)) => ui.text(text, style: Style { color: :red, bold: true })
     none => ui.text(usual, style: muted)
   })
