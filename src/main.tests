@@ -291,6 +291,25 @@ test "an export that's refused says so" {
   expect Stdout.out.contains("isn't an earlier export") and not Stdout.out.contains("Exported")
 }
 
+// Does what another editor would to save these tables and export them.
+fn export_theirs(names: [Name]) {
+  var (_, file) = storage.load("shop")
+  theirs = Design.of(samples.drawn(names)) catch _ { panic("it's a valid diagram") }
+  file.save("shop", theirs.drawing)
+  storage.export("shop", theirs)
+}
+
+test "e is refused once another editor has saved, even with no edits here, but s still works" {
+  Fs.files["shop/diagram.json"] = file_with(["customer"])
+  code = session(["e", "s", "qq"], at => match at {
+    0 => export_theirs(["customer", "product"])
+    1 => expect screen().contains("Can't do that: another program has changed diagram.json.")
+    else => expect screen().contains(`CREATE TABLE "customer"`) and not screen().contains("product")
+  })
+
+  expect code == 0 and Fs.files[each("shop/schema.sql", "shop/diagram.svg")].contains("product")
+}
+
 test "a file that isn't a diagram is left alone" {
   run_as_written()
   Fs.files["shop/diagram.json"] = copy "shopping list".bytes
