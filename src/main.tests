@@ -6,6 +6,8 @@ import unix { FakeTerminal }
 import extra/tui
 import ./names { Name }
 import ./samples
+import ./sql
+import ./svg
 
 with Env = FakeEnv { vars: Map(), arguments: ["shop"] },
   Fs, Disk, FileInfo, FileControl = FakeDisk.new(),
@@ -308,6 +310,30 @@ test "e is refused once another editor has saved, even with no edits here, but s
   })
 
   expect code == 0 and Fs.files[each("shop/schema.sql", "shop/diagram.svg")].contains("product")
+}
+
+type Turn = i_add | i_add_and_export | i_undo | they_export
+
+test "after any turns by two editors, e leaves the exports of what's in diagram.json" {
+  turns = [each(Turn.all), each(Turn.all), each(Turn.all)]
+  Fs.files["shop/diagram.json"] = file_with(["customer"])
+  keys = List<Text>.filled_by(turns.size, at => match turns[at] {
+    :i_add => "nt{at}\r\r"
+    :i_add_and_export => "nt{at}\r\re"
+    :i_undo => "u"
+    :they_export => ""
+  }) + ["e", "q"]
+
+  _ = session(keys.map(typed => typed[..]), at => {
+    if turns.get(at) is some(:they_export) { export_theirs(["theirs{at}"]) }
+    if keys[at] == "q" {
+      expect screen().contains("Exported") != turns.has(:they_export)
+    }
+  })
+
+  saved = storage.load("shop").0 else panic("nobody removed it")
+  expect Fs.files["shop/schema.sql"] == sql.script(saved.schema, saved.plan)
+  expect Fs.files["shop/diagram.svg"] == svg.picture(saved)
 }
 
 test "a file that isn't a diagram is left alone" {
