@@ -63,3 +63,6 @@
   removes it, the editor takes the lowest free N again.
 - The folder may be a link, but diagram.json may not: it can't be saved through one.
 - An export only replaces a file that begins with an earlier export's first line.
+- `e` first tries to save. It and `--export` are refused while diagram.json holds another program's
+  change or can't be read, even with no edits here. That's checked as each of the two files is written.
+  `s` still shows the editor's own SQL.

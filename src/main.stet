@@ -65,12 +65,13 @@ fn save_or_keep(folder: Path, edit state: State) -> SaveFailure? {
 
 // Does the file work that the editor is waiting for. A save that fails is tried again.
 fn write_files(folder: Path, edit state: State) {
-  if not state.app.is_saved() and ui.every("save", save_interval) {
+  // An export doesn't get ahead of its save, which is how other editors know not to replace it.
+  if not state.app.is_saved() and (ui.every("save", save_interval) or state.app.wants_export) {
     state.app.save_failure = save_or_keep(folder, edit state)
   }
 
   if replace(edit state.app.wants_export, false) {
-    storage.export(folder, state.app.design()) catch e { return state.app.refuse(e.message) }
+    state.file.export(folder, state.app.design()) catch e { return state.app.refuse(e.message) }
     state.app.notice = :done("Exported {storage.sql_name} and {storage.svg_name}.")
   }
 }
@@ -120,8 +121,8 @@ fn save_at_exit(folder: Path, edit state: State) {
 fn run(options: Options) -> u8 {
   folder = options.folder.path()
   if options.export {
-    (loaded, _) = storage.load(folder)
-    storage.export(folder, loaded
+    (loaded, file) = storage.load(folder)
+    file.export(folder, loaded
       else fail Failure { message: "that folder has no {storage.drawing_name}" })
     return 0
   }

@@ -298,7 +298,7 @@ fn export_theirs(names: [Name]) {
   var (_, file) = storage.load("shop")
   theirs = Design.of(samples.drawn(names)) catch _ { panic("it's a valid diagram") }
   file.save("shop", theirs.drawing)
-  storage.export("shop", theirs)
+  file.export("shop", theirs)
 }
 
 test "e is refused once another editor has saved, even with no edits here, but s still works" {
@@ -310,6 +310,18 @@ test "e is refused once another editor has saved, even with no edits here, but s
   })
 
   expect code == 0 and Fs.files[each("shop/schema.sql", "shop/diagram.svg")].contains("product")
+}
+
+test "an edit that's exported at once is saved first" {
+  run_as_written()
+  Stdin.after(1s, "npost\r\re")
+  Stdin.after(2s, "q")
+  _ = tasks.map_index(2, task => {
+    if task == 0 { return main() }
+    _ = tasks.sleep(1100ms)
+    expect Fs.files["shop/schema.sql"].contains("post") and saved_names() == ["post"]
+    0
+  })
 }
 
 type Turn = i_add | i_add_and_export | i_undo | they_export

@@ -48,9 +48,7 @@ pub fn encode(drawn: Drawing) -> Text { json.pretty(json.encode(drawn)) + "\n" }
 pub fn DrawingFile.save(edit self, folder: Path, drawn: Drawing) {
   contents = encode(drawn).into_bytes()
   write_in(folder, () => io.update("{folder}/{drawing_name}", wait: lock_wait, found => {
-    if found is some(bytes) and bytes != contents and not @expected.any(each => each == bytes) {
-      fail Failure { message: "another program has changed {drawing_name}" }
-    }
+    @check_unchanged(found, contents)
 
     // Only from here on can the file get these contents, even if the save then fails.
     @expected = if found is some(bytes) { [copy bytes, contents] } else { [contents] }
@@ -58,6 +56,39 @@ pub fn DrawingFile.save(edit self, folder: Path, drawn: Drawing) {
   }))
 
   @expected = [contents]
+}
+
+// Fails if the file was `found` with another program's change, unless that's just what `ours` has.
+fn DrawingFile.check_unchanged(self, found: [u8]?, ours: [u8]) {
+  if found is some(bytes) and bytes != ours and not @expected.any(each => each == bytes) {
+    fail Failure { message: "another program has changed {drawing_name}" }
+  }
+}
+
+// Refuses when a save would, since the exports may then be of a newer diagram.
+pub fn DrawingFile.export(self, folder: Path, source: Design) {
+  ours = encode(source.drawing)
+  @replace_export(folder, ours, sql_name, sql.heading, sql.script(source.schema, source.plan))
+  @replace_export(folder, ours, svg_name, svg.heading, svg.picture(source))
+}
+
+fn DrawingFile.replace_export(
+  self,
+  folder: Path,
+  ours: [u8],
+  name: Str,
+  heading: Str,
+  contents: Str,
+) {
+  write_in(folder, () => io.update("{folder}/{name}", wait: lock_wait, found => {
+    // This is checked during the export's turn, so that a newer export can only come after it.
+    @check_unchanged(file_changes.snapshot("{folder}/{drawing_name}").bytes, ours)
+    if found is some(bytes) and not bytes.starts_with(heading) {
+      fail Failure { message: "{name} isn't an earlier export, so it was left alone" }
+    }
+
+    copy contents.bytes
+  }))
 }
 
 // The file that an editor keeps its drawing in while that can't be saved. It's the editor's own
@@ -146,21 +177,6 @@ pub fn UnsavedCopy.remove(edit self, folder: Path) {
   }
 
   self = UnsavedCopy {}
-}
-
-pub fn export(folder: Path, source: Design) {
-  replace_export(folder, sql_name, sql.heading, sql.script(source.schema, source.plan))
-  replace_export(folder, svg_name, svg.heading, svg.picture(source))
-}
-
-fn replace_export(folder: Path, name: Str, heading: Str, contents: Str) {
-  write_in(folder, () => io.update("{folder}/{name}", wait: lock_wait, found => {
-    if found is some(bytes) and not bytes.starts_with(heading) {
-      fail Failure { message: "{name} isn't an earlier export, so it was left alone" }
-    }
-
-    copy contents.bytes
-  }))
 }
 
 // Makes the folder if need be, and puts a disk's failure in words for the person.

@@ -254,13 +254,54 @@ test "only the names that an editor gives are listed as copies" {
 }
 
 test "an export replaces an earlier one, and no other file" {
-  export("shop", Design.of(drawn(["first"])))
-  export("shop", Design.of(drawn(["second"])))
+  (_, file) = load("shop")
+  file.export("shop", Design.of(drawn(["first"])))
+  file.export("shop", Design.of(drawn(["second"])))
   name = each("shop/schema.sql", "shop/diagram.svg")
   expect Fs.files[name].contains("second")
 
   mine = concat(["mine", each(List<u8>(), copy Fs.files[name])])
   Fs.files[name] = mine
-  expect export("shop", Design.empty()) fails Failure { .. }
+  expect file.export("shop", Design.empty()) fails Failure { .. }
   expect Fs.files[name] == mine
+}
+
+test "an old diagram's export never lands on a newer one that's made at the same time" {
+  Fs.files["shop/diagram.json"] = encode(drawn(["customer"])).into_bytes()
+  (older, newer) = (Design.of(drawn(["customer"])), Design.of(drawn(["customer", "product"])))
+  (_, opened) = load("shop")
+  simulate(only: [], () => {
+    _ = tasks.map_index(2, editor => {
+      var file = copy opened
+      if editor == 0 {
+        return file.export("shop", older) catch _ {}
+      }
+
+      file.save("shop", newer.drawing)
+      file.export("shop", newer)
+    })
+  })
+
+  expect ["shop/schema.sql", "shop/diagram.svg"].all(name => Fs.files[name].contains("product"))
+}
+
+test "nothing is exported while the diagram is changed or can't be read, and only then" {
+  run_as_written()
+  mine = Design.of(drawn(["customer"]))
+  as_read = json.encode(mine.drawing).into_bytes()
+  Fs.files["shop/diagram.json"] = as_read
+  (_, file) = load("shop")
+  if each(true, false) {
+    Fs.files["shop/diagram.json"] = copy "<<<<<<< HEAD".bytes
+  } else {
+    Fs.denied = ["shop/diagram.json"]
+  }
+
+  expect file.export("shop", mine) fails Failure { .. }
+  expect Fs.files.size == 1
+
+  Fs.denied = []
+  Fs.files["shop/diagram.json"] = each(as_read, encode(mine.drawing).into_bytes())
+  file.export("shop", mine)
+  expect Fs.files.size == 3
 }
