@@ -45,6 +45,24 @@ test "a circular reference comes after both tables" {
     """
 }
 
+test "a required line's separate step is deferred, and an optional one's isn't" {
+  var picture = drawn(["department", "employee"], [(1, 0, :required), (0, 1, :required)])
+  expect script_for(picture).count(each("ALTER TABLE", "DEFERRABLE")) == 1
+  expect script_for(picture).ends_with("""
+    ALTER TABLE "employee"
+      ADD FOREIGN KEY ("department_id") REFERENCES "department" ("id") DEFERRABLE INITIALLY DEFERRED;
+
+    """)
+
+  picture.entities[0].lines[0].kind = :optional
+  expect not script_for(picture).contains("DEFERRABLE")
+}
+
+test "a required line from a table to itself is deferred" {
+  expect script_for(drawn(["a"], [(0, 0, :required)]))
+    .contains(`("parent_id") REFERENCES "a" ("id") DEFERRABLE INITIALLY DEFERRED;`)
+}
+
 // A strict database, which knows only what the script's text has told it.
 data Created { types: Map<Text, Text> = Map(), nullable: Set<Text> = Set(), key: List<Text> = [] }
 data Reference { child: Text, columns: List<Text>, parent: Text, is_late: Bool }
