@@ -65,7 +65,7 @@ test "a required line from a table to itself is deferred" {
 
 // A strict database, which knows only what the script's text has told it.
 data Created { types: Map<Text, Text> = Map(), nullable: Set<Text> = Set(), key: List<Text> = [] }
-data Reference { child: Text, columns: List<Text>, parent: Text, is_late: Bool }
+data Reference { child: Text, columns: List<Text>, parent: Text, is_late: Bool, is_deferred: Bool }
 data Database { tables: Map<Text, Created> = Map(), references: List<Reference> = [] }
 
 fn names_in(text: Str) -> List<Text> {
@@ -102,7 +102,14 @@ fn run(text: Str) -> Database {
       columns = names_in(own)
       expect columns.map(name => table.types[name]) == key.map(name => parent.types[name])
       is_late = clause.starts_with("ADD")
-      database.references.push(Reference { child: current, columns, parent: parent_name, is_late })
+      is_deferred = clause.trim_suffix(";").ends_with(" DEFERRABLE INITIALLY DEFERRED")
+      database.references.push(Reference {
+        child: current,
+        columns,
+        parent: parent_name,
+        is_late,
+        is_deferred,
+      })
     } else if clause == ");" {
       database.tables[current] = table
     } else {
@@ -174,4 +181,26 @@ test "a table has just the columns that were drawn, and only the optional ones m
 
 test "any script creates the tables that were drawn" (strokes: List<Stroke>) {
   expect_as_drawn(samples.generated(strokes))
+}
+
+// Inserts a row into each table as they were created, in one transaction, with nulls where it may.
+// A reference that's checked at once needs a row in its parent by then. By the end, all have one.
+fn expect_fillable(picture: Drawing) {
+  database = run(script_for(picture))
+  var filled = Set<Text>()
+  for name, table in database.tables {
+    for reference in database.references.filter(each => each.child == name) {
+      is_empty = reference.columns.all(column => table.nullable.has(column))
+      would_fail = not is_empty and not filled.has(reference.parent)
+      expect reference.is_deferred == would_fail
+    }
+
+    filled.add(name)
+  }
+}
+
+test "any script's tables can be given a first row each, and no check is deferred needlessly" (
+  strokes: List<Stroke>,
+) {
+  expect_fillable(samples.generated(strokes))
 }

@@ -65,5 +65,20 @@ assert optional_parents == {
 }
 assert database.execute("PRAGMA foreign_key_check").fetchall() == []
 
+# With each separate step moved into its table, SQLite checks the references of a first row in each.
+definitions = {}
+for statement in statements:
+    verb, table, rest = re.match(r'\s*(\w+) TABLE ("\w+")\s+(.*)', statement, re.DOTALL).groups()
+    definitions.setdefault(table, []).append(rest[1:-1] if verb == "CREATE" else rest[len("ADD"):])
+filled = sqlite3.connect(":memory:", isolation_level=None)
+filled.execute("PRAGMA foreign_keys = ON")
+for table, clauses in definitions.items():
+    filled.execute(f"CREATE TABLE {table} ({','.join(clauses)})")
+filled.execute("BEGIN")
+for table in definitions:
+    values = ["1" if row[3] else "NULL" for row in filled.execute(f"PRAGMA table_info({table})")]
+    filled.execute(f"INSERT INTO {table} VALUES ({','.join(values)})")
+filled.execute("COMMIT")
+
 picture = ElementTree.parse("large/diagram.svg")
 assert len(picture.findall("{http://www.w3.org/2000/svg}path")) == line_count
