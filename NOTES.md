@@ -14,8 +14,6 @@
   editor had carried its work on.
 - **Should a linking table with a reserved name get another?** For now the line is refused. Drawing it
   from the other end usually works. The alternative is to invent a name, such as link_pg_tag.
-- **Should a loop of required lines be deferrable?** Its references are checked at once, so the first
-  rows can't be inserted one at a time. The alternative is `DEFERRABLE` on the separate step.
 
 ## Rules that must always hold
 1. When I change a key's type, every field derived from it changes too, however far away.
@@ -30,6 +28,8 @@
    damages the diagram or replaces somebody else's file.
 8. While the folder can be written, closing the editor or its terminal leaves my latest drawing in a
    file there, and costs nobody else theirs.
+9. I can insert a first row into every table, one at a time in the order of creation, in one
+   transaction, leaving optional references empty.
 
 ## Other rules
 - A name is up to 63 of a-z, 0-9 and _, with a letter first. Capitals are lowered and spaces become _.
@@ -48,6 +48,8 @@
   its own, and is deleted, with those, when either end or either half of its line is.
 - A required line is put off only if it closes a loop that has no optional line. An identifying line
   never is.
+- A required line's separate step, even to its own table, is `DEFERRABLE INITIALLY DEFERRED`. No other
+  reference is.
 - Boxes keep 7 columns or 1 row apart. One that's moved jumps over others, and one that grows nudges
   them aside.
 - A box that's wider than the screen shows only its left part.

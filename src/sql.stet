@@ -15,8 +15,11 @@ pub fn script(source: Schema, plan: Plan) -> Text {
 
   for step in plan.additions {
     for position in step.lines {
+      // A required reference can't be left empty until its parent has a row, so its check waits.
+      is_required = source.entities[step.entity].lines[position].kind is :required
+      timing = if is_required { " DEFERRABLE INITIALLY DEFERRED" } else { "" }
       out.add("ALTER TABLE {quoted(source.tables[step.entity].name)}\n")
-      out.add("  ADD {foreign_key(source, step.entity, position)};\n")
+      out.add("  ADD {foreign_key(source, step.entity, position)}{timing};\n")
     }
   }
 
