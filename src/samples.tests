@@ -1,6 +1,6 @@
 // Drawings that several modules' tests share.
 import random
-import ./drawing { Drawing, Field, FieldKind, LineKind }
+import ./drawing { Coordinate, Drawing, Field, FieldKind, LineKind }
 import ./names { Name }
 import ./schema
 import ./sql_type { SqlType }
@@ -93,6 +93,16 @@ pub fn crowded(seed: u64) -> Drawing {
     _ = picture.add_line(parent, child, if is_identifying { :identifying } else { :required })
   }
 
+  picture
+}
+
+// Four tables side by side, with more lines than there's room for if they're close.
+pub fn four_in_a_row(xs: [Coordinate]) -> Drawing {
+  var picture = drawn(
+    ["a", "b", "c", "d"],
+    [(3, 0, :required), (1, 0, :required), (2, 0, :identifying), (0, 1, :identifying), (0, 1, :required), (0, 1, :required), (2, 1, :identifying)],
+  )
+  for at, x in xs { picture.entities[at].x = x }
   picture
 }
 

@@ -1,6 +1,7 @@
 // A Session runs the view with no terminal.
 import ./changes { Edit }
 import ./design { Design }
+import ./drawing { Drawing }
 import ./samples
 
 type Driver { state: App, session: ui.Session }
@@ -106,6 +107,38 @@ test "only a line that's put off is called circular" {
   var driver = Driver.at(table, row)
   screen = driver.press("")
   expect screen.contains("derived from") and screen.contains("circular") == is_circular
+}
+
+fn Driver.of(picture: Drawing) -> Driver {
+  Driver { state: App.new(Design.of(picture)), session: ui.Session.new((80, 24)) }
+}
+
+// Selects every field in turn, and returns those whose captions say that their lines overlap.
+fn Driver.flagged_fields(edit self) -> List<Text> {
+  var flagged = List<Text>()
+  for table in copy @state.design().schema.tables {
+    for column in table.columns {
+      if @press("j").contains("its line overlaps another") {
+        flagged.push("{table.name}.{column.name}")
+      }
+    }
+
+    @press("\t")
+  }
+
+  flagged
+}
+
+test "lines from two keys that run together are counted, and their fields' captions say so" {
+  var driver = Driver.of(samples.four_in_a_row([0, 30, 54, 81]))
+  expect driver.press("").lines()[0].contains("  2 lines overlap")
+  flagged = driver.flagged_fields()
+  expect flagged.has("a.b_id") and flagged.has("b.c_id_2") and not flagged.has("a.d_id")
+}
+
+test "there's no warning of lines that cross, or that run together from one key" {
+  var driver = Driver.of(samples.four_in_a_row([0, 60, 120, 180]))
+  expect not driver.press("").contains("overlap") and driver.flagged_fields() == []
 }
 
 test "a many-to-many line adds a linking table" {
