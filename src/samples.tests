@@ -79,15 +79,15 @@ pub fn scattered(strokes: [Stroke], corners: [(i8, i8)]) -> Drawing {
   result
 }
 
-// Eight tables, pushed together on one screen, with eleven lines between them at random.
-pub fn crowded(seed: u64) -> Drawing {
+// Eight tables, pushed together on one screen, with lines between them at random.
+pub fn crowded(seed: u64, line_count: Size = 11) -> Drawing {
   var rng = random.new(seed), picture = drawn(List<Name>.filled_by(8, at => "t{at}"))
   for edit entity in picture.entities {
     (entity.x, entity.y) = (rng.below(70), rng.below(14))
     for number in 0..rng.below(4) { entity.fields.push(field("f{number}", "text")) }
   }
 
-  for _ in 0..11 {
+  for _ in 0..line_count {
     (parent, child) = (rng.below(8), rng.below(8))
     is_identifying = parent < child and rng.chance(0.3)
     _ = picture.add_line(parent, child, if is_identifying { :identifying } else { :required })

@@ -2,7 +2,8 @@
 import ./changes { Edit }
 import ./design { Design }
 import ./drawing { Drawing }
-import ./samples
+import ./layout { Point }
+import ./samples { Stroke }
 
 type Driver { state: App, session: ui.Session }
 
@@ -139,6 +140,87 @@ test "lines from two keys that run together are counted, and their fields' capti
 test "there's no warning of lines that cross, or that run together from one key" {
   var driver = Driver.of(samples.four_in_a_row([0, 60, 120, 180]))
   expect not driver.press("").contains("overlap") and driver.flagged_fields() == []
+}
+
+// Walks along a line and its brackets, and returns the ways that it leaves each of its cells.
+fn ways_out(strokes: [List<Point>]) -> Map<Point, Set<(Int, Int)>> {
+  var cells = Map<Point, Set<(Int, Int)>>()
+  for stroke in strokes {
+    var here = stroke[0]
+    for next in stroke {
+      while here != next {
+        (dx, dy) = ((next.x - here.x).sign(), (next.y - here.y).sign())
+        cells.get_or_insert(here, Set()).add((dx, dy))
+        here = Point { x: here.x + dx, y: here.y + dy }
+        cells.get_or_insert(here, Set()).add((-dx, -dy))
+      }
+    }
+  }
+
+  cells
+}
+
+// A line overlaps if it shares a cell with one from another table's key, other than by crossing
+// straight over it. This finds the (child, position) of each, a cell at a time.
+fn overlapping_by_cells(made: Design) -> Set<(Size, Size)> {
+  var users = Map<Point, List<(Size, Size, Size, Set<(Int, Int)>)>>()
+  for child, entity in made.drawing.entities {
+    for position, line in entity.lines {
+      for cell, ways in ways_out(made.connectors[child][position].strokes()) {
+        users.get_or_insert(cell, []).push((child, position, line.parent, ways))
+      }
+    }
+  }
+
+  (across, upright) = (Set.of([(-1, 0), (1, 0)]), Set.of([(0, -1), (0, 1)]))
+  var found = Set<(Size, Size)>()
+  for _, lines in users {
+    for (child, position, parent, ways) in lines {
+      for (_, _, other_parent, other_ways) in lines {
+        crosses =
+          (ways == across and other_ways == upright) or (ways == upright and other_ways == across)
+        if parent != other_parent and not crosses { found.add((child, position)) }
+      }
+    }
+  }
+
+  found
+}
+
+// Returns how many lines overlap.
+fn expect_exact_warnings(picture: Drawing) -> ignorable Size {
+  made = Design.of(picture)
+  expected = overlapping_by_cells(made)
+  var fields = List<Text>()
+  for at, table in made.schema.tables {
+    for column in table.columns {
+      if expected.has((at, column.line else continue)) { fields.push("{table.name}.{column.name}") }
+    }
+  }
+
+  var driver = Driver.of(picture)
+  top_row = Text(driver.press("").lines()[0])
+  if expected.is_empty() {
+    expect not top_row.contains("overlap")
+  } else {
+    expect top_row.contains(" {expected.size} lines overlap")
+  }
+
+  expect driver.flagged_fields() == fields
+  expected.size
+}
+
+test "in any diagram, just the lines that overlap are counted and captioned" (
+  strokes: List<Stroke>,
+  corners: List<(i8, i8)>,
+) {
+  expect_exact_warnings(samples.scattered(strokes, corners))
+}
+
+test "the warnings are exact on sheets that have too little room" {
+  set_time_limit(120s)
+  counts = List.filled_by(100, seed => expect_exact_warnings(samples.crowded(u64(seed), 30)))
+  expect counts.has(0) and counts.count(count => count > 0) > 30
 }
 
 test "a many-to-many line adds a linking table" {
