@@ -6,9 +6,6 @@
 - **Is a table that refers to itself a circular reference?** Taken as yes, so it's a separate step.
 - **If one key reaches a table along two lines, is that one field or two?** Taken as two, since
   merging them would force both lines to agree on a value, which nobody drew.
-- **May lines overlap when there's no room?** Taken as yes, with no warning, since the boxes stay where
-  they were put. Two keys' lines then look joined, as they do in about a quarter of diagrams with 40
-  tables joined at random. The alternatives are to warn, or to move boxes apart.
 - **Does a drawing that was saved need a copy if another program then replaces it?** Taken as no, since
   no save failed. Otherwise an idle editor would leave a copy after every checkout, or after another
   editor had carried its work on.
@@ -30,6 +27,7 @@
    file there, and costs nobody else theirs.
 9. I can insert a first row into every table, one at a time in the order of creation, in one
    transaction, leaving optional references empty.
+10. The count of overlapping lines is exact, so no warning means that none overlap.
 
 ## Other rules
 - A name is up to 63 of a-z, 0-9 and _, with a letter first. Capitals are lowered and spaces become _.
@@ -52,6 +50,10 @@
   reference is.
 - Boxes keep 7 columns or 1 row apart. One that's moved jumps over others, and one that grows nudges
   them aside.
+- A line overlaps if any of it, brackets included, shares a cell with a line from another table's key,
+  other than by crossing straight over it. Nothing is moved for that. The top row counts such lines,
+  unless it says NOT SAVED, and so do `e` and `--export`, which still succeed. The caption of a field
+  that one carries says so. A long folder name or caption is cut short to leave room for the warning.
 - A box that's wider than the screen shows only its left part.
 - Deleting a field or a line selects its table, so a second `d` deletes the table.
 - Undo goes back to when the editor was opened. A run of moves is one step.

@@ -1,4 +1,4 @@
-// The words under the diagram, which say what's selected or being asked for.
+// The words around the diagram, which say what's selected or being asked for, and what overlaps.
 import ./app { Question }
 import ./design { Design }
 import ./drawing { LineKind }
@@ -35,6 +35,22 @@ pub fn selected(source: Design, current: Cursor?) -> Text {
   carried = if copies > 0 { ", carried into {copies.with_noun("field", "fields")}" } else { "" }
   field = source.drawing.entities[cursor.entity].fields[column.origin.field]
   "{column.name}: {field.kind.name} field of {table.name}{carried}"
+}
+
+// Returns what has to be added to the caption of a field whose line overlaps another.
+pub fn selected_overlap(source: Design, current: Cursor?) -> Text? {
+  cursor = try current
+  :line(position) = cursor.part(source) else return none
+  if source.overlapping.has((cursor.entity, position)) {
+    "; its line overlaps another"
+  } else {
+    none
+  }
+}
+
+// It takes two lines to overlap, so this is never singular.
+pub fn overlap_count(source: Design) -> Text? {
+  if source.overlapping.is_empty() { none } else { "{source.overlapping.size} lines overlap" }
 }
 
 fn origin_name(source: Design, origin: Origin) -> Text {

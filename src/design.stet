@@ -4,16 +4,19 @@ import ./connectors { Connector }
 import ./creation { Plan }
 import ./drawing { Coordinate, Drawing }
 import ./layout { Point, Rect }
+import ./overlaps
 import ./problem { Problem }
 import ./schema { Schema }
 
-// `boxes` and `connectors` have an item for each entity, at the same position.
+// `boxes` and `connectors` have an item for each entity, at the same position. `overlapping` has
+// the entity and the position of each line that overlaps another.
 pub type Design {
   pub readonly drawing: Drawing,
   pub readonly schema: Schema,
   pub readonly plan: Plan,
   pub readonly boxes: List<Rect>,
   pub readonly connectors: List<List<Connector>>,
+  pub readonly overlapping: Set<(Size, Size)>,
 }
   // What's saved has the tables and lines of what's exported, and the boxes where they're shown.
   claim drawing.have_same_content(@drawing.entities, @schema.entities)
@@ -48,12 +51,14 @@ pub fn Design.of(take drawn: Drawing) -> Design {
   }
 
   routed = connectors.route(derived, boxes)
+  overlapping = overlaps.find(derived.entities, routed)
   Design {
     drawing: drawn,
     plan: creation.plan(derived),
     schema: derived,
     boxes,
     connectors: routed,
+    overlapping,
   }
 }
 

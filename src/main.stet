@@ -8,6 +8,7 @@ import system
 import terminal
 import extra/term_ui as ui
 import ./app { App, Notice, SaveFailure }
+import ./captions
 import ./design { Design }
 import ./storage { DrawingFile, Failure, UnsavedCopy }
 import ./view
@@ -72,7 +73,11 @@ fn write_files(folder: Path, edit state: State) {
 
   if replace(edit state.app.wants_export, false) {
     state.file.export(folder, state.app.design()) catch e { return state.app.refuse(e.message) }
-    state.app.notice = :done("Exported {storage.sql_name} and {storage.svg_name}.")
+    exported = "Exported {storage.sql_name} and {storage.svg_name}."
+    state.app.notice = match captions.overlap_count(state.app.design()) {
+      some(count) => :warning("{exported} {count}.")
+      none => :done(exported)
+    }
   }
 }
 
@@ -122,8 +127,9 @@ fn run(options: Options) -> u8 {
   folder = options.folder.path()
   if options.export {
     (loaded, file) = storage.load(folder)
-    file.export(folder, loaded
-      else fail Failure { message: "that folder has no {storage.drawing_name}" })
+    saved = loaded else fail Failure { message: "that folder has no {storage.drawing_name}" }
+    file.export(folder, saved)
+    if captions.overlap_count(saved) is some(count) { Log.line(system.unquoted_line(count)) }
     return 0
   }
 

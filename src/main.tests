@@ -367,6 +367,18 @@ test "e exports, and --export gives the same files with no terminal" {
   expect main() == 0 and Fs.files == exported
 }
 
+test "both ways of exporting succeed, and count any lines that overlap" {
+  (xs, overlap) = each(([0, 30, 54, 81], true), ([0, 60, 120, 180], false))
+  picture = samples.four_in_a_row(xs)
+  Fs.files["shop/diagram.json"] = storage.encode(picture).into_bytes()
+  notice = "Exported schema.sql and diagram.svg.{if overlap { " 2 lines overlap." } else { "" }}"
+  _ = session(["e", "q"], at => if at == 1 { expect screen().lines().has(notice) })
+
+  Env.arguments = ["shop", "--export"]
+  expect main() == 0
+  expect Log.lines.join("\n") == if overlap { "2 lines overlap" } else { "" }
+}
+
 // This has every part of the format, for `stet test --thorough` to damage.
 const sample = """
   \{"entities": [

@@ -1,6 +1,6 @@
 // Drawings that several modules' tests share.
 import random
-import ./drawing { Coordinate, Drawing, Field, FieldKind, LineKind }
+import ./drawing { Drawing, Field, FieldKind, LineKind }
 import ./names { Name }
 import ./schema
 import ./sql_type { SqlType }
@@ -97,10 +97,18 @@ pub fn crowded(seed: u64, line_count: Size = 11) -> Drawing {
 }
 
 // Four tables side by side, with more lines than there's room for if they're close.
-pub fn four_in_a_row(xs: [Coordinate]) -> Drawing {
+pub fn four_in_a_row(xs: [Int]) -> Drawing {
   var picture = drawn(
     ["a", "b", "c", "d"],
-    [(3, 0, :required), (1, 0, :required), (2, 0, :identifying), (0, 1, :identifying), (0, 1, :required), (0, 1, :required), (2, 1, :identifying)],
+    [
+      (3, 0, :required),
+      (1, 0, :required),
+      (2, 0, :identifying),
+      (0, 1, :identifying),
+      (0, 1, :required),
+      (0, 1, :required),
+      (2, 1, :identifying),
+    ],
   )
   for at, x in xs { picture.entities[at].x = x }
   picture

@@ -48,6 +48,10 @@ fn header(state: App, title: Str) {
 
   ui.row(gap: 2, padding: (1, 0), style: Style { reverse: true }, () => {
     ui.label(title, style: Style { bold: true }, width: :fill)
+    if captions.overlap_count(state.design()) is some(count) {
+      ui.label(count, style: warning_style)
+    }
+
     ui.label(state.design().boxes.size.with_noun("table", "tables"))
     ui.label(if state.is_saved() { " saved" } else { "saving" })
   })
@@ -122,9 +126,19 @@ fn selection_keys(edit state: App) {
   if ui.is_pressed(:tab, mods: :shift) { state.cycle(-1) }
 }
 
+fn caption(state: App) {
+  text = captions.selected(state.design(), state.cursor())
+  warning = captions.selected_overlap(state.design(), state.cursor()) else return ui.label(text)
+  ui.row(() => {
+    // Long names are cut short, so that they can't push the warning off the screen.
+    ui.label(text, width: :at_most(max(state.window.width - warning.size, 0)))
+    ui.label(warning, style: warning_style)
+  })
+}
+
 fn browse(edit state: App) {
   sheet(edit state)
-  ui.label(captions.selected(state.design(), state.cursor()))
+  caption(state)
   hints(state, """
     n table  a field  1 one-to-many  i identifying  m many-to-many  HJKL move box
     r rename  t type  p key  d delete  u undo  s SQL  e export  ? all keys  q quit

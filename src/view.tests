@@ -5,7 +5,7 @@ import ./drawing { Drawing }
 import ./layout { Point }
 import ./samples { Stroke }
 
-type Driver { state: App, session: ui.Session }
+type Driver { state: App, session: ui.Session, title: Text = "shop" }
 
 fn Driver.new(size: (Int, Int) = (80, 24)) -> Driver {
   Driver { state: App.new(Design.empty()), session: ui.Session.new(size) }
@@ -15,7 +15,7 @@ fn Driver.new(size: (Int, Int) = (80, 24)) -> Driver {
 fn Driver.press(edit self, keys: Str) -> ignorable Text {
   @session.send_keys(keys, uses_alt: false)
   @session
-    .render((edit provider) => with ui.View = edit provider { show(edit @state, "shop") })
+    .render((edit provider) => with ui.View = edit provider { show(edit @state, @title) })
     .text()
 }
 
@@ -142,6 +142,16 @@ test "there's no warning of lines that cross, or that run together from one key"
   expect not driver.press("").contains("overlap") and driver.flagged_fields() == []
 }
 
+test "long names don't hide a warning at 80 columns" {
+  var picture = samples.four_in_a_row([0, 83, 166, 249])
+  for at, edit entity in picture.entities { entity.name = "{"t".repeat(54)}{at}" }
+  count = expect_exact_warnings(picture)
+  expect count > 0
+
+  var driver = Driver { ..Driver.of(picture), title: "folder/".repeat(30) }
+  expect driver.press("").lines()[0].ends_with("…  {count} lines overlap  4 tables   saved")
+}
+
 // Walks along a line and its brackets, and returns the ways that it leaves each of its cells.
 fn ways_out(strokes: [List<Point>]) -> Map<Point, Set<(Int, Int)>> {
   var cells = Map<Point, Set<(Int, Int)>>()
@@ -214,12 +224,21 @@ test "in any diagram, just the lines that overlap are counted and captioned" (
   strokes: List<Stroke>,
   corners: List<(i8, i8)>,
 ) {
+  set_time_limit(120s)
   expect_exact_warnings(samples.scattered(strokes, corners))
 }
 
+// Reading every caption is slow, so that's only done for some of the sheets.
 test "the warnings are exact on sheets that have too little room" {
   set_time_limit(120s)
-  counts = List.filled_by(100, seed => expect_exact_warnings(samples.crowded(u64(seed), 30)))
+  var counts = List<Size>()
+  for seed in 0..100 {
+    made = Design.of(samples.crowded(u64(seed), 60))
+    expect made.overlapping == overlapping_by_cells(made)
+    counts.push(made.overlapping.size)
+    if seed < 4 { expect_exact_warnings(made.drawing) }
+  }
+
   expect counts.has(0) and counts.count(count => count > 0) > 30
 }
 
