@@ -1,12 +1,14 @@
 #!/usr/bin/env python3
-"""Opens one folder in two built editors, and closes the terminal of the one that can't save."""
+"""Closes the terminal of a built editor that can't save, and then of one that's busy."""
 import json
 import os
 import pty
+import random
 import signal
 import termios
+import time
 
-signal.alarm(50)
+signal.alarm(120)
 
 
 class Editor:
@@ -15,7 +17,7 @@ class Editor:
         if self.pid == 0:
             termios.tcsetwinsize(0, (24, 80))
             os.execv(os.environ["PROGRAM"], ["erd", "shop"])
-        self.press("", until="empty")
+        self.press("", until="table")
 
     def press(self, keys, until):
         os.write(self.terminal, keys.encode())
@@ -42,3 +44,23 @@ first.close_terminal()
 
 left = {name: tables_in(name) for name in os.listdir("shop")}
 assert left == {"diagram.json": ["product"], "unsaved-1.json": ["invoice", "payment"]}, left
+
+# Each edit routes the lines, as opening does, so these moves keep the editor busy for about 10 s.
+rng = random.Random(1)
+key = {"name": "id", "type": "integer", "kind": "key"}
+entities = []
+for at in range(300):
+    lines = [{"parent": rng.randrange(300), "kind": "required"} for _ in range(2)]
+    entities.append(
+        {"name": f"t{at}", "x": at % 20 * 50, "y": at // 20 * 12, "fields": [key], "lines": lines}
+    )
+with open("shop/diagram.json", "w") as file:
+    json.dump({"entities": entities}, file)
+
+started = time.monotonic()
+busy = Editor()
+moves = "K" * int(10 / (time.monotonic() - started))
+busy.press(moves + "nlatest\r", until="")
+time.sleep(1)
+busy.close_terminal()
+assert tables_in("diagram.json")[-1] == "latest"
