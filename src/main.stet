@@ -21,8 +21,9 @@ data Options {
 
 Options is cli.Cli { folder as "FOLDER" }
 
-// How long the program has to finish after a signal such as SIGTERM.
-const time_to_stop = 5s
+// How long the program has to finish after a signal such as SIGTERM. It only saves once it has
+// made the edits that were typed, and in a very large diagram each of those takes seconds.
+const time_to_stop = 10m
 const save_interval = 250ms
 
 // Without Alt, an Esc that's followed at once by a letter is two keys.
