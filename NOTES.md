@@ -1,16 +1,9 @@
 # Notes
 
 ## Open questions
-- **Which SQL?** The brief names no database. The export has PostgreSQL's types and limits.
-  SQLite can run its tables, but has no `ALTER TABLE … ADD FOREIGN KEY` for the separate steps.
-- **Is a table that refers to itself a circular reference?** Taken as yes, so it's a separate step.
-- **If one key reaches a table along two lines, is that one field or two?** Taken as two, since
-  merging them would force both lines to agree on a value, which nobody drew.
 - **Does a drawing that was saved need a copy if another program then replaces it?** Taken as no, since
   no save failed. Otherwise an idle editor would leave a copy after every checkout, or after another
   editor had carried its work on.
-- **Should a linking table with a reserved name get another?** For now the line is refused. Drawing it
-  from the other end usually works. The alternative is to invent a name, such as link_pg_tag.
 
 ## Rules that must always hold
 1. When I change a key's type, every field derived from it changes too, however far away.
@@ -30,10 +23,14 @@
 10. The count of overlapping lines is exact, so no warning means that none overlap.
 
 ## Other rules
+- The SQL is PostgreSQL's, with its types and limits.
+- A table's reference to itself is a separate step.
+- One key that reaches a table along two lines gives two fields.
 - A name is up to 63 of a-z, 0-9 and _, with a letter first. Capitals are lowered and spaces become _.
 - Names that PostgreSQL or SQLite keep are refused: tables with pg_ or sqlite_ in front or with
   _pkey in them, and fields such as xmin. So is a change that would give a linking table such a
-  name, as a many-to-many line from a table called pg would.
+  name, as a many-to-many line from a table called pg would. Drawing it from the other end usually
+  works.
 - A type comes from a fixed list. A field that's given none is text, and a new field is required.
 - A key has at most 32 fields and a table 1,600, as in PostgreSQL. The sheet ends a million cells out.
 - A change that would leave any table with no key is refused, so mark the new key before you unmark
