@@ -1,9 +1,9 @@
 # Notes
 
 ## Open questions
-- **Does a drawing that was saved need a copy if another program then replaces it?** Taken as no, since
-  no save failed. Otherwise an idle editor would leave a copy after every checkout, or after another
-  editor had carried its work on.
+- **Which digits count toward the 15 of a real or double precision default?** Taken as all that are
+  written, so 0.123456789012345 is one too many. Counting only the significant ones would let in
+  numbers that are too small or too large for a real.
 
 ## Rules that must always hold
 1. When I change a key's type, every field derived from it changes too, however far away.
@@ -21,6 +21,9 @@
 9. I can insert a first row into every table, one at a time in the order of creation, in one
    transaction, leaving optional references empty.
 10. The count of overlapping lines is exact, so no warning means that none overlap.
+11. A unique set covers just the fields and lines that I chose, with every column that those lines
+    carry, whatever I change afterward.
+12. No export has a default that its field can't hold, or sets a required field to null.
 
 ## Other rules
 - The SQL is PostgreSQL's, with its types and limits.
@@ -44,7 +47,22 @@
 - A required line is put off only if it closes a loop that has no optional line. An identifying line
   never is.
 - A required line's separate step, even to its own table, is `DEFERRABLE INITIALLY DEFERRED`. No other
-  reference is.
+  reference is. A separate step keeps its line's delete rule.
+- In a unique set's list, capitals are lowered, an unknown name is refused, and a field or a line counts
+  once, where it's first named. A line's columns are in the order of its parent's key. On a table's
+  title, the list starts empty.
+- A unique set follows renames, reordered fields and changes to a parent's key. When one goes, the
+  later ones are numbered down. The notice of a deletion counts every set that went, even with its table.
+- A default's words may be in capitals. A number is digits, with an optional minus before them and an
+  optional point between them, so +3, .5 and 1e3 are refused. It's exported as typed, and zeros at its
+  end need no rounding, so an integer takes 3.0.
+- A change of type that a default doesn't survive is refused, and the reason names the field and its
+  default.
+- Where PostgreSQL would give a set's index or an auto field's sequence the name of a table, or of
+  another index or sequence, the export gives it that name with a number (user_api_key_2). The others
+  are left for PostgreSQL to name.
+- A file is refused on opening, with the reason, if it has a default, a delete rule or a unique set that
+  the editor wouldn't have made, such as an empty or a repeated set.
 - Boxes keep 7 columns or 1 row apart. One that's moved jumps over others, and one that grows nudges
   them aside.
 - A line overlaps if any of it, brackets included, shares a cell with a line from another table's key,
@@ -60,6 +78,7 @@
 - A drawing whose save fails is kept as unsaved-N.json, with the lowest N from 1 that's free. An editor
   has one such copy, writes it at each failed save, and removes it once a save succeeds. The top row and
   the message at exit name it only if its last write worked.
+- A drawing that was saved needs no copy if another program replaces it later.
 - A copy is its editor's only while it holds what that editor wrote. If somebody changes, protects or
   removes it, the editor takes the lowest free N again.
 - After a signal or a closed terminal, the editor finishes the keys that it has read, and then saves.
