@@ -15,6 +15,7 @@ pub type Edit =
   | retype(SqlType)  // On a carried field, this changes the key that it's derived from.
   | toggle_key
   | toggle_optional
+  | step_delete_rule
   | connect(Size, LineKind)  // From the selected table, as the parent, to this one.
   | delete
   | move_box(Direction)
@@ -28,6 +29,7 @@ pub table Misuse | message: Str {
   optional_key   | "a key can't be optional"
   linking_key    | "a linking table's key always has both its ends"
   carried_field  | "a carried field goes where its line puts it"
+  no_line        | "a delete rule belongs to a line, so select a carried field first"
 }
 
 // `cursor` is none only if there are no tables.
@@ -136,6 +138,7 @@ fn make(edit drawn: Drawing, source: Design, cursor: Cursor, wanted: Edit) -> (S
     }
     :toggle_key => toggle_key(edit drawn.entities[at], part)
     :toggle_optional => toggle_optional(edit drawn.entities[at], part)
+    :step_delete_rule => step_delete_rule(edit drawn.entities[at], part)
     :connect(other, :linking) => return (link(edit drawn, source.boxes, at, other), :title)
     :connect(child, kind) => {
       // The first row of a table that refers to itself has nothing to refer to.
@@ -188,6 +191,16 @@ fn toggle_optional(edit entity: Entity, part: Part) {
       :required => :optional
       :optional => :required
     }
+  }
+}
+
+fn step_delete_rule(edit entity: Entity, part: Part) {
+  :line(at) = part else fail Misuse.no_line
+  edit line = entity.lines[at]
+  line.on_delete = match line.on_delete {
+    :refuse => :cascade
+    :cascade if line.kind is :optional => :set_null
+    :cascade | :set_null => :refuse
   }
 }
 

@@ -1,6 +1,6 @@
-import ./drawing { Line }
+import ./drawing { DeleteRule, Line }
 import ./problem { Problem }
-import ./samples { Stroke }
+import ./samples { Rule, Stroke }
 import ./schema
 
 // The shop, with a column selected, or the table's title if `column` is "".
@@ -91,6 +91,11 @@ test "a field moves among those of its own kind" {
   expect moved.after(:move_field(:down)).shown() == added.shown()
 }
 
+test "each half of a many-to-many line has its own delete rule" {
+  after = shop_at("product_tag", "tag_id").after(:step_delete_rule)
+  expect after.design.drawing.entities[5].lines.map(line => line.on_delete) == [:refuse, :cascade]
+}
+
 test "what makes no sense is refused" {
   expect shop_at("tag", "id").after(each(:delete, :toggle_key)) fails Problem.no_key("tag")
   expect shop_at("tag").after(each(:toggle_key, :retype(:char(1)))) fails Misuse.no_field
@@ -98,6 +103,7 @@ test "what makes no sense is refused" {
   expect shop_at("line", each("order_id", "number"))
     .after(:toggle_optional) fails Misuse.optional_key
   expect shop_at("product_tag", "tag_id").after(:toggle_key) fails Misuse.linking_key
+  expect shop_at("tag", each("", "id")).after(:step_delete_rule) fails Misuse.no_line
 }
 
 // A plain model of the edits, written from help.txt. It finds what a row stands for by its name and
@@ -187,6 +193,11 @@ fn modeled_lines(take lines: List<Line>, at: Size, wanted: Edit) -> List<Line>? 
     (:toggle_key, :required | :optional) => lines[at].kind = :identifying
     (:toggle_key, :identifying) | (:toggle_optional, :optional) => lines[at].kind = :required
     (:toggle_optional, :required) => lines[at].kind = :optional
+    (:step_delete_rule, kind) => {
+      var cycle: List<DeleteRule> = [:refuse, :cascade]
+      if kind is :optional { cycle.push(:set_null) }
+      lines[at].on_delete = cycle[(1 + try cycle.find(lines[at].on_delete)) % cycle.size]
+    }
     else => return none
   }
 
@@ -237,6 +248,7 @@ test "each edit changes what's selected and nothing else, on every row of a tang
     :delete,
     :toggle_key,
     :toggle_optional,
+    :step_delete_rule,
     :move_field(:up),
     :move_field(:down),
   )
@@ -249,11 +261,12 @@ test "each edit changes what's selected and nothing else, on every row of a tang
 
 test "any edit of any diagram does what the model does" (
   strokes: List<Stroke>,
+  rules: List<Rule>,
   table: u8,
   row: u8,
   wanted: Edit,
 ) {
-  made = Design.of(samples.generated(strokes))
+  made = Design.of(samples.ruled(samples.generated(strokes), rules))
   tables = made.schema.tables
   entity = table % tables.size
   cursor = Cursor { entity, row: Size.of(row % (tables[entity].columns.size + 1) - 1) }

@@ -19,9 +19,12 @@ pub table LineKind | is_identifying: Bool {
   linking          | true
 }
 
+// What deleting a parent's row does to the rows that refer to it.
+pub type DeleteRule = refuse | cascade | set_null
+
 // A line from one `parent`, which is a position in `Drawing.entities`, to the many of the entity
 // that holds the line. `role` replaces the parent's name in the fields that it carries.
-pub data Line { parent: Size, kind: LineKind, role: Name? = none }
+pub data Line { parent: Size, kind: LineKind, role: Name? = none, on_delete: DeleteRule = :refuse }
 
 pub data Entity {
   name: Name?,  // A linking table with no name is called after its two ends.

@@ -19,6 +19,11 @@ Lines start at the selected table
   i   identifying: the same, and it becomes part of the other's key
   m   many-to-many: adds a linking table
 
+Rules for the data
+  x   on a carried field, step through what deleting its parent's row does:
+      refuse, cascade (delete this row too), and for an optional line, set
+      null. A line with set null has to stay optional
+
 The whole diagram, which is saved as you go
   u U undo, redo
   s   show the SQL

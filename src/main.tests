@@ -79,8 +79,8 @@ test "work that can't be saved is flagged, and printed at the end" {
 }
 
 // Returns what a terminal shows after all that has been printed so far.
-fn screen() -> Text {
-  var pane = tui.Pane.new(80, 24, 0)
+fn screen(size: (Int, Int) = (80, 24)) -> Text {
+  var pane = tui.Pane.new(size.0, size.1, 0)
   _ = pane.push(Stdout.out)
   pane.frame(0).text()
 }
@@ -346,6 +346,15 @@ test "after any turns by two editors, e leaves the exports of what's in diagram.
   saved = storage.load("shop").0 else panic("nobody removed it")
   expect Fs.files["shop/schema.sql"] == sql.script(saved.schema, saved.plan)
   expect Fs.files["shop/diagram.svg"] == svg.picture(saved)
+}
+
+test "a separate step keeps its delete rule, and is the same when the diagram is opened again" {
+  (Terminal.columns, Terminal.rows) = (120, 40)
+  step = `REFERENCES "department" ("id") ON DELETE CASCADE DEFERRABLE INITIALLY DEFERRED;`
+  for keys in ["ndepartment\r\rnemployee\r\r1\t\r1\t\rxs", "s"] {
+    code = session([keys, "qq"], at => if at == 1 { expect screen((120, 40)).contains(step) })
+    expect code == 0
+  }
 }
 
 test "a file that isn't a diagram is left alone" {

@@ -8,6 +8,7 @@ pub type Problem =
   | duplicate_table(Text)
   | duplicate_field(Text, Text)
   | reserved_name(Text)
+  | required_set_null(Text, Text)  // A line's parent and its child.
   | dangling_line
   | malformed_link
   | off_sheet
@@ -21,6 +22,8 @@ pub fn Problem.message(self) -> Text {
     :duplicate_table(table) => "there's already a table called {table}"
     :duplicate_field(table, field) => "{table} already has a field called {field}"
     :reserved_name(name) => "databases keep the name {name} for themselves"
+    :required_set_null(parent, child) =>
+      "the line from {parent} to {child} has to be optional while its delete rule is set null"
     :dangling_line => "a line begins at a table that isn't there"
     :off_sheet => "a box would be past the edge of the sheet"
     :malformed_link => "a table has to have a name and no linking lines, or link two earlier tables"

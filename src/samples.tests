@@ -1,6 +1,6 @@
 // Drawings that several modules' tests share.
 import random
-import ./drawing { Drawing, Field, FieldKind, LineKind }
+import ./drawing { DeleteRule, Drawing, Field, FieldKind, LineKind }
 import ./names { Name }
 import ./schema
 import ./sql_type { SqlType }
@@ -67,6 +67,32 @@ pub fn generated(strokes: [Stroke]) -> Drawing {
   }
 
   result
+}
+
+pub type Rule = on_delete(Pick, Pick, DeleteRule)
+
+fn with_rule(before: Drawing, rule: Rule) -> Drawing? {
+  var after = copy before
+  match rule {
+    :on_delete(at, position, chosen) => {
+      edit lines = after.entities[at % after.entities.size].lines
+      if lines.is_empty() { return none }
+      lines[position % lines.size].on_delete = chosen
+    }
+  }
+
+  after
+}
+
+// Returns a valid drawing, by leaving out the rules that are refused.
+pub fn ruled(take picture: Drawing, rules: [Rule]) -> Drawing {
+  for rule in rules.first_items(25) {
+    next = with_rule(picture, rule) else continue
+    _ = schema.derive(next.entities) catch _ { continue }
+    picture = next
+  }
+
+  picture
 }
 
 // Like `generated`, with the first boxes at these corners.

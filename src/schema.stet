@@ -217,7 +217,19 @@ pub fn derive(entities: [Entity]) -> Schema {
 
   // An ordinary line may come from any table, so all the keys are needed before the other columns.
   keyed = derive_keys(entities, table_names, identity_order)
-  Schema { entities, tables: finish_tables(entities, keyed), identity_order }
+  tables = finish_tables(entities, keyed)
+  check_delete_rules(entities, tables)
+  Schema { entities, tables, identity_order }
+}
+
+fn check_delete_rules(entities: [Entity], tables: [Table]) {
+  for at, entity in entities {
+    for line in entity.lines {
+      if line.on_delete is :set_null and line.kind is not :optional {
+        fail Problem.required_set_null(tables[line.parent].name, tables[at].name)
+      }
+    }
+  }
 }
 
 fn identifying_parents(entity: Entity) -> List<Size> {

@@ -1,5 +1,6 @@
 // Writes the table definitions. Every name is quoted, since order and user are words of SQL.
 import ./creation { Plan, Step }
+import ./drawing { DeleteRule }
 import ./schema { Column, Schema }
 
 pub const heading =
@@ -39,9 +40,17 @@ fn definition(column: Column) -> Text {
 }
 
 fn foreign_key(source: Schema, child: Size, position: Size) -> Text {
-  parent = source.tables[source.entities[child].lines[position].parent]
+  line = source.entities[child].lines[position]
+  parent = source.tables[line.parent]
   carried = name_list(source.carried(child, position))
-  "FOREIGN KEY ({carried}) REFERENCES {quoted(parent.name)} ({name_list(parent.key())})"
+  target = "{quoted(parent.name)} ({name_list(parent.key())})"
+  "FOREIGN KEY ({carried}) REFERENCES {target}{delete_clause(line.on_delete)}"
+}
+
+table delete_clause(rule: DeleteRule) -> Str {
+  :refuse   => ""
+  :cascade  => " ON DELETE CASCADE"
+  :set_null => " ON DELETE SET NULL"
 }
 
 fn name_list(columns: [Column]) -> Text { columns.map(column => quoted(column.name)).join(", ") }

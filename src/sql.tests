@@ -1,5 +1,5 @@
 import ./drawing { Drawing }
-import ./samples { Stroke, drawn }
+import ./samples { Rule, Stroke, drawn }
 
 fn script_for(picture: Drawing) -> Text {
   source = schema.derive(picture.entities)
@@ -65,7 +65,16 @@ test "a required line from a table to itself is deferred" {
 
 // A strict database, which knows only what the script's text has told it.
 data Created { types: Map<Text, Text> = Map(), nullable: Set<Text> = Set(), key: List<Text> = [] }
-data Reference { child: Text, columns: List<Text>, parent: Text, is_late: Bool, is_deferred: Bool }
+
+data Reference {
+  child: Text,
+  columns: List<Text>,
+  parent: Text,
+  on_delete: DeleteRule,
+  is_late: Bool,
+  is_deferred: Bool,
+}
+
 data Database { tables: Map<Text, Created> = Map(), references: List<Reference> = [] }
 
 fn names_in(text: Str) -> List<Text> {
@@ -103,10 +112,20 @@ fn run(text: Str) -> Database {
       expect columns.map(name => table.types[name]) == key.map(name => parent.types[name])
       is_late = clause.starts_with("ADD")
       is_deferred = clause.trim_suffix(";").ends_with(" DEFERRABLE INITIALLY DEFERRED")
+      action = (target.cut(')').1 else "").trim_suffix(";")
+      on_delete: DeleteRule = match action.trim_suffix(" DEFERRABLE INITIALLY DEFERRED") {
+        "" => :refuse
+        " ON DELETE CASCADE" => :cascade
+        " ON DELETE SET NULL" => :set_null
+        else => panic("{action} can't follow a reference")
+      }
+
+      if on_delete is :set_null { expect columns.all(name => table.nullable.has(name)) }
       database.references.push(Reference {
         child: current,
         columns,
         parent: parent_name,
+        on_delete,
         is_late,
         is_deferred,
       })
@@ -165,6 +184,7 @@ fn expect_as_drawn(picture: Drawing) {
         reference => reference.child == tables[at].name and reference.columns == carried
       )
       expect declared.map(reference => reference.parent) == [tables[line.parent].name]
+      expect declared[0].on_delete == line.on_delete
       names.extend(carried)
       if line.kind is :optional { nullable.extend(carried) }
       if line.kind is :identifying | :linking { key.extend(carried) }
@@ -179,8 +199,8 @@ test "a table has just the columns that were drawn, and only the optional ones m
   expect_as_drawn(samples.tangled_shop())
 }
 
-test "any script creates the tables that were drawn" (strokes: List<Stroke>) {
-  expect_as_drawn(samples.generated(strokes))
+test "any script creates the tables that were drawn" (strokes: List<Stroke>, rules: List<Rule>) {
+  expect_as_drawn(samples.ruled(samples.generated(strokes), rules))
 }
 
 // Inserts a row into each table as they were created, in one transaction, with nulls where it may.
@@ -201,6 +221,7 @@ fn expect_fillable(picture: Drawing) {
 
 test "any script's tables can be given a first row each, and no check is deferred needlessly" (
   strokes: List<Stroke>,
+  rules: List<Rule>,
 ) {
-  expect_fillable(samples.generated(strokes))
+  expect_fillable(samples.ruled(samples.generated(strokes), rules))
 }

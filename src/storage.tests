@@ -1,6 +1,6 @@
 import file_details
 import system { FakeDisk }
-import ./samples { Stroke, drawn }
+import ./samples { Rule, Stroke, drawn }
 
 with Fs, Disk, FileInfo, FileControl = FakeDisk.new()
 
@@ -9,9 +9,9 @@ fn saved_names() -> List<Text> {
   (loaded else panic("nothing is saved")).schema.tables.map(table => table.name)
 }
 
-test "what's saved is loaded as it was" (strokes: List<Stroke>) {
+test "what's saved is loaded as it was" (strokes: List<Stroke>, rules: List<Rule>) {
   run_as_written()
-  made = Design.of(samples.generated(strokes))
+  made = Design.of(samples.ruled(samples.generated(strokes), rules))
   var (nothing, file) = load("shop")
   expect nothing is none
   file.save("shop", made.drawing)
@@ -30,6 +30,20 @@ test "a file that isn't a valid diagram is refused, with the reason" {
     (`[{"name":"a","lines":[{"parent":1,"kind":"required"}]}]`, "isn't there"),
     (`[{"name":"a","lines":[{"parent":0,"kind":"identifying"}]}]`, "its own identity"),
   )
+  expect_refused(entities, reason)
+}
+
+// Returns a table that has the key id, and these other members.
+fn table_with(members: Str) -> Text {
+  `[{"name":"a","fields":[{"name":"id","type":"int","kind":"key"}],` + members + "}]"
+}
+
+test "a file that would set a required field to null is refused" {
+  lines = `"lines":[{"parent":0,"kind":"required","on_delete":"set_null"}]`
+  expect_refused(table_with(lines), "the line from a to a has to be optional")
+}
+
+fn expect_refused(entities: Str, reason: Str) {
   Fs.files["shop/diagram.json"] = copy "\{\"entities\":{entities}}".bytes
   _ = load("shop") catch e {
     expect e.message.contains(reason)

@@ -160,6 +160,7 @@ fn browse(edit state: App) {
   if ui.is_pressed(:char('m')) { state.begin_line(:linking) }
   if ui.is_pressed(:char('p')) { state.change(:toggle_key) }
   if ui.is_pressed(:char('o')) { state.change(:toggle_optional) }
+  if ui.is_pressed(:char('x')) { state.change(:step_delete_rule) }
   if ui.is_pressed(:char('[')) { state.change(:move_field(:up)) }
   if ui.is_pressed(:char(']')) { state.change(:move_field(:down)) }
   if ui.is_pressed(:char('d')) or ui.is_pressed(:delete) { state.delete() }

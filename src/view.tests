@@ -256,6 +256,32 @@ test "a loop of identity is refused, and another loop is put off" {
   expect driver.press("\x1b1h\r").contains("derived from customer.id, circular, so added later")
 }
 
+fn Driver.script(self) -> Text { sql.script(@state.design().schema, @state.design().plan) }
+
+// Types keys that have to be refused, and returns the screen that says so.
+fn Driver.refuses(edit self, keys: Str) -> ignorable Text {
+  before = @state.history.revision
+  screen = @press(keys)
+  expect screen.contains("Can't do that") and @state.history.revision == before
+  @press("\x1b")
+  screen
+}
+
+test "x steps an optional line through cascade and set null, and a required one skips set null" {
+  var driver = Driver.new()
+  driver.press("ncoupon\r\rnorder\r\r\t1\t\ro")
+  driver.press("xx")
+  expect driver.script().contains(`REFERENCES "coupon" ("id") ON DELETE SET NULL`)
+  expect driver.refuses(each("o", "p")).contains("from coupon to order has to be optional")
+  driver.press("x")
+  expect not driver.script().contains("ON DELETE")
+
+  driver.press("oxx")
+  expect not driver.script().contains("ON DELETE")
+  driver.press("u")
+  expect driver.script().contains(`REFERENCES "coupon" ("id") ON DELETE CASCADE`)
+}
+
 test "a mistyped answer stays, to be corrected" {
   var driver = Driver.new()
   expect driver.press("n2nd\r").contains("a name is a letter")
@@ -309,7 +335,7 @@ test "the SQL and the help can be read to their ends" {
 }
 
 test "no keys break the editor, at any size" (choices: List<u8>, columns: u8, rows: u8) {
-  keys = "nnaart1im\r\r\r\r\t\t\x1bpo[]duUcs?hjklHJKL".char_list()
+  keys = "nnaart1im\r\r\r\r\t\t\x1bpox[]duUcs?hjklHJKL".char_list()
   var driver = Driver.new((columns % 100, rows % 30))
   driver.press(each("", two_tables))
   for choice in choices.first_items(40) { driver.press("{keys[choice % keys.size]}") }
