@@ -1,5 +1,6 @@
 // The state of the editor, and what a person can do to it. It knows nothing about keys.
 import ./changes { Change, Edit, Misuse }
+import ./defaults { Default }
 import ./design { Design }
 import ./drawing { LineKind }
 import ./history { History }
@@ -10,7 +11,7 @@ import ./selection { Cursor }
 import ./sql_type { SqlType }
 import ./viewport
 
-pub type Question = new_table | new_field | new_name | new_type
+pub type Question = new_table | new_field | new_name | new_type | new_default
 
 pub type Mode =
   | browsing
@@ -144,6 +145,11 @@ pub fn App.ask(edit self, question: Question) {
     cursor = @cursor() else return @refuse(Misuse.no_table.message)
     if question is :new_type and cursor.row is none { return @refuse(Misuse.no_field.message) }
     if question is :new_name { @typed = given_name(@design(), cursor) else "" }
+    if question is :new_default {
+      at = changes.field_for_default(cursor.part(@design())) catch e { return @refuse(e.message) }
+      field = @design().drawing.entities[cursor.entity].fields[at]
+      @typed = field.default.map(value => "{value}") else ""
+    }
   }
 
   @mode = :asking(question)
@@ -166,7 +172,8 @@ pub fn App.confirm(edit self) {
   change: Change = match @mode {
     :browsing | :reading(_) => return
     :picking(kind, target) => :on_selected(:connect(target, kind))
-    :asking(question) if @typed.is_blank() and question is not :new_name => return @cancel()
+    :asking(question) if @typed.is_blank() and question is not :new_name | :new_default =>
+      return @cancel()
     :asking(question) => @answer(question) catch e { return @refuse(e.message) }
   }
 
@@ -182,6 +189,8 @@ fn App.answer(self, question: Question) -> Change {
     :new_field => :on_selected(read_field(@typed.trim()))
     :new_name => :on_selected(:rename(if @typed.is_blank() { none } else { read_name(@typed) }))
     :new_type => :on_selected(:retype(read_type(@typed)))
+    :new_default =>
+      :on_selected(:set_default(if @typed.is_blank() { none } else { read_default(@typed) }))
   }
 }
 
@@ -193,6 +202,10 @@ fn read_name(typed: Str) -> Name {
 
 fn read_type(typed: Str) -> SqlType {
   sql_type.parse(typed) else fail Mistyped { message: "{typed.trim()} isn't one of the types" }
+}
+
+fn read_default(typed: Str) -> Default {
+  defaults.parse(typed) else fail Mistyped { message: "a default is {defaults.forms}" }
 }
 
 // Reads a name and then a type. One word is the name of a text field.

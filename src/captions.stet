@@ -1,5 +1,6 @@
 // The words around the diagram, which say what's selected or being asked for, and what overlaps.
 import ./app { Question }
+import ./defaults
 import ./design { Design }
 import ./drawing { LineKind }
 import ./schema { Origin }
@@ -82,6 +83,11 @@ pub fn question(source: Design, current: Cursor?, asked: Question) -> (Text, Tex
   column = table.columns[cursor.row else return ("Rename {table.name}:", renaming_help)]
   if asked is :new_type {
     return ("Type of {origin_name(source, column.origin)}:", sql_type.choices())
+  }
+
+  if asked is :new_default {
+    help = "One of {defaults.forms}. Leave it blank for no default."
+    return ("Default of {table.name}.{column.name}:", help)
   }
 
   if column.line is none { return ("Rename {column.name}:", renaming_help) }

@@ -1,4 +1,5 @@
 // The changes that a person can make to what's selected.
+import ./defaults { Default }
 import ./design { Design }
 import ./drawing { Drawing, Entity, Field, Line, LineKind }
 import ./layout { Direction, Point, Rect }
@@ -15,6 +16,7 @@ pub type Edit =
   | retype(SqlType)  // On a carried field, this changes the key that it's derived from.
   | toggle_key
   | toggle_optional
+  | set_default(Default?)
   | step_delete_rule
   | connect(Size, LineKind)  // From the selected table, as the parent, to this one.
   | delete
@@ -22,14 +24,15 @@ pub type Edit =
   | move_field(Direction)
 
 // A change that makes no sense for what's selected.
-pub table Misuse | message: Str {
-  no_table       | "there's no table yet, so press n to add one"
-  no_field       | "select a field first"
-  no_name        | "a name can't be blank"
-  optional_key   | "a key can't be optional"
-  linking_key    | "a linking table's key always has both its ends"
-  carried_field  | "a carried field goes where its line puts it"
-  no_line        | "a delete rule belongs to a line, so select a carried field first"
+pub table Misuse  | message: Str {
+  no_table        | "there's no table yet, so press n to add one"
+  no_field        | "select a field first"
+  no_name         | "a name can't be blank"
+  optional_key    | "a key can't be optional"
+  linking_key     | "a linking table's key always has both its ends"
+  carried_field   | "a carried field goes where its line puts it"
+  carried_default | "a carried field can't have a default"
+  no_line         | "a delete rule belongs to a line, so select a carried field first"
 }
 
 // `cursor` is none only if there are no tables.
@@ -138,6 +141,7 @@ fn make(edit drawn: Drawing, source: Design, cursor: Cursor, wanted: Edit) -> (S
     }
     :toggle_key => toggle_key(edit drawn.entities[at], part)
     :toggle_optional => toggle_optional(edit drawn.entities[at], part)
+    :set_default(value) => drawn.entities[at].fields[field_for_default(part)].default = value
     :step_delete_rule => step_delete_rule(edit drawn.entities[at], part)
     :connect(other, :linking) => return (link(edit drawn, source.boxes, at, other), :title)
     :connect(child, kind) => {
@@ -191,6 +195,15 @@ fn toggle_optional(edit entity: Entity, part: Part) {
       :required => :optional
       :optional => :required
     }
+  }
+}
+
+// Returns the position of the selected field, if it's one that can have a default.
+pub fn field_for_default(part: Part) -> Size {
+  match part {
+    :title => fail Misuse.no_field
+    :field(at) => at
+    :line(_) => fail Misuse.carried_default
   }
 }
 

@@ -211,6 +211,7 @@ fn modeled_fields(take fields: List<Field>, at: Size, wanted: Edit) -> List<Fiel
     (:toggle_key, :required | :optional) => fields[at].kind = :key
     (:toggle_key, :key) | (:toggle_optional, :optional) => fields[at].kind = :required
     (:toggle_optional, :required) => fields[at].kind = :optional
+    (:set_default(value), _) => fields[at].default = value
     (:move_field(direction), kind) => {
       peers = List<Size>
         .filled_by(fields.size, other => other)
@@ -248,6 +249,7 @@ test "each edit changes what's selected and nothing else, on every row of a tang
     :delete,
     :toggle_key,
     :toggle_optional,
+    :set_default(:auto),
     :step_delete_rule,
     :move_field(:up),
     :move_field(:down),

@@ -1,6 +1,7 @@
 // What the person drew: boxes, their own fields, and the lines between them. Nothing that can be
 // derived is kept here, so nothing derived can be out of date.
 import json { Json }
+import ./defaults { Default }
 import ./names { Name }
 import ./sql_type { SqlType }
 
@@ -8,7 +9,13 @@ import ./sql_type { SqlType }
 pub type Coordinate = Int where -1_000_000 <= it <= 1_000_000
 
 pub type FieldKind = key | required | optional
-pub data Field { name: Name, sql_type: SqlType, kind: FieldKind = :required }
+
+pub data Field {
+  name: Name,
+  sql_type: SqlType,
+  kind: FieldKind = :required,
+  default: Default? = none,
+}
 
 // An identifying line makes the parent's key part of the child's own. A many-to-many line is a
 // linking table with two `linking` halves.

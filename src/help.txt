@@ -20,6 +20,14 @@ Lines start at the selected table
   m   many-to-many: adds a linking table
 
 Rules for the data
+  =   give a field that you typed a default. Blank removes it
+        auto         an integer or a uuid is generated. It can't be optional
+        now          for date, time, timestamp and timestamptz
+        true, false  for boolean
+        -3, 9.50     a number that the type holds without rounding. For real
+                     and double precision, any of up to 15 digits
+        'it''s'      text that fits, with no control characters
+      A change of type is refused unless the new type takes the default too
   x   on a carried field, step through what deleting its parent's row does:
       refuse, cascade (delete this row too), and for an optional line, set
       null. A line with set null has to stay optional

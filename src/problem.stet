@@ -1,4 +1,6 @@
 // Why a drawing can't be made into tables.
+import ./defaults { Default }
+import ./sql_type { SqlType }
 
 pub type Problem =
   | identity_loop(List<Text>)  // Each table identifies the next, and the first is repeated last.
@@ -8,6 +10,8 @@ pub type Problem =
   | duplicate_table(Text)
   | duplicate_field(Text, Text)
   | reserved_name(Text)
+  | unfit_default(Text, SqlType, Default)  // This and the next name a field as table.field.
+  | optional_auto(Text)
   | required_set_null(Text, Text)  // A line's parent and its child.
   | dangling_line
   | malformed_link
@@ -22,6 +26,9 @@ pub fn Problem.message(self) -> Text {
     :duplicate_table(table) => "there's already a table called {table}"
     :duplicate_field(table, field) => "{table} already has a field called {field}"
     :reserved_name(name) => "databases keep the name {name} for themselves"
+    :unfit_default(field, sql_type, value) =>
+      "{field}, as {sql_type}, can't have the default {value}"
+    :optional_auto(field) => "{field} can't both be optional and have the default auto"
     :required_set_null(parent, child) =>
       "the line from {parent} to {child} has to be optional while its delete rule is set null"
     :dangling_line => "a line begins at a table that isn't there"

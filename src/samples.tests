@@ -1,5 +1,6 @@
 // Drawings that several modules' tests share.
 import random
+import ./defaults { Default }
 import ./drawing { DeleteRule, Drawing, Field, FieldKind, LineKind }
 import ./names { Name }
 import ./schema
@@ -69,11 +70,16 @@ pub fn generated(strokes: [Stroke]) -> Drawing {
   result
 }
 
-pub type Rule = on_delete(Pick, Pick, DeleteRule)
+// A default goes to the last of a table's fields that takes it, since few do.
+pub type Rule = default(Pick, Default) | on_delete(Pick, Pick, DeleteRule)
 
 fn with_rule(before: Drawing, rule: Rule) -> Drawing? {
   var after = copy before
   match rule {
+    :default(at, value) => {
+      edit fields = after.entities[at % after.entities.size].fields
+      fields[try fields.find_last_where(each => value.fits(each.sql_type))].default = value
+    }
     :on_delete(at, position, chosen) => {
       edit lines = after.entities[at % after.entities.size].lines
       if lines.is_empty() { return none }

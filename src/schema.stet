@@ -1,6 +1,7 @@
 // Derives the tables from a drawing, by carrying each key along the lines that leave its box.
 part proofs/schema
 
+import ./defaults { Default }
 import ./drawing { Entity, Field, Line, LineKind }
 import ./names { Name }
 import ./ordering { Order }
@@ -21,6 +22,7 @@ pub data Column {
   origin: Origin,
   line: Size?,  // The line that carried it here. It's none for the entity's own field.
   is_optional: Bool,
+  default: Default?,
 }
 
 pub data Table {
@@ -218,8 +220,23 @@ pub fn derive(entities: [Entity]) -> Schema {
   // An ordinary line may come from any table, so all the keys are needed before the other columns.
   keyed = derive_keys(entities, table_names, identity_order)
   tables = finish_tables(entities, keyed)
+  check_defaults(tables)
   check_delete_rules(entities, tables)
   Schema { entities, tables, identity_order }
+}
+
+fn check_defaults(tables: [Table]) {
+  for table in tables {
+    for column in table.columns {
+      value = column.default else continue
+      field = "{table.name}.{column.name}"
+      if not value.fits(column.sql_type) {
+        fail Problem.unfit_default(field, column.sql_type, value)
+      }
+
+      if value is :auto and column.is_optional { fail Problem.optional_auto(field) }
+    }
+  }
 }
 
 fn check_delete_rules(entities: [Entity], tables: [Table]) {
@@ -433,6 +450,7 @@ fn Table.add_own(edit self, entities: [Entity], at: Size, is_key: Bool) {
       origin: Origin { entity: at, field: position },
       line: none,
       is_optional: field.kind is :optional,
+      default: field.default,
     })
   }
 }
@@ -455,7 +473,13 @@ fn Table.carry(edit self, position: Size, line: Line, parent: Table, edit taken:
   @line_starts[position] = @columns.size
   for column in parent.key() {
     name = names.reserve(carried_name(column, line, parent.name, @name), edit taken)
-    @columns.push(Column { ..column, name, line: position, is_optional: line.kind is :optional })
+    @columns.push(Column {
+      ..column,
+      name,
+      line: position,
+      is_optional: line.kind is :optional,
+      default: none,
+    })
   }
 }
 

@@ -36,7 +36,20 @@ fn create_table(source: Schema, step: Step) -> Text {
 }
 
 fn definition(column: Column) -> Text {
-  "{quoted(column.name)} {column.sql_type}{if column.is_optional { "" } else { " NOT NULL" }}"
+  required = if column.is_optional { "" } else { " NOT NULL" }
+  "{quoted(column.name)} {column.sql_type}{required}{default_clause(column)}"
+}
+
+fn default_clause(column: Column) -> Text {
+  value = column.default else return ""
+  match (value, column.sql_type) {
+    (:auto, :simple(:uuid)) => " DEFAULT gen_random_uuid()"
+    (:auto, _) => " GENERATED BY DEFAULT AS IDENTITY"
+    (:now, :simple(:date)) => " DEFAULT CURRENT_DATE"
+    (:now, :simple(:time)) => " DEFAULT CURRENT_TIME"
+    (:now, _) => " DEFAULT CURRENT_TIMESTAMP"
+    (:boolean(_) | :number(_) | :text(_), _) => " DEFAULT {value}"
+  }
 }
 
 fn foreign_key(source: Schema, child: Size, position: Size) -> Text {

@@ -1,4 +1,5 @@
-import ./drawing { Drawing }
+import ./defaults
+import ./drawing { Drawing, Field }
 import ./samples { Rule, Stroke, drawn }
 
 fn script_for(picture: Drawing) -> Text {
@@ -63,8 +64,33 @@ test "a required line from a table to itself is deferred" {
     .contains(`("parent_id") REFERENCES "a" ("id") DEFERRABLE INITIALLY DEFERRED;`)
 }
 
+test "each default has its own SQL" {
+  (spelling, typed, expected) = each(
+    ("bigint", "auto", "bigint GENERATED BY DEFAULT AS IDENTITY"),
+    ("uuid", "auto", "uuid DEFAULT gen_random_uuid()"),
+    ("date", "now", "date DEFAULT CURRENT_DATE"),
+    ("time", "now", "time DEFAULT CURRENT_TIME"),
+    ("timestamp", "now", "timestamp DEFAULT CURRENT_TIMESTAMP"),
+    ("bool", "FALSE", "boolean DEFAULT false"),
+    ("numeric(4,2)", "-9.50", "numeric(4,2) DEFAULT -9.50"),
+    ("text", `'\''); --'`, `text DEFAULT '\''); --'`),
+  )
+  var picture = drawn(["a"])
+  picture.entities[0].fields.push(Field {
+    ..samples.field("f", spelling),
+    default: defaults.parse(typed),
+  })
+
+  expect script_for(picture).replace(" NOT NULL", "").contains("\n  \"f\" {expected},\n")
+}
+
 // A strict database, which knows only what the script's text has told it.
-data Created { types: Map<Text, Text> = Map(), nullable: Set<Text> = Set(), key: List<Text> = [] }
+data Created {
+  types: Map<Text, Text> = Map(),
+  defaults: Map<Text, Text> = Map(),
+  nullable: Set<Text> = Set(),
+  key: List<Text> = [],
+}
 
 data Reference {
   child: Text,
@@ -98,8 +124,11 @@ fn run(text: Str) -> Database {
       (current, table) = (quotes[0], database.tables[quotes[0]])
     } else if clause.starts_with("\"") {
       expect not table.types.has(quotes[0])
-      table.types[quotes[0]] = clause[quotes[0].size + 3..].trim_suffix(" NOT NULL")
-      if not clause.ends_with(" NOT NULL") { table.nullable.add(quotes[0]) }
+      rest = clause[quotes[0].size + 3..]
+      declared = rest.cut_text(" DEFAULT ").0.trim_suffix(" GENERATED BY")
+      table.types[quotes[0]] = declared.trim_suffix(" NOT NULL")
+      table.defaults[quotes[0]] = rest[declared.size..].trim()
+      if not declared.ends_with(" NOT NULL") { table.nullable.add(quotes[0]) }
     } else if clause.starts_with("PRIMARY KEY") {
       expect not quotes.is_empty() and quotes.all(name => table.types.has(name))
       expect table.key.is_empty() and not quotes.any(name => table.nullable.has(name))
@@ -162,6 +191,18 @@ test "any script runs, has every reference, and puts off only circular ones" (
   expect declared.sorted() == drawn_lines.sorted()
 }
 
+fn expected_default(field: Field) -> Text {
+  spelling = "{field.sql_type}"
+  match field.default else return "" {
+    :auto if spelling == "uuid" => "DEFAULT gen_random_uuid()"
+    :auto => "GENERATED BY DEFAULT AS IDENTITY"
+    :now => "DEFAULT CURRENT_{spelling.trim_suffix("tz").upper_ascii()}"
+    :boolean(value) => "DEFAULT {value}"
+    :number(numeral) => "DEFAULT {numeral}"
+    :text(words) => "DEFAULT '{words.split('\'').list().join("''")}'"
+  }
+}
+
 // Compares the database with the drawing itself. Only the names that are derived come from
 // `schema`.
 fn expect_as_drawn(picture: Drawing) {
@@ -172,6 +213,7 @@ fn expect_as_drawn(picture: Drawing) {
     var names = List<Text>(), nullable = Set<Text>(), key = Set<Text>()
     for field in entity.fields {
       expect created.types[field.name] == "{field.sql_type}"
+      expect created.defaults[field.name] == expected_default(field)
       names.push(field.name)
       if field.kind is :optional { nullable.add(field.name) }
       if field.kind is :key { key.add(field.name) }
@@ -185,6 +227,7 @@ fn expect_as_drawn(picture: Drawing) {
       )
       expect declared.map(reference => reference.parent) == [tables[line.parent].name]
       expect declared[0].on_delete == line.on_delete
+      expect carried.all(name => created.defaults[name] == "")
       names.extend(carried)
       if line.kind is :optional { nullable.extend(carried) }
       if line.kind is :identifying | :linking { key.extend(carried) }

@@ -43,6 +43,17 @@ test "a file that would set a required field to null is refused" {
   expect_refused(table_with(lines), "the line from a to a has to be optional")
 }
 
+test "a file with a default that its field can't have is refused" {
+  (members, reason) = each(
+    (`"type":"int","default":"0; drop table x"`, "fields[0].default: must be auto, now"),
+    (`"type":"text","default":"'\u0000'"`, "no control characters"),
+    (`"type":"smallint","default":"32768"`, "a.f, as smallint, can't have the default 32768"),
+    (`"type":"int","kind":"optional","default":"auto"`, "a.f can't both be optional"),
+  )
+  fields = `{"name":"f",` + members + `},{"name":"id","type":"int","kind":"key"}`
+  expect_refused(`[{"name":"a","fields":[` + fields + "]}]", reason)
+}
+
 fn expect_refused(entities: Str, reason: Str) {
   Fs.files["shop/diagram.json"] = copy "\{\"entities\":{entities}}".bytes
   _ = load("shop") catch e {

@@ -267,6 +267,52 @@ fn Driver.refuses(edit self, keys: Str) -> ignorable Text {
   screen
 }
 
+test "auto stays with the key that has it, and goes on through a change of type or refuses it" {
+  var driver = Driver.new()
+  driver.press(two_tables + "\tj=auto\r")
+  expect driver.script().contains(`"id" integer NOT NULL GENERATED BY DEFAULT AS IDENTITY,`)
+  expect driver.script().contains(`"customer_id" integer NOT NULL,`)
+
+  driver.press("\tjjtuuid\r")
+  expect driver.script().contains(`"id" uuid NOT NULL DEFAULT gen_random_uuid(),`)
+  expect driver.script().contains(`"customer_id" uuid NOT NULL,`)
+  expect driver.refuses("ttext\r").contains("customer.id, as text, can't have the default auto")
+  expect driver.refuses("=").contains("a carried field can't have a default")
+  expect driver.refuses("\t=").contains("select a field first")
+}
+
+test "= starts with the present default, and blank removes it" {
+  var driver = Driver.new()
+  driver.press("nitem\rnote varchar(9)\r\r='it''s <né>'\r")
+  expect driver.script().contains(`"note" varchar(9) NOT NULL DEFAULT 'it''s <né>',`)
+  driver.refuses("tvarchar(8)\r")
+
+  expect driver.press("=").contains("Default of item.note: 'it''s <né>'")
+  driver.press("\x15\r")
+  expect not driver.script().contains("DEFAULT")
+  driver.press("u")
+  expect driver.script().contains("DEFAULT 'it''s <né>'")
+}
+
+test "a default that its field can't hold is refused" {
+  (field, taken, refused, exported) = each(
+    ("price numeric(4,2)", "99.99", each("100", "1.005"), "numeric(4,2) NOT NULL DEFAULT 99.99,"),
+    ("count smallint", "-32768", each("32768", "0; drop table x"), "NOT NULL DEFAULT -32768,"),
+    ("placed_at timestamptz", "now", "auto", "timestamptz NOT NULL DEFAULT CURRENT_TIMESTAMP,"),
+  )
+  var driver = Driver.new()
+  driver.press("nitem\r{field}\r\r={taken}\r")
+  driver.refuses("=\x15{refused}\r")
+  expect driver.script().contains(exported)
+}
+
+test "a field can't be optional and auto, whichever comes first" {
+  (first, second) = each(("=auto\r", "o"), ("o", "=auto\r"))
+  var driver = Driver.new()
+  driver.press("nitem\rnumber integer\r\r{first}")
+  expect driver.refuses(second).contains("item.number can't both be optional")
+}
+
 test "x steps an optional line through cascade and set null, and a required one skips set null" {
   var driver = Driver.new()
   driver.press("ncoupon\r\rnorder\r\r\t1\t\ro")
@@ -312,6 +358,7 @@ test "every question leaves room for its answer, whatever the names" (
     ("r", "Rename f"),
     ("kkr", "Rename t"),
     ("t", "Type"),
+    ("=", "Default"),
   )
   screen = driver.press("{keys}\x15price numeric(8,2)")
   expect screen.lines()
@@ -335,7 +382,7 @@ test "the SQL and the help can be read to their ends" {
 }
 
 test "no keys break the editor, at any size" (choices: List<u8>, columns: u8, rows: u8) {
-  keys = "nnaart1im\r\r\r\r\t\t\x1bpox[]duUcs?hjklHJKL".char_list()
+  keys = "nnaart1im\r\r\r\r\t\t\x1bpox=[]duUcs?hjklHJKL".char_list()
   var driver = Driver.new((columns % 100, rows % 30))
   driver.press(each("", two_tables))
   for choice in choices.first_items(40) { driver.press("{keys[choice % keys.size]}") }
