@@ -229,9 +229,9 @@ fn link(edit drawn: Drawing, boxes: [Rect], first: Size, second: Size) -> Size {
 // Deleting a carried field deletes its line, and for a many-to-many line that's the linking table.
 fn delete(edit drawn: Drawing, at: Size, part: Part) -> (Size, Part)? {
   match part {
-    :field(position) => _ = drawn.entities[at].fields.remove(position)
+    :field(position) => drawn.entities[at].remove(:field(position))
     :line(position) if drawn.entities[at].lines[position].kind is not :linking => {
-      _ = drawn.entities[at].lines.remove(position)
+      drawn.entities[at].remove(:line(position))
     }
     :title | :line(_) => {
       drawn.remove_entity(at)
@@ -260,6 +260,6 @@ fn move_field(edit entity: Entity, part: Part, direction: Direction) -> Part {
   }
 
   to = other else return part
-  entity.fields.swap(at, to)
+  entity.swap_fields(at, to)
   :field(to)
 }

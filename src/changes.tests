@@ -1,4 +1,4 @@
-import ./drawing { DeleteRule, Line }
+import ./drawing { DeleteRule, Line, Member }
 import ./problem { Problem }
 import ./samples { Rule, Stroke }
 import ./schema
@@ -130,6 +130,24 @@ fn goes_with(picture: Drawing, at: Size, deleted: Size) -> Bool {
   })
 }
 
+// `origins` says what each of an entity's fields and lines was, when its sets were chosen.
+fn with_sets_following(entity: Entity, origins: [Member]) -> Entity {
+  now = samples.members_of(entity)
+  unique_sets = entity.unique_sets
+    .filter(set => set.all(member => origins.has(member)))
+    .map(set => set.filter_map(member => now[try origins.find(member)]))
+  Entity { ..entity, unique_sets }
+}
+
+// After a deletion or a move, a field is known by its name.
+fn origins_of(before: Entity, after: Entity, deleted_line: Size?) -> List<Member> {
+  fields: List<Member> = after.fields.filter_map(field => {
+    :field(try before.fields.find_where(each => each.name == field.name))
+  })
+
+  fields + samples.members_of(before).filter(member => member is :line(at) and at != deleted_line)
+}
+
 fn without_table(picture: Drawing, deleted: Size) -> Drawing {
   kept = List<Size>
     .filled_by(picture.entities.size, at => at)
@@ -138,7 +156,11 @@ fn without_table(picture: Drawing, deleted: Size) -> Drawing {
     entities: kept.map(at => {
       entity = picture.entities[at]
       lines = entity.lines.filter_map(line => Line { ..line, parent: try kept.find(line.parent) })
-      Entity { ..entity, lines }
+      left = samples.members_of(entity).filter(member => {
+        if member is :line(position) { kept.has(entity.lines[position].parent) } else { true }
+      })
+
+      with_sets_following(Entity { ..entity, lines }, left)
     }),
   }
 }
@@ -181,6 +203,11 @@ fn modeled(made: Design, cursor: Cursor, wanted: Edit) -> Drawing? {
       picture.entities[at].fields =
         try modeled_fields(picture.entities[at].fields, position, wanted)
     }
+  }
+
+  if wanted is :delete | :move_field(_) {
+    origins = origins_of(made.drawing.entities[at], picture.entities[at], line)
+    picture.entities[at] = with_sets_following(picture.entities[at], origins)
   }
 
   picture
@@ -241,7 +268,7 @@ fn expect_as_modeled(made: Design, cursor: Cursor, wanted: Edit) {
 }
 
 test "each edit changes what's selected and nothing else, on every row of a tangled diagram" {
-  made = Design.of(samples.tangled_shop())
+  made = Design.of(each(samples.tangled_shop(), samples.unique_shop()))
   wanted: Edit = each(
     :retype(:simple(:uuid)),
     :rename("renamed"),

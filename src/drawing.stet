@@ -33,12 +33,17 @@ pub type DeleteRule = refuse | cascade | set_null
 // that holds the line. `role` replaces the parent's name in the fields that it carries.
 pub data Line { parent: Size, kind: LineKind, role: Name? = none, on_delete: DeleteRule = :refuse }
 
+// One of an entity's own fields or lines, by its position. A line stands for all that it carries.
+pub type Member = field(Size) | line(Size)
+
+// Sets go by position, so only `remove` and `swap_fields` may move a field or a line.
 pub data Entity {
   name: Name?,  // A linking table with no name is called after its two ends.
   x: Coordinate = 0,
   y: Coordinate = 0,
   fields: List<Field> = [],
   lines: List<Line> = [],
+  unique_sets: List<List<Member>> = [],
 }
 
 pub data Drawing { entities: List<Entity> }
@@ -52,6 +57,38 @@ pub fn Entity.linked(self) -> List<Size> {
 }
 
 pub fn Entity.is_linking(self) -> Bool { @lines.any(line => line.kind is :linking) }
+
+// Removes a field or a line, and the unique sets that it's in.
+pub fn Entity.remove(edit self, removed: Member) {
+  match removed {
+    :field(at) => _ = @fields.remove(at)
+    :line(at) => _ = @lines.remove(at)
+  }
+
+  kept = @unique_sets.filter(set => not set.has(removed))
+  @unique_sets = kept.map(set => set.map(member => member.after_removing(removed)))
+}
+
+fn Member.after_removing(self, removed: Member) -> Member {
+  match (self, removed) {
+    (:field(at), :field(gone)) if at > gone => :field(at - 1)
+    (:line(at), :line(gone)) if at > gone => :line(at - 1)
+    else => self
+  }
+}
+
+pub fn Entity.swap_fields(edit self, first: Size, second: Size) {
+  @fields.swap(first, second)
+  @unique_sets = @unique_sets.map(set => set.map(member => member.after_swapping(first, second)))
+}
+
+fn Member.after_swapping(self, first: Size, second: Size) -> Member {
+  match self {
+    :field(at) if at == first => :field(second)
+    :field(at) if at == second => :field(first)
+    else => self
+  }
+}
 
 // Says that two lists of entities differ only in where the boxes are.
 pub spec fn have_same_content(first: [Entity], second: [Entity]) -> Bool {
@@ -157,8 +194,12 @@ pub fn Drawing.remove_entity(edit self, removed: Size) {
   }
 
   for edit entity in kept {
-    entity.lines =
-      entity.lines.filter_map(line => Line { ..line, parent: try moved_to[line.parent] })
+    for position in reverse 0..entity.lines.size {
+      match moved_to[entity.lines[position].parent] {
+        some(parent) => entity.lines[position].parent = parent
+        none => entity.remove(:line(position))
+      }
+    }
   }
 
   @entities = kept

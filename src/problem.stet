@@ -10,6 +10,9 @@ pub type Problem =
   | duplicate_table(Text)
   | duplicate_field(Text, Text)
   | reserved_name(Text)
+  | wide_set(Text, Size)
+  | malformed_set(Text)
+  | duplicate_set(Text)
   | unfit_default(Text, SqlType, Default)  // This and the next name a field as table.field.
   | optional_auto(Text)
   | required_set_null(Text, Text)  // A line's parent and its child.
@@ -26,6 +29,10 @@ pub fn Problem.message(self) -> Text {
     :duplicate_table(table) => "there's already a table called {table}"
     :duplicate_field(table, field) => "{table} already has a field called {field}"
     :reserved_name(name) => "databases keep the name {name} for themselves"
+    :wide_set(table, limit) => "a unique set of {table} would have more than {limit} fields"
+    :malformed_set(table) =>
+      "a unique set of {table} has to list some of its fields or lines, once each"
+    :duplicate_set(table) => "{table} has the same unique set twice"
     :unfit_default(field, sql_type, value) =>
       "{field}, as {sql_type}, can't have the default {value}"
     :optional_auto(field) => "{field} can't both be optional and have the default auto"

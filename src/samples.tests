@@ -1,7 +1,7 @@
 // Drawings that several modules' tests share.
 import random
 import ./defaults { Default }
-import ./drawing { DeleteRule, Drawing, Field, FieldKind, LineKind }
+import ./drawing { DeleteRule, Drawing, Entity, Field, FieldKind, LineKind, Member }
 import ./names { Name }
 import ./schema
 import ./sql_type { SqlType }
@@ -71,11 +71,25 @@ pub fn generated(strokes: [Stroke]) -> Drawing {
 }
 
 // A default goes to the last of a table's fields that takes it, since few do.
-pub type Rule = default(Pick, Default) | on_delete(Pick, Pick, DeleteRule)
+pub type Rule =
+  | unique(Pick, Pick, List<Pick>)
+  | default(Pick, Default)
+  | on_delete(Pick, Pick, DeleteRule)
+
+pub fn members_of(entity: Entity) -> List<Member> {
+  List<Member>.filled_by(entity.fields.size, at => :field(at))
+    + List<Member>.filled_by(entity.lines.size, at => :line(at))
+}
 
 fn with_rule(before: Drawing, rule: Rule) -> Drawing? {
   var after = copy before
   match rule {
+    :unique(at, first, more) => {
+      edit entity = after.entities[at % after.entities.size]
+      all = members_of(entity)
+      picks = [first] + more.first_items(2)
+      entity.unique_sets.push(Set.of(picks.map(pick => all[pick % all.size])).keys())
+    }
     :default(at, value) => {
       edit fields = after.entities[at % after.entities.size].fields
       fields[try fields.find_last_where(each => value.fits(each.sql_type))].default = value
@@ -185,5 +199,19 @@ pub fn tangled_shop() -> Drawing {
   _ = picture.add_line(0, 5, :required)
   _ = picture.add_many_to_many(5, 6)
   picture.entities[1].lines[1].role = "payer"
+  picture
+}
+
+// The tangled shop, where each field and line is unique both alone and with the next of its table.
+pub fn unique_shop() -> Drawing {
+  var picture = tangled_shop()
+  for edit entity in picture.entities {
+    members = members_of(entity)
+    for at, member in members {
+      entity.unique_sets.push([member])
+      if members.get(at + 1) is some(next) { entity.unique_sets.push([next, member]) }
+    }
+  }
+
   picture
 }

@@ -2,7 +2,7 @@
 part proofs/schema
 
 import ./defaults { Default }
-import ./drawing { Entity, Field, Line, LineKind }
+import ./drawing { Entity, Field, Line, LineKind, Member }
 import ./names { Name }
 import ./ordering { Order }
 import ./problem { Problem }
@@ -11,6 +11,7 @@ import ./sql_type { SqlType }
 // PostgreSQL can't create a table beyond these. Keys can double at each step down a chain of
 // identifying lines, so the first also keeps a small drawing from filling the memory.
 const max_key_size = 32
+const max_set_size = 32
 const max_columns = 1600
 
 // The field that a person typed, and that a column is or is derived from.
@@ -28,8 +29,9 @@ pub data Column {
 pub data Table {
   name: Name,
   columns: List<Column> = [],
-  key_size: Size = 0,       // The key's columns come first.
+  key_size: Size = 0,  // The key's columns come first.
   line_starts: List<Size>,  // For each of the entity's lines, the first column that it carries.
+  unique_sets: List<List<Size>> = [],  // For each of the entity's sets, the rows that it covers.
 }
 
 // There's a table for each entity, at the same position.
@@ -186,6 +188,10 @@ pub proof fn has_no_identity_loop(source: Schema) {
       source.entities, source.identity_order.places, line.parent, child, line.kind, steps,
     )
   }
+}
+
+pub fn Column.member(self) -> Member {
+  if @line is some(position) { :line(position) } else { :field(@origin.field) }
 }
 
 pub fn Table.key(self) -> [Column] { @columns[..@key_size] }
@@ -398,7 +404,38 @@ fn with_other_columns(entities: [Entity], at: Size, keyed: [Table]) -> Table {
   }
 
   if table.columns.size > max_columns { fail Problem.wide_table(table.name, max_columns) }
+  table.unique_sets = derive_sets(entity, table)
   table
+}
+
+fn derive_sets(entity: Entity, table: Table) -> List<List<Size>> {
+  var sets = List<List<Size>>(), seen = Set<List<Size>>()
+  for members in entity.unique_sets {
+    rows = covered_rows(table, members)
+    sorted = rows.sorted()
+    if seen.has(sorted) { fail Problem.duplicate_set(table.name) }
+    seen.add(sorted)
+    sets.push(rows)
+  }
+
+  sets
+}
+
+fn covered_rows(table: Table, members: [Member]) -> List<Size> {
+  if members.is_empty() { fail Problem.malformed_set(table.name) }
+
+  var rows = List<Size>()
+  for place, member in members {
+    count = rows.size
+    for row, column in table.columns {
+      if column.member() == member { rows.push(row) }
+    }
+
+    if rows.size == count or members[..place].has(member) { fail Problem.malformed_set(table.name) }
+    if rows.size > max_set_size { fail Problem.wide_set(table.name, max_set_size) }
+  }
+
+  rows
 }
 
 // The names that a person chose are kept, and a carried column's gives way to them.

@@ -118,6 +118,25 @@ test "a table can have 1,600 columns, counting those that are carried" {
   expect derive(picture.entities) fails Problem.wide_table("a", 1600)
 }
 
+test "a unique set can have 32 columns, however it would get more" {
+  var picture = drawn(["a", "b"], [(0, 1, :required)])
+  for at in 1..31 {
+    picture.entities[0].fields.push(field("f{at}", "text", :key))
+  }
+
+  picture.entities[1].fields.push(field("note", "text"))
+  picture.entities[1].unique_sets = [[:line(0), :field(0)]]
+  expect derive(picture.entities).tables[1].unique_sets[0].size == 32
+
+  if each(true, false) {
+    picture.entities[0].fields.push(field("more", "text", :key))
+  } else {
+    picture.entities[1].unique_sets[0].push(:field(1))
+  }
+
+  expect derive(picture.entities) fails Problem.wide_set("b", 32)
+}
+
 test "a line is refused for a loop just when it would close a loop of identity" (
   strokes: List<samples.Stroke>,
   first: samples.Pick,

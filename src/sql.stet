@@ -31,6 +31,10 @@ fn create_table(source: Schema, step: Step) -> Text {
   table = source.tables[step.entity]
   var clauses = table.columns.map(column => definition(column))
   clauses.push("PRIMARY KEY ({name_list(table.key())})")
+  for rows in table.unique_sets {
+    clauses.push("UNIQUE ({name_list(rows.map(row => table.columns[row]))})")
+  }
+
   for position in step.lines { clauses.push(foreign_key(source, step.entity, position)) }
   "CREATE TABLE {quoted(table.name)} (\n  {clauses.join(",\n  ")}\n);"
 }

@@ -90,6 +90,7 @@ data Created {
   defaults: Map<Text, Text> = Map(),
   nullable: Set<Text> = Set(),
   key: List<Text> = [],
+  unique_sets: List<List<Text>> = [],
 }
 
 data Reference {
@@ -133,6 +134,10 @@ fn run(text: Str) -> Database {
       expect not quotes.is_empty() and quotes.all(name => table.types.has(name))
       expect table.key.is_empty() and not quotes.any(name => table.nullable.has(name))
       table.key = quotes
+    } else if clause.starts_with("UNIQUE") {
+      expect 1 <= quotes.size <= 32 and quotes.all(name => table.types.has(name))
+      expect Set.of(quotes).size == quotes.size
+      table.unique_sets.push(quotes)
     } else if clause.cut_text("REFERENCES") is (own, some(target)) {
       (parent_name, key) = (names_in(target)[0], names_in(target)[1..].map(name => name))
       parent = database.tables.get(parent_name) else panic("{parent_name} doesn't exist yet")
@@ -210,7 +215,10 @@ fn expect_as_drawn(picture: Drawing) {
   database = run(script_for(picture))
   for at, entity in picture.entities {
     created = database.tables[tables[at].name]
-    var names = List<Text>(), nullable = Set<Text>(), key = Set<Text>()
+    var names = List<Text>()
+    var nullable = Set<Text>()
+    var key = Set<Text>()
+    var by_line = List<List<Text>>()
     for field in entity.fields {
       expect created.types[field.name] == "{field.sql_type}"
       expect created.defaults[field.name] == expected_default(field)
@@ -229,17 +237,23 @@ fn expect_as_drawn(picture: Drawing) {
       expect declared[0].on_delete == line.on_delete
       expect carried.all(name => created.defaults[name] == "")
       names.extend(carried)
+      by_line.push(carried)
       if line.kind is :optional { nullable.extend(carried) }
       if line.kind is :identifying | :linking { key.extend(carried) }
     }
 
     expect created.types.keys().sorted() == names.sorted()
     expect created.nullable == nullable and Set.of(created.key) == key
+    expect created.unique_sets
+      == entity.unique_sets.map(set => set.flat_map(member => match member {
+        :field(position) => List<Text>.filled(1, entity.fields[position].name)
+        :line(position) => copy by_line[position]
+      }))
   }
 }
 
 test "a table has just the columns that were drawn, and only the optional ones may be null" {
-  expect_as_drawn(samples.tangled_shop())
+  expect_as_drawn(each(samples.tangled_shop(), samples.unique_shop()))
 }
 
 test "any script creates the tables that were drawn" (strokes: List<Stroke>, rules: List<Rule>) {

@@ -54,6 +54,19 @@ test "a file with a default that its field can't have is refused" {
   expect_refused(`[{"name":"a","fields":[` + fields + "]}]", reason)
 }
 
+test "a file with a unique set that the editor wouldn't make is refused" {
+  (sets, reason) = each(
+    (`[]`, "has to list some"),
+    (each(`[{"field":1}]`, `[{"field":0},{"line":1}]`), "its fields or lines"),
+    (`[{"line":0},{"line":0}]`, "once each"),
+    (`[{"line":0},{"field":0}],[{"field":0},{"line":0}]`, "a has the same unique set twice"),
+  )
+  expect_refused(
+    table_with(`"lines":[{"parent":0,"kind":"optional"}],"unique_sets":[` + sets + "]"),
+    reason,
+  )
+}
+
 fn expect_refused(entities: Str, reason: Str) {
   Fs.files["shop/diagram.json"] = copy "\{\"entities\":{entities}}".bytes
   _ = load("shop") catch e {
