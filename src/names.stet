@@ -36,6 +36,18 @@ pub fn reserve(wanted: Str, edit taken: Set<Text>) -> Name {
   name
 }
 
+// Returns PostgreSQL's first choice of a name for an index or a sequence, such as user_api_key. To
+// make it fit, PostgreSQL shortens whichever is longer of the table's part and the columns' part.
+pub fn implicit(table: Name, columns: [Name], label: Str) -> Text {
+  joined = columns.join("_")
+  var table_size = table.size, columns_size = joined.size
+  while table_size + columns_size + label.size + 2 > max_size {
+    if table_size > columns_size { table_size -= 1 } else { columns_size -= 1 }
+  }
+
+  "{table[..table_size]}_{joined[..columns_size]}_{label}"
+}
+
 // PostgreSQL's catalog begins with pg_, its keys' indexes are named TABLE_pkey, and SQLite's own
 // tables begin with sqlite_.
 pub fn is_reserved_for_tables(name: Str) -> Bool {

@@ -23,3 +23,12 @@ test "long names stay different when they're shortened" {
   expect reserve("a".repeat(70), edit taken) == "a".repeat(63)
   expect reserve("a".repeat(80), edit taken) == "a".repeat(61) + "_2"
 }
+
+test "an implicit name is shortened where it's longest, as PostgreSQL does" {
+  (t, c) = ("t".repeat(63), "c".repeat(63))
+  expect implicit("review", ["customer_id", "product_id"], "key")
+    == "review_customer_id_product_id_key"
+  expect implicit(t, ["id"], "seq") == "{t[..56]}_id_seq"
+  expect implicit("a", ["b", c], "key") == "a_b_{c[..55]}_key"
+  expect implicit(t, [c, c], "key") == "{t[..29]}_{c[..29]}_key"
+}

@@ -102,7 +102,31 @@ data Reference {
   is_deferred: Bool,
 }
 
-data Database { tables: Map<Text, Created> = Map(), references: List<Reference> = [] }
+// `relations` has the names of the tables, indexes and sequences.
+data Database {
+  tables: Map<Text, Created> = Map(),
+  references: List<Reference> = [],
+  relations: Set<Text> = Set(),
+}
+
+fn Database.create(edit self, name: Str) {
+  expect name.size <= 63 and not @relations.has(name)
+  @relations.add(name)
+}
+
+// As PostgreSQL does, this numbers the label until the name is free, knowing nothing of what's
+// next.
+fn Database.choose_name(self, table: Str, columns: Str, label: Str) -> Text {
+  var attempt = 0
+  loop {
+    suffix = if attempt == 0 { "{label}" } else { "{label}{attempt}" }
+    room = 61 - suffix.size
+    last = columns.first_bytes(max(room / 2, room - table.size))
+    name = "{table.first_bytes(room - last.size)}_{last}_{suffix}"
+    if not @relations.has(name) { return name }
+    attempt += 1
+  }
+}
 
 fn names_in(text: Str) -> List<Text> {
   var found = List<Text>()
@@ -115,6 +139,9 @@ fn names_in(text: Str) -> List<Text> {
 
 fn run(text: Str) -> Database {
   var database = Database {}, current = "", table = Created {}
+
+  // A table's sequences are all named before any is created. Its indexes come after the table.
+  var sequences = List<Text>(), index_names = List<Text?>()
   for line in text.lines() {
     clause = line.trim().trim_suffix(",")
     quotes = names_in(clause)
@@ -129,15 +156,25 @@ fn run(text: Str) -> Database {
       declared = rest.cut_text(" DEFAULT ").0.trim_suffix(" GENERATED BY")
       table.types[quotes[0]] = declared.trim_suffix(" NOT NULL")
       table.defaults[quotes[0]] = rest[declared.size..].trim()
+      if table.defaults[quotes[0]].starts_with("GENERATED") {
+        name = quotes.get(1) else database.choose_name(current, quotes[0], "seq")
+        table.defaults[quotes[0]] =
+          rest[declared.size..].trim().trim_suffix(" (SEQUENCE NAME \"{name}\")")
+        sequences.push(name)
+      }
+
       if not declared.ends_with(" NOT NULL") { table.nullable.add(quotes[0]) }
     } else if clause.starts_with("PRIMARY KEY") {
       expect not quotes.is_empty() and quotes.all(name => table.types.has(name))
       expect table.key.is_empty() and not quotes.any(name => table.nullable.has(name))
       table.key = quotes
-    } else if clause.starts_with("UNIQUE") {
-      expect 1 <= quotes.size <= 32 and quotes.all(name => table.types.has(name))
-      expect Set.of(quotes).size == quotes.size
-      table.unique_sets.push(quotes)
+    } else if clause.cut_text("UNIQUE (") is (before, some(list)) {
+      (name, columns) = (names_in(before).pop(), names_in(list))
+      expect before == (name.map(given => "CONSTRAINT \"{given}\" ") else "")
+      expect 1 <= columns.size <= 32 and columns.all(column => table.types.has(column))
+      expect Set.of(columns).size == columns.size
+      table.unique_sets.push(columns)
+      index_names.push(name)
     } else if clause.cut_text("REFERENCES") is (own, some(target)) {
       (parent_name, key) = (names_in(target)[0], names_in(target)[1..].map(name => name))
       parent = database.tables.get(parent_name) else panic("{parent_name} doesn't exist yet")
@@ -164,6 +201,13 @@ fn run(text: Str) -> Database {
         is_deferred,
       })
     } else if clause == ");" {
+      for name in replace(edit sequences, []) + [current] { database.create(name) }
+      for at, name in replace(edit index_names, []) {
+        database.create(
+          name else database.choose_name(current, table.unique_sets[at].join("_"), "key")
+        )
+      }
+
       database.tables[current] = table
     } else {
       expect clause.is_empty() or clause.starts_with("--")
@@ -281,4 +325,47 @@ test "any script's tables can be given a first row each, and no check is deferre
   rules: List<Rule>,
 ) {
   expect_fillable(samples.ruled(samples.generated(strokes), rules))
+}
+
+test "an index or a sequence gives way to a table that has its name" {
+  var picture = drawn(["user", "user_api_key", "customer", "customer_id_seq"], [(0, 1, :required)])
+  picture.entities[0].fields.push(samples.field("api", "text"))
+  picture.entities[0].unique_sets = [[:field(1)], [:field(1), :field(0)]]
+  for at in [0, 2] { picture.entities[at].fields[0].default = :auto }
+
+  expect script_for(picture).contains(
+    each(
+      `  CONSTRAINT "user_api_key_2" UNIQUE ("api"),`,
+      `  UNIQUE ("api", "id")`,
+      `AS IDENTITY (SEQUENCE NAME "customer_id_seq_2"),`,
+      `AS IDENTITY,`,
+    )
+  )
+  expect_as_drawn(picture)
+}
+
+// Each table's fields are all unique and auto. Their names clash when joined, or when shortened.
+fn with_clashing_names(table_names: [Name]) -> Drawing {
+  var picture = drawn(table_names)
+  for edit entity in picture.entities {
+    field_names: List<Name> = ["c", "b_c", "{"c".repeat(62)}1", "{"c".repeat(62)}2"]
+    for name in field_names {
+      entity.unique_sets.push([:field(entity.fields.size)])
+      entity.fields.push(Field { name, sql_type: :simple(:bigint), default: :auto })
+    }
+  }
+
+  picture
+}
+
+test "no index or sequence takes the name of a table or of another, in any order" {
+  (t, c) = ("t".repeat(63), "c".repeat(63))
+  first: List<Name> = ["a", "a_b", t, t[..62]]
+  made = run(script_for(with_clashing_names(first))).relations.keys()
+
+  // A table is given each name that was made, and each that PostgreSQL might try next.
+  other = each(made.flat_map(name => [name, "{name.first_bytes(62)}1"]) + ["a_{c[..56]}_key1"])
+  if first.has(other) { return }
+  all: List<Name> = first + [other]
+  expect_as_drawn(with_clashing_names(each(all, all.reversed())))
 }
