@@ -2,16 +2,17 @@
 import ./changes { Change, Edit, Misuse }
 import ./defaults { Default }
 import ./design { Design }
-import ./drawing { LineKind }
+import ./drawing { LineKind, Member }
 import ./history { History }
 import ./layout { Direction, Rect }
 import ./names { Name }
 import ./problem { Problem }
+import ./schema { Table }
 import ./selection { Cursor }
 import ./sql_type { SqlType }
 import ./viewport
 
-pub type Question = new_table | new_field | new_name | new_type | new_default
+pub type Question = new_table | new_field | new_name | new_type | new_default | unique_set
 
 pub type Mode =
   | browsing
@@ -118,12 +119,19 @@ fn App.try_change(edit self, change: Change) -> Bool {
 pub fn App.refuse(edit self, reason: Str) { @notice = :refused("Can't do that: {reason}.") }
 
 pub fn App.delete(edit self) {
-  before = @design().boxes.size
+  (tables_before, sets_before) = (@design().boxes.size, @design().drawing.unique_set_count())
   if not @try_change(:on_selected(:delete)) { return }
 
-  count = before - @design().boxes.size
+  count = tables_before - @design().boxes.size
   deleted = if count == 0 { "Deleted" } else { "Deleted {count.with_noun("table", "tables")}" }
-  @notice = :done("{deleted}. Press u to undo.")
+  sets = sets_before - @design().drawing.unique_set_count()
+  also = if sets == 0 {
+    ""
+  } else {
+    ", and {sets.with_noun("unique set", "unique sets")} went too"
+  }
+
+  @notice = :done("{deleted}{also}. Press u to undo.")
 }
 
 pub fn App.undo(edit self) {
@@ -145,6 +153,10 @@ pub fn App.ask(edit self, question: Question) {
     cursor = @cursor() else return @refuse(Misuse.no_table.message)
     if question is :new_type and cursor.row is none { return @refuse(Misuse.no_field.message) }
     if question is :new_name { @typed = given_name(@design(), cursor) else "" }
+    if question is :unique_set and cursor.row is some(row) {
+      @typed = @design().schema.tables[cursor.entity].columns[row].name
+    }
+
     if question is :new_default {
       at = changes.field_for_default(cursor.part(@design())) catch e { return @refuse(e.message) }
       field = @design().drawing.entities[cursor.entity].fields[at]
@@ -191,6 +203,10 @@ fn App.answer(self, question: Question) -> Change {
     :new_type => :on_selected(:retype(read_type(@typed)))
     :new_default =>
       :on_selected(:set_default(if @typed.is_blank() { none } else { read_default(@typed) }))
+    :unique_set => {
+      cursor = @cursor() else panic("a set is only asked for in the selected table")
+      :on_selected(:toggle_unique(read_members(@design().schema.tables[cursor.entity], @typed)))
+    }
   }
 }
 
@@ -206,6 +222,15 @@ fn read_type(typed: Str) -> SqlType {
 
 fn read_default(typed: Str) -> Default {
   defaults.parse(typed) else fail Mistyped { message: "a default is {defaults.forms}" }
+}
+
+// Reads the names of a table's columns, with commas or spaces between them.
+fn read_members(table: Table, typed: Str) -> List<Member> {
+  typed.lower_ascii().replace(",", " ").words().map(word => {
+    column = table.columns.first_where(each => each.name == word)
+      else fail Mistyped { message: "{table.name} has no field called {word}" }
+    column.member()
+  })
 }
 
 // Reads a name and then a type. One word is the name of a text field.

@@ -80,6 +80,11 @@ pub fn question(source: Design, current: Cursor?, asked: Question) -> (Text, Tex
     return ("New field of {table.name}:", "NAME TYPE, or Esc. {sql_type.choices()}")
   }
 
+  if asked is :unique_set {
+    help = "List fields, with commas or spaces between. A carried field stands for its whole line."
+    return ("Unique together in {table.name}:", "{help} List an existing set to remove it.")
+  }
+
   column = table.columns[cursor.row else return ("Rename {table.name}:", renaming_help)]
   if asked is :new_type {
     return ("Type of {origin_name(source, column.origin)}:", sql_type.choices())

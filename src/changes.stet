@@ -1,7 +1,7 @@
 // The changes that a person can make to what's selected.
 import ./defaults { Default }
 import ./design { Design }
-import ./drawing { Drawing, Entity, Field, Line, LineKind }
+import ./drawing { Drawing, Entity, Field, Line, LineKind, Member }
 import ./layout { Direction, Point, Rect }
 import ./names { Name }
 import ./schema { Column }
@@ -16,6 +16,7 @@ pub type Edit =
   | retype(SqlType)  // On a carried field, this changes the key that it's derived from.
   | toggle_key
   | toggle_optional
+  | toggle_unique(List<Member>)
   | set_default(Default?)
   | step_delete_rule
   | connect(Size, LineKind)  // From the selected table, as the parent, to this one.
@@ -141,6 +142,7 @@ fn make(edit drawn: Drawing, source: Design, cursor: Cursor, wanted: Edit) -> (S
     }
     :toggle_key => toggle_key(edit drawn.entities[at], part)
     :toggle_optional => toggle_optional(edit drawn.entities[at], part)
+    :toggle_unique(members) => drawn.entities[at].toggle_unique(members)
     :set_default(value) => drawn.entities[at].fields[field_for_default(part)].default = value
     :step_delete_rule => step_delete_rule(edit drawn.entities[at], part)
     :connect(other, :linking) => return (link(edit drawn, source.boxes, at, other), :title)

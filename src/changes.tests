@@ -191,6 +191,15 @@ fn modeled(made: Design, cursor: Cursor, wanted: Edit) -> Drawing? {
       picture.entities[at].lines.push(Line { parent: at, kind: :optional })
     :connect(other, kind) => picture.entities[other].lines.push(Line { parent: at, kind })
     :move_box(_) => {}
+    :toggle_unique(members) => {
+      (sets, chosen) = (made.drawing.entities[at].unique_sets, Set.of(members))
+      others = sets.filter(set => Set.of(set) != chosen)
+      picture.entities[at].unique_sets = if others == sets {
+        sets + [chosen.keys()]
+      } else {
+        others
+      }
+    }
     :delete if cursor.row is none or is_half_of_link => return without_table(picture, at)
     :rename(name) if cursor.row is none => {
       if name is none and picture.entities[at].linked().is_empty() { return none }
@@ -276,6 +285,8 @@ test "each edit changes what's selected and nothing else, on every row of a tang
     :delete,
     :toggle_key,
     :toggle_optional,
+    :toggle_unique([:field(0), :field(1), :field(0)]),
+    :toggle_unique([:line(0), :field(0)]),
     :set_default(:auto),
     :step_delete_rule,
     :move_field(:up),

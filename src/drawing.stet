@@ -58,6 +58,21 @@ pub fn Entity.linked(self) -> List<Size> {
 
 pub fn Entity.is_linking(self) -> Bool { @lines.any(line => line.kind is :linking) }
 
+// Makes these members unique together, or removes the set that has just them, in any order.
+pub fn Entity.toggle_unique(edit self, listed: [Member]) {
+  var chosen = List<Member>()
+  for member in listed { chosen.push_unique(member) }
+
+  match @unique_sets.find_where(set => have_same_members(set, chosen)) {
+    some(at) => _ = @unique_sets.remove(at)
+    none => @unique_sets.push(chosen)
+  }
+}
+
+fn have_same_members(first: [Member], second: [Member]) -> Bool {
+  first.all(member => second.has(member)) and second.all(member => first.has(member))
+}
+
 // Removes a field or a line, and the unique sets that it's in.
 pub fn Entity.remove(edit self, removed: Member) {
   match removed {
@@ -151,6 +166,8 @@ pub fn are_well_linked(entities: [Entity]) -> Bool {
 
   true
 }
+
+pub fn Drawing.unique_set_count(self) -> Int { @entities.sum(entity => entity.unique_sets.size) }
 
 // Adds an entity whose key is an integer called id, and returns its position.
 pub fn Drawing.add_entity(edit self, name: Name) -> Size {

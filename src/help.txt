@@ -20,6 +20,10 @@ Lines start at the selected table
   m   many-to-many: adds a linking table
 
 Rules for the data
+  !   list fields that are unique together, such as: customer_id, product_id
+      A carried field stands for its whole line. List a set again, in any
+      order, to remove it. A set has up to 32 columns, and goes if one of
+      its fields or lines is deleted
   =   give a field that you typed a default. Blank removes it
         auto         an integer or a uuid is generated. It can't be optional
         now          for date, time, timestamp and timestamptz

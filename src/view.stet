@@ -155,6 +155,7 @@ fn browse(edit state: App) {
   if ui.is_pressed(:char('a')) { state.ask(:new_field) }
   if ui.is_pressed(:char('r')) { state.ask(:new_name) }
   if ui.is_pressed(:char('t')) { state.ask(:new_type) }
+  if ui.is_pressed(:char('!')) { state.ask(:unique_set) }
   if ui.is_pressed(:char('=')) { state.ask(:new_default) }
   if ui.is_pressed(:char('1')) { state.begin_line(:required) }
   if ui.is_pressed(:char('i')) { state.begin_line(:identifying) }

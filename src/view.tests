@@ -267,6 +267,57 @@ fn Driver.refuses(edit self, keys: Str) -> ignorable Text {
   screen
 }
 
+test "a unique field follows its name, and listing it again removes the set" {
+  var driver = Driver.new()
+  expect driver.press("ncustomer\remail varchar(80)\r\r!").contains("in customer: email")
+  driver.press("\r")
+  expect driver.script().contains(`  UNIQUE ("email")`)
+  driver.press("r\x15login\r")
+  expect driver.script().contains(`  UNIQUE ("login")`)
+  driver.press("!\r")
+  expect not driver.script().contains("UNIQUE")
+  driver.press("u")
+  expect driver.script().contains(`  UNIQUE ("login")`)
+  expect driver.refuses("!, nope\r").contains("customer has no field called nope")
+  driver.refuses("!\x15,\r")
+}
+
+// Adds review, with lines from customer and product that are unique together, and selects customer.
+const reviews =
+  "ncustomer\r\rnproduct\r\rnreview\r\r\t1\t\t\r\t\t1\t\r!\x15customer_id, product_id\r\t"
+
+test "a set of lines grows with a parent's key, and goes with a parent" {
+  var driver = Driver.new()
+  driver.press(reviews + "aregion text\r\rp")
+  before = driver.script()
+  expect before.contains(`UNIQUE ("customer_id", "customer_region", "product_id")`)
+  expect driver.press("\td").contains("Deleted 1 table, and 1 unique set went too.")
+  expect not driver.script().contains("UNIQUE")
+  driver.press("u")
+  expect driver.script() == before
+}
+
+test "a set is in the order that it's listed, where a line or a repeat counts once" {
+  var driver = Driver.new()
+  driver.press(reviews + "aregion text\r\rp\t\t! Customer_Region,id customer_id ,, id\r")
+  expect driver.script().contains(`UNIQUE ("customer_id", "customer_region", "id")`)
+  driver.press("!product_id customer_region\r")
+  expect driver.script().count("UNIQUE") == 1
+    and driver.script().contains(`"customer_region", "id")`)
+}
+
+test "the notice counts the sets that go with a field, a line or a linking table" {
+  (table, row, notice) = each(
+    (3, 3, "Deleted, and 3 unique sets went too."),
+    (2, 3, "Deleted, and 2 unique sets went too."),
+    (4, -1, "Deleted 3 tables, and 9 unique sets went too."),  // tag has 1, and its links 5 and 3.
+  )
+  var driver = Driver.of(samples.unique_shop())
+  expect driver.press("\t".repeat(table) + "j".repeat(row + 1) + "d").contains(notice)
+  expect Driver.at(table, row).press("d").contains("Deleted")
+    and not Driver.at(table, row).press("d").contains("unique")
+}
+
 test "auto stays with the key that has it, and goes on through a change of type or refuses it" {
   var driver = Driver.new()
   driver.press(two_tables + "\tj=auto\r")
@@ -359,6 +410,7 @@ test "every question leaves room for its answer, whatever the names" (
     ("kkr", "Rename t"),
     ("t", "Type"),
     ("=", "Default"),
+    ("!", "Unique"),
   )
   screen = driver.press("{keys}\x15price numeric(8,2)")
   expect screen.lines()
@@ -382,7 +434,7 @@ test "the SQL and the help can be read to their ends" {
 }
 
 test "no keys break the editor, at any size" (choices: List<u8>, columns: u8, rows: u8) {
-  keys = "nnaart1im\r\r\r\r\t\t\x1bpox=[]duUcs?hjklHJKL".char_list()
+  keys = "nnaart1im\r\r\r\r\t\t\x1bpox=![]duUcs?hjklHJKL".char_list()
   var driver = Driver.new((columns % 100, rows % 30))
   driver.press(each("", two_tables))
   for choice in choices.first_items(40) { driver.press("{keys[choice % keys.size]}") }
