@@ -47,5 +47,6 @@ Reading the picture
   text?      an optional field
   ├1───<┤    one to many. Yellow is identifying, and magenta is a circular
              reference, which is added once the tables exist
+  ├1───1┤    one to one: the line alone is a unique set, or its table's key
   ╭┄┄┄┄┄╮    a linking table
   ─── 3 ┐    this table is the third to be created

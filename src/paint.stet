@@ -54,7 +54,8 @@ pub fn diagram(edit frame: Frame, source: Design, scene: Scene) {
   for cell, wire in wires { put(edit frame, scene, cell, wire.glyph(), wire.style) }
 
   for (child, position) in lines {
-    draw_ends(edit frame, scene, source.connectors[child][position], wires)
+    is_one_to_one = source.schema.is_one_to_one(child, position)
+    draw_ends(edit frame, scene, source.connectors[child][position], is_one_to_one, wires)
   }
 }
 
@@ -107,8 +108,14 @@ fn Wire.glyph(self) -> Str {
   wire_glyphs[joined]
 }
 
-fn draw_ends(edit frame: Frame, scene: Scene, connector: Connector, wires: Map<Point, Wire>) {
-  foot = if connector.many.side is :left { "<" } else { ">" }
+fn draw_ends(
+  edit frame: Frame,
+  scene: Scene,
+  connector: Connector,
+  is_one_to_one: Bool,
+  wires: Map<Point, Wire>,
+) {
+  foot = if is_one_to_one { "1" } else if connector.many.side is :left { "<" } else { ">" }
   for (end, mark) in [(connector.one, "1"), (connector.many, foot)] {
     for row in 0..end.rows {
       (border, outside) = (end.beside(row, 0), end.beside(row, 1))

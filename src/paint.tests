@@ -1,6 +1,6 @@
 import ./drawing { Drawing }
 import ./layout { Direction }
-import ./samples { Stroke, placed_shop }
+import ./samples { Rule, Stroke, placed_shop }
 
 fn painted(picture: Drawing, corner: Point, size: (Int, Int)) -> Text {
   var frame = Frame.new(size)
@@ -58,22 +58,28 @@ fn expect_marked_rows(picture: Drawing) {
       cells = screen[box.y - area.y + 1 + row][box.x - area.x - 1..box.x - area.x + box.width + 1]
       shown = cells.map(cell => "{cell}").join("")
       expect shown.contains(" {column.name} ") and shown.contains(" {column.sql_type}")
-      expect (shown.starts_with("1┤") or shown.ends_with("├1"))
-        == (is_parent and row < table.key_size)
-      expect (shown.starts_with("<┤") or shown.ends_with("├>")) == (column.line is not none)
+      is_key_end = is_parent and row < table.key_size
+      is_single =
+        column.line is some(position) and samples.is_one_to_one(picture.entities[at], position)
+      ones = [shown.starts_with("1┤"), shown.ends_with("├1")].count(is_there => is_there)
+      expect (ones > 0) == (is_key_end or is_single)
+      if is_key_end and is_single { expect ones == 2 }
+      expect (shown.starts_with("<┤") or shown.ends_with("├>"))
+        == (column.line is not none and not is_single)
     }
   }
 }
 
-test "a 1 is beside each key that's carried, and a crow's foot beside each carried field" {
-  expect_marked_rows(samples.tangled_shop())
+test "a 1 is beside each key that's carried, and a crow's foot or a 1 beside each carried field" {
+  expect_marked_rows(each(samples.tangled_shop(), samples.unique_shop()))
 }
 
 test "the screen of any diagram has its connectors at the right fields" (
   strokes: List<Stroke>,
   corners: List<(i8, i8)>,
+  rules: List<Rule>,
 ) {
-  expect_marked_rows(samples.scattered(strokes, corners))
+  expect_marked_rows(samples.ruled(samples.scattered(strokes, corners), rules))
 }
 
 test "a line that crosses three from another key isn't joined to them" {

@@ -175,6 +175,16 @@ pub fn leads_to(picture: Drawing, from: Size, to: Size, follows: fn(LineKind) ->
   reached.has(to)
 }
 
+// Says from the drawing alone whether a line is all of a unique set, or all of its table's key.
+pub fn is_one_to_one(entity: Entity, position: Size) -> Bool {
+  key = members_of(entity).filter(member => match member {
+    :field(at) => entity.fields[at].kind is :key
+    :line(at) => entity.lines[at].kind is :identifying | :linking
+  })
+
+  (entity.unique_sets + [key]).any(set => set is [:line(only)] and only == position)
+}
+
 // The shop in two columns, with refunds of its lines, and customers who refer each other.
 pub fn placed_shop() -> Drawing {
   var picture = shop()

@@ -203,6 +203,12 @@ pub fn Schema.carried(self, child: Size, position: Size) -> [Column] {
   @tables[child].columns[start..start + @tables[parent].key_size]
 }
 
+// Returns whether a line alone makes up a unique set, or its table's whole key.
+pub fn Schema.is_one_to_one(self, child: Size, position: Size) -> Bool {
+  @tables[child].key().all(column => column.line == position)
+    or @entities[child].unique_sets.any(set => set == [Member.line(position)])
+}
+
 pub fn derive(entities: [Entity]) -> Schema {
   claim if succeeds { result.entities == entities }
 

@@ -1,6 +1,6 @@
 // Draws the diagram as an SVG picture, with the same layout as the screen.
 import markup
-import ./connectors { Connector }
+import ./connectors { Connector, End }
 import ./design { Design }
 import ./layout { Point }
 
@@ -21,7 +21,8 @@ pub fn picture(source: Design) -> Text {
   var shapes = List<Html>(), extent = source.boxes.map(box => box.grown(3, 1))
   for child, list in source.connectors {
     for position, connector in list {
-      shapes.push(draw_connector(connector, line_color(source, child, position)))
+      is_one_to_one = source.schema.is_one_to_one(child, position)
+      shapes.push(draw_connector(connector, is_one_to_one, line_color(source, child, position)))
       extent.append(connector.path.map(point => point.cell()))
     }
   }
@@ -53,7 +54,7 @@ fn middle(cell: Point) -> (Int, Int) {
   (cell.x * cell_width + cell_width / 2, cell.y * cell_height + cell_height / 2)
 }
 
-fn draw_connector(connector: Connector, color: Str) -> Html {
+fn draw_connector(connector: Connector, is_one_to_one: Bool, color: Str) -> Html {
   var steps = List<Text>()
   for stroke in connector.strokes() {
     for at, point in stroke {
@@ -62,18 +63,29 @@ fn draw_connector(connector: Connector, color: Str) -> Html {
     }
   }
 
-  // The one end has a bar, and the many end has a crow's foot.
   for row in 0..connector.one.rows {
-    (bar_x, bar_y) = middle(connector.one.beside(row, 1))
-    (foot_x, foot_y) = middle(connector.many.beside(row, 0))
-    reach = 12 * connector.many.side.outward
-    steps.push("M{bar_x} {bar_y - 6}v12 M{foot_x} {foot_y - 6}l{reach} 6l{-reach} 6")
+    steps.push(bar(connector.one, row))
+    steps.push(
+      if is_one_to_one { bar(connector.many, row) } else { crows_foot(connector.many, row) }
+    )
   }
 
   """
     <path d="{steps.join(" ")}" fill="none" stroke="{color}" stroke-width="1.5" stroke-linejoin="round"/>
 
     """
+}
+
+// A bar is the 1 of a line's end.
+fn bar(end: End, row: Size) -> Text {
+  (x, y) = middle(end.beside(row, 1))
+  "M{x} {y - 6}v12"
+}
+
+fn crows_foot(end: End, row: Size) -> Text {
+  (x, y) = middle(end.beside(row, 0))
+  reach = 12 * end.side.outward
+  "M{x} {y - 6}l{reach} 6l{-reach} 6"
 }
 
 fn draw_box(source: Design, at: Size) -> Html {

@@ -1,5 +1,5 @@
 import ./drawing { Drawing }
-import ./samples { Stroke }
+import ./samples { Rule, Stroke }
 
 test "the picture has every table, field and line" {
   text = picture(Design.of(samples.shop()))
@@ -152,8 +152,14 @@ fn expect_true_picture(drawn: Drawing) {
 
       wire = wires.pop() else panic("a line isn't drawn")
       expect wire.ends.filter_map(end => seen.row_beside(end)).sorted() == (ones + manys).sorted()
-      expect wire.bars.map(bar => seen.row_beside(bar, across: 9) else "") == ones
-      expect wire.feet.map(((toes, _)) => seen.row_beside(toes) else "") == manys
+      barred = wire.bars.map(point => seen.row_beside(point, across: 9) else "")
+      footed = wire.feet.map(((toes, _)) => seen.row_beside(toes) else "")
+      if samples.is_one_to_one(entity, position) {
+        expect barred.sorted() == (ones + manys).sorted() and footed == []
+      } else {
+        expect barred == ones and footed == manys
+      }
+
       for (toes, reach) in wire.feet {
         heel = Point { ..toes, x: toes.x + reach }
         expect seen.row_beside(heel, across: 12) == seen.row_beside(toes)
@@ -164,13 +170,14 @@ fn expect_true_picture(drawn: Drawing) {
   expect wires.is_empty()
 }
 
-test "a line has a bar beside each field of its key, and a crow's foot on each that it carries" {
-  expect_true_picture(samples.tangled_shop())
+test "a line has a bar beside each field of its key, and a foot or a bar on each that it carries" {
+  expect_true_picture(each(samples.tangled_shop(), samples.unique_shop()))
 }
 
 test "the picture of any diagram has its connectors at the right fields" (
   strokes: List<Stroke>,
   corners: List<(i8, i8)>,
+  rules: List<Rule>,
 ) {
-  expect_true_picture(samples.scattered(strokes, corners))
+  expect_true_picture(samples.ruled(samples.scattered(strokes, corners), rules))
 }

@@ -4,6 +4,7 @@ import ./design { Design }
 import ./drawing { Drawing }
 import ./layout { Point }
 import ./samples { Stroke }
+import ./svg
 
 type Driver { state: App, session: ui.Session, title: Text = "shop" }
 
@@ -316,6 +317,36 @@ test "the notice counts the sets that go with a field, a line or a linking table
   expect driver.press("\t".repeat(table) + "j".repeat(row + 1) + "d").contains(notice)
   expect Driver.at(table, row).press("d").contains("Deleted")
     and not Driver.at(table, row).press("d").contains("unique")
+}
+
+// Counts the 1s and the crow's feet, which have to be the same on the screen and in the SVG.
+fn Driver.line_ends(edit self) -> (Int, Int) {
+  (screen, picture) = (@press(""), svg.picture(@state.design()))
+  ends = (screen.count("├1") + screen.count("1┤"), screen.count("├>") + screen.count("<┤"))
+  expect (picture.count("v12"), picture.count(" 6l")) == ends
+  ends
+}
+
+test "a line that's unique by itself has 1 at both ends" {
+  var driver = Driver.new()
+  driver.press("ncustomer\r\rnprofile\r\r\t1\t\r")
+  expect driver.line_ends() == (1, 1)
+  driver.press("!\r")
+  expect driver.script().contains(`UNIQUE ("customer_id")`) and driver.line_ends() == (2, 0)
+}
+
+test "a line that's its table's whole key has 1 at both ends" {
+  var driver = Driver.new()
+  driver.press("ncustomer\r\rnsettings\r\r\ti\t\r")
+  expect driver.line_ends() == (1, 1)
+  driver.press("jd")
+  expect not driver.script().contains("UNIQUE") and driver.line_ends() == (2, 0)
+}
+
+test "lines that are only unique together keep their crow's feet" {
+  var driver = Driver.new((160, 50))
+  driver.press(reviews)
+  expect driver.script().contains("UNIQUE") and driver.line_ends() == (2, 2)
 }
 
 test "auto stays with the key that has it, and goes on through a change of type or refuses it" {
