@@ -39,7 +39,8 @@ pub fn Design.of(take drawn: Drawing) -> Design {
 
   derived = schema.derive(drawn.entities)
   boxes = layout.separate(List.filled_by(drawn.entities.size, at => {
-    layout.box_for(derived.tables[at], Point { x: drawn.entities[at].x, y: drawn.entities[at].y })
+    entity = drawn.entities[at]
+    layout.box_for(entity, derived.tables[at], Point { x: entity.x, y: entity.y })
   }))
 
   for at, box in boxes {

@@ -27,7 +27,11 @@ pub table LineKind | is_identifying: Bool {
 }
 
 // What deleting a parent's row does to the rows that refer to it.
-pub type DeleteRule = refuse | cascade | set_null
+pub table DeleteRule | label: Str? {
+  refuse             | none
+  cascade            | "cascade"
+  set_null           | "set null"
+}
 
 // A line from one `parent`, which is a position in `Drawing.entities`, to the many of the entity
 // that holds the line. `role` replaces the parent's name in the fields that it carries.

@@ -45,6 +45,9 @@ The whole diagram, which is saved as you go
 Reading the picture
   PK FK PF   in the primary key, in a foreign key, in both
   text?      an optional field
+  U1 U2      in the table's first and second unique sets
+  = 9.50     a default, shortened if it's long
+  cascade    what deleting the parent's row does, as is set null
   ├1───<┤    one to many. Yellow is identifying, and magenta is a circular
              reference, which is added once the tables exist
   ├1───1┤    one to one: the line alone is a unique set, or its table's key

@@ -1,4 +1,7 @@
 // Sizes the boxes and keeps them apart. All measures are in character cells.
+import extra/tui
+import ./defaults { Default }
+import ./drawing { Entity }
 import ./schema { Column, Table }
 
 pub data Point { x: Int, y: Int }
@@ -16,6 +19,10 @@ pub table Direction | dx: Int | dy: Int {
 // Boxes keep this far apart, side by side or one above the other, so that connectors can pass.
 const column_gap = 7
 const row_gap = 1
+
+// A row's rules are in a column of their own, this far after the types.
+pub const rules_gap = 2
+const max_default_width = 20
 
 // A cell is about twice as tall as it's wide.
 pub const row_weight = 2
@@ -59,8 +66,47 @@ pub fn type_label(column: Column) -> Text {
   "{column.sql_type}{if column.is_optional { "?" } else { "" }}"
 }
 
-// Returns a box that fits rows like "│ PK id  integer │", and a title like "┌─ order ─ 12 ┐".
-pub fn box_for(table: Table, corner: Point) -> Rect {
+// Returns what each row says after its type, such as "U1 U2 = 0" or "U1 cascade".
+pub fn rule_labels(entity: Entity, table: Table) -> List<Text> {
+  var words = List.filled(table.columns.size, List<Text>())
+  for at, rows in table.unique_sets {
+    for row in rows { words[row].push(set_label(at)) }
+  }
+
+  for row, column in table.columns {
+    if column.default is some(value) { words[row].push("= {default_label(value)}") }
+    if column.line is some(position) and entity.lines[position].on_delete.label is some(label) {
+      words[row].push(label)
+    }
+  }
+
+  words.map(each => each.join(" "))
+}
+
+pub fn set_label(at: Size) -> Text { "U{at + 1}" }
+
+// Some characters would turn the rest of a row around, and XML has no way to write U+FFFE or
+// U+FFFF.
+fn default_label(value: Default) -> Text {
+  var shown = ""
+  for char in "{value}".chars {
+    shown.push_char(
+      if char.is_unsafe_to_print() or Int(char) is 0xfffe | 0xffff { '?' } else { char }
+    )
+  }
+
+  tui.truncate(shown, max_default_width)
+}
+
+// Returns how much of a box these labels take, with the gap that's before them.
+pub fn rules_width(labels: [Text]) -> Size {
+  widest = labels.map(label => tui.display_width(label)).max() else 0
+  if widest == 0 { 0 } else { rules_gap + widest }
+}
+
+// Returns a box that fits rows like "│ PK id  integer  = auto │", and a title like "┌─ order ─ 12
+// ┐".
+pub fn box_for(entity: Entity, table: Table, corner: Point) -> Rect {
   claim result.height == table.columns.size + 2
 
   var name_width = 0, type_width = 0
@@ -69,7 +115,8 @@ pub fn box_for(table: Table, corner: Point) -> Rect {
     type_width = max(type_width, type_label(column).size)
   }
 
-  width = max(name_width + type_width + 9, table.name.size + 11)
+  row_width = name_width + type_width + rules_width(rule_labels(entity, table))
+  width = max(row_width + 9, table.name.size + 11)
   Rect { x: corner.x, y: corner.y, width, height: table.columns.size + 2 }
 }
 

@@ -3,8 +3,8 @@ import ./samples
 fn rect(x: Int, y: Int, width: Size = 20, height: Size = 4) -> Rect { Rect { x, y, width, height } }
 
 test "a box fits its longest name and type" {
-  customer = schema.derive(samples.shop().entities).tables[0]
-  expect box_for(customer, Point { x: 3, y: 4 })
+  shop = schema.derive(samples.shop().entities)
+  expect box_for(shop.entities[0], shop.tables[0], Point { x: 3, y: 4 })
     == rect(3, 4, "│    email  varchar(80)? │".char_count(), 4)
 }
 

@@ -159,6 +159,8 @@ fn draw_box(edit frame: Frame, source: Design, scene: Scene, at: Size) {
 
   // Every field that shares its origin with the selected one is lit, to show how far a key reaches.
   origin = selected_column(source, scene)?.origin
+  rules = layout.rule_labels(source.drawing.entities[at], table)
+  rules_width = layout.rules_width(rules)
   for row, column in table.columns {
     is_current = scene.cursor == Cursor { entity: at, row }
     is_lit = column.origin == origin
@@ -169,8 +171,18 @@ fn draw_box(edit frame: Frame, source: Design, scene: Scene, at: Size) {
       " {layout.badge(table, row)} ",
       if is_lit { base } else { Style { color: :yellow } },
     )
-    frame.append(column.name.pad_end(box.width - 7 - label.size), base)
-    frame.append("{label} ", if is_lit { base } else { muted })
+    frame.append(column.name.pad_end(box.width - 7 - rules_width - label.size), base)
+    frame.append(label.pad_end(label.size + rules_width + 1), if is_lit { base } else { muted })
     frame.append("│", border)
+
+    // A default's characters can have any width, so nothing is placed by where they end.
+    rules_start = box.at(box.width - 2 - rules_width + layout.rules_gap, 1 + row)
+    put(
+      edit frame,
+      scene,
+      rules_start,
+      rules[row],
+      if is_lit { base } else { Style { color: :green } },
+    )
   }
 }

@@ -1,4 +1,5 @@
-import ./drawing { Drawing }
+import ./defaults { Words }
+import ./drawing { Drawing, Field }
 import ./layout { Direction }
 import ./samples { Rule, Stroke, placed_shop }
 
@@ -31,6 +32,40 @@ test "boxes, lines, a linking table, a key of two fields and a loop" {
     ╰1┤ PK id  integer │                      │ FK line_number  smallint ├>╯
       └────────────────┘                      └──────────────────────────┘
     """
+}
+
+test "a row shows its sets, its default and its delete rule" {
+  expect painted(samples.ruled_orders(), Point { x: 0, y: 0 }, (100, 8)).trim_end() == """
+    ┌─ coupon ──────────── 1 ┐            ┌─ order ──────────────────────────────────────── 2 ┐
+    │ PK id  integer  = auto ├1────────╮  │ PK id          integer                            ├1─╮
+    └────────────────────────┘         │  │    note           text  U2 = 'it''s <né> & far t… │  │
+                                       ╰─1┤ FK coupon_id  integer?  U1 U2 set null            │  │
+                                          │ FK parent_id   integer  cascade                   ├>─╯
+                                          └───────────────────────────────────────────────────┘
+    """
+}
+
+// Returns the box of a table that has this default, and what's drawn for it.
+fn painted_default(words: Words) -> (Rect, Text) {
+  var picture = samples.drawn(["a"])
+  picture.entities[0].fields.push(Field { ..samples.field("f", "text"), default: :text(words) })
+  (Design.of(picture).boxes[0], painted(picture, Point { x: 0, y: 0 }, (60, 4)))
+}
+
+fn expect_straight_side(words: Words) {
+  (box, screen) = painted_default(words)
+  expect box.width <= 42 and screen.lines().all(line => tui.display_width(line) == box.width)
+  expect screen.lines()[2].ends_with("' │") or screen.lines()[2].ends_with("… │")
+}
+
+test "a box's right side stays straight beside wide, joined and invisible characters" {
+  piece: Text =
+    each("it's <né>", "日本", "e\u{301}", "👩‍👩‍👧", "❤\u{fe0f}", "\u{202e}", "\u{2028}", "\u{600}")
+  expect_straight_side(piece.repeat(each(1, 2, 9, 10, 50)))
+}
+
+test "a box's right side stays straight beside any default" (words: Words) {
+  expect_straight_side(words)
 }
 
 test "a small window shows just its part of the whole picture" (x: u8, y: u8) {

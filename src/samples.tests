@@ -225,3 +225,19 @@ pub fn unique_shop() -> Drawing {
 
   picture
 }
+
+// Orders with every kind of rule, and some rows that have several.
+pub fn ruled_orders() -> Drawing {
+  var picture = drawn(["coupon", "order"], [(0, 1, :optional), (1, 1, :required)])
+  picture.entities[0].fields[0].default = :auto
+  edit order = picture.entities[1]
+  order.x = 38
+  order.fields.push(Field {
+    ..field("note", "text"),
+    default: :text("it's <né> & far too long to show"),
+  })
+
+  (order.lines[0].on_delete, order.lines[1].on_delete) = (:set_null, :cascade)
+  order.unique_sets = [[:line(0)], [:field(1), :line(0)]]
+  picture
+}

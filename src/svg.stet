@@ -14,6 +14,7 @@ const cell_height = 22
 const text_color = "#1f2937"
 const muted_color = "#6b7280"
 const key_color = "#b45309"
+const rule_color = "#15803d"
 const identifying_color = "#2563eb"
 const put_off_color = "#c026d3"
 
@@ -95,6 +96,9 @@ fn draw_box(source: Design, at: Size) -> Html {
   (start, end) = (left + 12, left + width - 12)
   header_color = if source.drawing.entities[at].is_linking() { "#0f766e" } else { "#334155" }
 
+  rules = layout.rule_labels(source.drawing.entities[at], table)
+  types_end = end - layout.rules_width(rules) * cell_width
+
   var rows = List<Html>()
   for row, column in table.columns {
     y = box.row_of(row) * cell_height + 16
@@ -102,7 +106,13 @@ fn draw_box(source: Design, at: Size) -> Html {
     rows.push("""
       <text x="{start}" y="{y}" fill="{color}" font-size="12">{layout.badge(table, row).trim()}</text>
       <text x="{start + 3 * cell_width}" y="{y}" fill="{text_color}">{column.name}</text>
-      <text x="{end}" y="{y}" fill="{muted_color}" text-anchor="end">{layout.type_label(column)}</text>
+      <text x="{types_end}" y="{y}" fill="{muted_color}" text-anchor="end">{layout.type_label(column)}</text>
+
+      """)
+
+    if rules[row].is_empty() { continue }
+    rows.push("""
+      <text x="{types_end + layout.rules_gap * cell_width}" y="{y}" fill="{rule_color}" xml:space="preserve">{rules[row]}</text>
 
       """)
   }

@@ -65,6 +65,17 @@ fn read_wire(path: Str) -> Wire {
   wire
 }
 
+// XML has no way to write some characters, and has to escape others.
+fn unescaped(text: Str) -> Text {
+  expect text.chars.all(char => char >= ' ' and Int(char) is not 0xfffe | 0xffff)
+  escapes = [("&lt;", "<"), ("&gt;", ">"), ("&quot;", "\""), ("&#39;", "'"), ("&amp;", "&")]
+  expect text.count("&") == escapes.sum(((escape, _)) => text.count(escape))
+
+  var plain: Text = text
+  for (escape, char) in escapes { plain = plain.replace(escape, char) }
+  plain
+}
+
 fn look_at(text: Str) -> Seen {
   var seen = Seen {}
   for tag in text.lines().map(line => line.trim()) {
@@ -73,7 +84,7 @@ fn look_at(text: Str) -> Seen {
 
     (x, y) = (number(attribute(tag, "x")), number(attribute(tag, "y")))
     if tag.starts_with("<text") {
-      seen.labels.push(Label { x, y, text: (tag.cut('>').1 else "").cut('<').0 })
+      seen.labels.push(Label { x, y, text: unescaped((tag.cut('>').1 else "").cut('<').0) })
     } else if tag.contains("stroke=") {
       (width, height) = (number(attribute(tag, "width")), number(attribute(tag, "height")))
       seen.frames.push(Frame { x, y, width, height })
@@ -124,7 +135,8 @@ fn row_text(made: Design, at: Size, row: Size) -> Text {
     (false, _) => "FK "
   }
 
-  "{badge}{column.name} {column.sql_type}{if column.is_optional { "?" } else { "" }}"
+  rules = layout.rule_labels(made.drawing.entities[at], made.schema.tables[at])[row]
+  "{badge}{column.name} {column.sql_type}{if column.is_optional { "?" } else { "" }} {rules}".trim_end()
 }
 
 fn expect_true_picture(drawn: Drawing) {
@@ -180,4 +192,20 @@ test "the picture of any diagram has its connectors at the right fields" (
   rules: List<Rule>,
 ) {
   expect_true_picture(samples.ruled(samples.scattered(strokes, corners), rules))
+}
+
+test "a row shows its sets, its default and its delete rule" {
+  seen = look_at(picture(Design.of(samples.ruled_orders())))
+  expect seen.rows(seen.frames[0])[1..] == ["PK id integer = auto"]
+  expect seen.rows(seen.frames[1])[2..] == [
+    "note text U2 = 'it''s <né> & far t…",
+    "FK coupon_id integer? U1 U2 set null",
+    "FK parent_id integer cascade",
+  ]
+}
+
+test "a default can't break the picture's markup" {
+  var drawn = samples.ruled_orders()
+  drawn.entities[1].fields[1].default = :text(each("</text>]]>", "\"&amp;", "\u{fffe}\u{ffff}"))
+  expect_true_picture(drawn)
 }

@@ -271,7 +271,7 @@ fn Driver.refuses(edit self, keys: Str) -> ignorable Text {
 test "a unique field follows its name, and listing it again removes the set" {
   var driver = Driver.new()
   expect driver.press("ncustomer\remail varchar(80)\r\r!").contains("in customer: email")
-  driver.press("\r")
+  expect driver.press("\r").contains("email  varchar(80)  U1 │")
   expect driver.script().contains(`  UNIQUE ("email")`)
   driver.press("r\x15login\r")
   expect driver.script().contains(`  UNIQUE ("login")`)
