@@ -3,6 +3,7 @@ import ./app { Question }
 import ./defaults
 import ./design { Design }
 import ./drawing { LineKind }
+import ./layout
 import ./schema { Origin }
 import ./selection { Cursor }
 import ./sql_type
@@ -36,6 +37,28 @@ pub fn selected(source: Design, current: Cursor?) -> Text {
   carried = if copies > 0 { ", carried into {copies.with_noun("field", "fields")}" } else { "" }
   field = source.drawing.entities[cursor.entity].fields[column.origin.field]
   "{column.name}: {field.kind.name} field of {table.name}{carried}"
+}
+
+// Spells out the selected row's rules. It's empty if there are none.
+pub fn selected_rules(source: Design, current: Cursor?) -> Text {
+  some(Cursor { entity, row: some(row) }) = current else return ""
+  table = source.schema.tables[entity]
+  var rules = List<Text>()
+  if table.columns[row].line is some(position) {
+    if source.schema.is_one_to_one(entity, position) { rules.push("one-to-one") }
+    if source.drawing.entities[entity].lines[position].on_delete.label is some(label) {
+      rules.push("on delete {label}")
+    }
+  }
+
+  for at, rows in table.unique_sets {
+    if not rows.has(row) { continue }
+    listed = rows.map(each => table.columns[each].name).join(", ")
+    rules.push("{layout.set_label(at)} unique ({listed})")
+  }
+
+  if table.columns[row].default is some(value) { rules.push("default {value}") }
+  rules.join(", ")
 }
 
 // Returns what has to be added to the caption of a field whose line overlaps another.

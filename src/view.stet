@@ -9,6 +9,7 @@ import ./paint { Scene }
 import ./sql
 
 const help: Str = embed "help.txt"
+const max_rule_rows = 3
 const muted = Style { dim: true }
 const prompt_style = Style { color: :green, bold: true }
 const warning_style = Style { color: :yellow, bold: true }
@@ -128,12 +129,26 @@ fn selection_keys(edit state: App) {
 
 fn caption(state: App) {
   text = captions.selected(state.design(), state.cursor())
-  warning = captions.selected_overlap(state.design(), state.cursor()) else return ui.label(text)
+  rules = captions.selected_rules(state.design(), state.cursor())
+  warning = captions.selected_overlap(state.design(), state.cursor()) else ""
+  room = max(state.window.width - warning.size, 0)
+  whole = if rules.is_empty() { text } else { "{text}; {rules}" }
+  fits = tui.display_width(whole) <= room
   ui.row(() => {
     // Long names are cut short, so that they can't push the warning off the screen.
-    ui.label(text, width: :at_most(max(state.window.width - warning.size, 0)))
+    ui.label(if fits { whole } else { text }, width: :at_most(room))
     ui.label(warning, style: warning_style)
   })
+
+  if not (fits or rules.is_empty()) { rule_rows(rules, state.window.width) }
+}
+
+// Rules that don't fit beside their caption go under it. The last row is cut short if need be.
+fn rule_rows(rules: Str, columns: Size) {
+  rows = tui.wrap([tui.Run { text: rules, style: Style {} }], columns)
+    .map(runs => runs.map(run => run.text).join(""))
+  for row in rows.first_items(max_rule_rows - 1) { ui.label(row.trim_end()) }
+  if rows.size >= max_rule_rows { ui.label(rows[max_rule_rows - 1..].join("")) }
 }
 
 fn browse(edit state: App) {

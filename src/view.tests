@@ -349,6 +349,53 @@ test "lines that are only unique together keep their crow's feet" {
   expect driver.script().contains("UNIQUE") and driver.line_ends() == (2, 2)
 }
 
+// Returns the rows between the sheet and the hints.
+fn caption_rows(screen: Str) -> List<Text> {
+  lines = screen.lines()
+  top = lines.find_last_where(line => line.starts_with("────")) else panic("there's no separator")
+  lines[top + 1..lines.size - 2].map(line => line)
+}
+
+test "the caption spells out a row's rules, under it if they don't fit" {
+  (keys, expected): (Str, List<Text>) = each(
+    ("j", ["id: key field of coupon, carried into 1 field; default auto"]),
+    ("\tj", ["id: key field of order, carried into 1 field"]),
+    (
+      "\tjj",
+      [
+        "note: required field of order",
+        "U2 unique (note, coupon_id), default 'it''s <né> & far too long to show'",
+      ],
+    ),
+    (
+      "\tjjj",
+      [
+        "coupon_id: derived from coupon.id",
+        "one-to-one, on delete set null, U1 unique (coupon_id), U2 unique (note,",
+        "coupon_id)",
+      ],
+    ),
+    ("\tjjjj", ["parent_id: derived from order.id, circular, so added later; on delete cascade"]),
+  )
+  expect caption_rows(Driver.of(samples.ruled_orders()).press(keys)) == expected
+}
+
+test "a very long default leaves room for the sheet" {
+  screen = Driver.new().press("nitem\rnote\r\r='{"long ".repeat(200)}'\r")
+  expect screen.contains("note     text  = 'long long long lon… │")
+  expect caption_rows(screen).size == 4 and caption_rows(screen)[3].ends_with("…")
+}
+
+test "rules don't hide a warning of overlap" {
+  var picture = samples.four_in_a_row([0, 83, 166, 249])
+  for at, edit entity in picture.entities {
+    entity.name = "{"t".repeat(45)}{at}"
+    for edit line in entity.lines { line.on_delete = :cascade }
+  }
+
+  expect expect_exact_warnings(picture) > 0
+}
+
 test "auto stays with the key that has it, and goes on through a change of type or refuses it" {
   var driver = Driver.new()
   driver.press(two_tables + "\tj=auto\r")
@@ -467,7 +514,7 @@ test "the SQL and the help can be read to their ends" {
 test "no keys break the editor, at any size" (choices: List<u8>, columns: u8, rows: u8) {
   keys = "nnaart1im\r\r\r\r\t\t\x1bpox=![]duUcs?hjklHJKL".char_list()
   var driver = Driver.new((columns % 100, rows % 30))
-  driver.press(each("", two_tables))
+  driver.press(each("", two_tables, two_tables + "x!\r"))
   for choice in choices.first_items(40) { driver.press("{keys[choice % keys.size]}") }
   driver.press("\x1b")
   driver.press("q")
