@@ -60,19 +60,40 @@ spec fn is_retyped(source: Design, cursor: Cursor, sql_type: SqlType, after: [En
   differs_only_at(source.drawing.entities, after, origin.entity, Entity { ..entity, fields })
 }
 
-// On a carried field, a role goes to that field's line, and a deletion takes it. Nothing else
-// changes. Deleting half of a many-to-many line is left to the tests.
+// On a carried field, a role goes to that field's line, and a deletion takes it and its unique
+// sets. Nothing else changes. Deleting half of a many-to-many line is left to the tests.
 spec fn is_line_edited(source: Design, cursor: Cursor, wanted: Edit, after: [Entity]) -> Bool {
   position = selected_column(source, cursor)?.line else return true
   entity = source.drawing.entities.get(cursor.entity) else return false
   line = entity.lines.get(position) else return false
-  lines = match wanted {
-    :rename(role) => entity.lines.with_item_at(position, Line { ..line, role })
-    :delete if line.kind is not :linking => entity.lines.without(position)
-    else => return true
+  match wanted {
+    :rename(role) => {
+      lines = entity.lines.with_item_at(position, Line { ..line, role })
+      differs_only_at(source.drawing.entities, after, cursor.entity, Entity { ..entity, lines })
+    }
+    :delete if line.kind is not :linking =>
+      is_removed(source, cursor.entity, :line(position), after)
+    else => true
   }
+}
 
-  differs_only_at(source.drawing.entities, after, cursor.entity, Entity { ..entity, lines })
+spec fn is_removed(source: Design, at: Size, member: Member, after: [Entity]) -> Bool {
+  entity = after.get(at) else return false
+  differs_only_at(source.drawing.entities, after, at, entity)
+    and drawing.is_without(source.drawing.entities[at], member, entity)
+}
+
+// On a typed field, a deletion takes it and its unique sets, and a move keeps every set as it was.
+spec fn is_field_edited(source: Design, cursor: Cursor, wanted: Edit, after: [Entity]) -> Bool {
+  column = selected_column(source, cursor) else return true
+  match wanted {
+    :delete if column.line is none =>
+      is_removed(source, cursor.entity, :field(column.origin.field), after)
+    :move_field(_) => after.get(cursor.entity) is some(entity)
+      and differs_only_at(source.drawing.entities, after, cursor.entity, entity)
+      and drawing.is_reordered(source.drawing.entities[cursor.entity], entity)
+    else => true
+  }
 }
 
 // A many-to-many line adds one table, which has a linking line from each end.
@@ -88,6 +109,7 @@ spec fn is_made(source: Design, cursor: Cursor, wanted: Edit, after: [Entity]) -
     :retype(sql_type) => is_retyped(source, cursor, sql_type, after)
     :connect(other, :linking) => is_linked(source, cursor.entity, other, after)
     else => is_line_edited(source, cursor, wanted, after)
+      and is_field_edited(source, cursor, wanted, after)
   }
 }
 

@@ -79,6 +79,8 @@ fn have_same_members(first: [Member], second: [Member]) -> Bool {
 
 // Removes a field or a line, and the unique sets that it's in.
 pub fn Entity.remove(edit self, removed: Member) {
+  claim is_without(old self, removed, self)
+
   match removed {
     :field(at) => _ = @fields.remove(at)
     :line(at) => _ = @lines.remove(at)
@@ -97,6 +99,8 @@ fn Member.after_removing(self, removed: Member) -> Member {
 }
 
 pub fn Entity.swap_fields(edit self, first: Size, second: Size) {
+  claim is_reordered(old self, self)
+
   @fields.swap(first, second)
   @unique_sets = @unique_sets.map(set => set.map(member => member.after_swapping(first, second)))
 }
@@ -106,6 +110,46 @@ fn Member.after_swapping(self, first: Size, second: Size) -> Member {
     :field(at) if at == first => :field(second)
     :field(at) if at == second => :field(first)
     else => self
+  }
+}
+
+// Says that one field or line has gone, along with just the sets that it was in.
+pub spec fn is_without(before: Entity, removed: Member, after: Entity) -> Bool {
+  is_gone = match removed {
+    :field(at) => at < before.fields.size
+      and after.fields == before.fields.without(at)
+      and after.lines == before.lines
+    :line(at) => at < before.lines.size
+      and after.lines == before.lines.without(at)
+      and after.fields == before.fields
+  }
+
+  kept = before.unique_sets.filter(set => not set.has(removed))
+  is_gone and after.name == before.name and are_same_sets(before, kept, after, removed)
+}
+
+// Says that the sets and the lines are as they were, wherever the fields now are.
+pub spec fn is_reordered(before: Entity, after: Entity) -> Bool {
+  after.lines == before.lines and are_same_sets(before, before.unique_sets, after, none)
+}
+
+// Says that the sets of `after` have the fields and lines that `sets` had in `before`, in order.
+// Two lines can be just alike, so they're also told apart by their positions.
+spec fn are_same_sets(
+  before: Entity,
+  sets: [List<Member>],
+  after: Entity,
+  removed: Member?,
+) -> Bool {
+  after.unique_sets.size == sets.size and every at, set in sets {
+    after.unique_sets[at].size == set.size and every place, member in set {
+      match (member, after.unique_sets[at][place]) {
+        (:field(was), :field(now)) => before.fields.get(was) == after.fields.get(now)
+        (:line(was), :line(now)) => before.lines.get(was) == after.lines.get(now)
+          and now == if removed is some(:line(gone)) and gone < was { was - 1 } else { was }
+        else => false
+      }
+    }
   }
 }
 

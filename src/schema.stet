@@ -73,14 +73,23 @@ pub type Schema {
     every row in 0..table.key_size { not table.columns[row].is_optional }
   }
 
+  // A unique set covers every column of the fields and lines that were chosen, and no other.
+  claim every at, table in @tables { has_drawn_sets(@entities[at], table) }
+
+  // No column has a default that it can't hold, and none that's required is ever set to null.
+  claim every table in @tables { holds_defaults(table) }
+  claim every at, table in @tables { nulls_only_optional(@entities[at], table) }
+
   // Identity only flows forward in one order, so it can't come back round.
   claim is_identity_order(@entities, @identity_order.places)
 
-// A column has its origin's type. One that wasn't carried here is the entity's field of that name.
+// A column has its origin's type. One that wasn't carried here is the entity's field of that name,
+// and only such a column has that field's default.
 spec fn is_faithful(entities: [Entity], at: Size, column: Column) -> Bool {
   entity = entities.get(column.origin.entity) else return false
   field = entity.fields.get(column.origin.field) else return false
   column.sql_type == field.sql_type
+    and column.default == (if column.line is none { field.default } else { none })
     and if column.line is none { column.origin.entity == at and column.name == field.name }
 }
 
@@ -131,6 +140,42 @@ spec fn has_no_strays(entity: Entity, table: Table, tables: [Table]) -> Bool {
   }
 }
 
+spec fn has_drawn_sets(entity: Entity, table: Table) -> Bool {
+  table.unique_sets.size == entity.unique_sets.size and every at, rows in table.unique_sets {
+    0 < rows.size <= 32 and covers(rows, table.columns, entity.unique_sets[at])
+  }
+}
+
+spec fn covers(rows: [Size], columns: [Column], members: [Member]) -> Bool {
+  every row in rows { row < columns.size }
+    and every row, column in columns { rows.has(row) == is_chosen(column, members) }
+}
+
+spec fn is_chosen(column: Column, members: [Member]) -> Bool {
+  any member in members {
+    match member {
+      :field(position) => column.line is none and column.origin.field == position
+      :line(position) => column.line == position
+    }
+  }
+}
+
+spec fn holds_defaults(table: Table) -> Bool {
+  every column in table.columns {
+    if column.default is some(value) {
+      value.fits(column.sql_type) and not (value is :auto and column.is_optional)
+    }
+  }
+}
+
+spec fn nulls_only_optional(entity: Entity, table: Table) -> Bool {
+  every column in table.columns {
+    if column.line is some(position) and entity.lines.get(position)?.on_delete == :set_null {
+      column.is_optional
+    }
+  }
+}
+
 spec fn has_parents(entities: [Entity]) -> Bool {
   every entity in entities {
     every line in entity.lines { line.parent < entities.size }
@@ -160,7 +205,10 @@ spec fn has_copy(columns: [Column], start: Size, position: Size, parent: Table) 
 }
 
 spec fn is_copy(column: Column, position: Size, source: Column) -> Bool {
-  column.origin == source.origin and column.sql_type == source.sql_type and column.line == position
+  column.origin == source.origin
+    and column.sql_type == source.sql_type
+    and column.line == position
+    and column.default is none
 }
 
 pub spec fn has_identity_loop(entities: [Entity]) -> Bool {
@@ -238,6 +286,9 @@ pub fn derive(entities: [Entity]) -> Schema {
 }
 
 fn check_defaults(tables: [Table]) {
+  claim succeeds == every table in tables { holds_defaults(table) }
+  claim never fails :identity_loop(_)
+
   for table in tables {
     for column in table.columns {
       value = column.default else continue
@@ -252,6 +303,14 @@ fn check_defaults(tables: [Table]) {
 }
 
 fn check_delete_rules(entities: [Entity], tables: [Table]) {
+  claim succeeds == every entity in entities {
+    every line in entity.lines {
+      if line.on_delete is :set_null { line.kind is :optional }
+    }
+  }
+
+  claim never fails :identity_loop(_)
+
   for at, entity in entities {
     for line in entity.lines {
       if line.on_delete is :set_null and line.kind is not :optional {
@@ -415,6 +474,12 @@ fn with_other_columns(entities: [Entity], at: Size, keyed: [Table]) -> Table {
 }
 
 fn derive_sets(entity: Entity, table: Table) -> List<List<Size>> {
+  claim if succeeds {
+    has_drawn_sets(entity, Table { ..table, unique_sets: result })
+  }
+
+  claim never fails :identity_loop(_)
+
   var sets = List<List<Size>>(), seen = Set<List<Size>>()
   for members in entity.unique_sets {
     rows = covered_rows(table, members)
@@ -428,6 +493,10 @@ fn derive_sets(entity: Entity, table: Table) -> List<List<Size>> {
 }
 
 fn covered_rows(table: Table, members: [Member]) -> List<Size> {
+  claim if succeeds {
+    0 < result.size <= 32 and covers(result, table.columns, members)
+  }
+
   if members.is_empty() { fail Problem.malformed_set(table.name) }
 
   var rows = List<Size>()

@@ -30,6 +30,7 @@ spec fn is_finished(entities: [Entity], at: Size, table: Table, keyed: [Table]) 
     and has_drawn_kinds(entities[at], table)
     and has_every_field(entities[at], table)
     and has_distinct_names(table.columns)
+    and has_drawn_sets(entities[at], table)
     and at < keyed.size
     and table.name == keyed[at].name
     and table.key_size == keyed[at].key_size
