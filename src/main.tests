@@ -393,14 +393,19 @@ const sample = """
   \{"entities": [
     \{"name": "user", "x": -4, "y": 1,
       "fields": [
-        \{"name": "id", "type": "uuid", "kind": "key"},
-        \{"name": "email", "type": "varchar(80)", "kind": "optional"}],
-      "lines": [\{"parent": 0, "kind": "optional"}, \{"parent": 1, "kind": "required"}]},
+        \{"name": "id", "type": "uuid", "kind": "key", "default": "auto"},
+        \{"name": "email", "type": "varchar(80)", "kind": "optional", "default": "'it''s'"}],
+      "lines": [
+        \{"parent": 0, "kind": "optional", "on_delete": "set_null"},
+        \{"parent": 1, "kind": "required", "on_delete": "cascade"}],
+      "unique_sets": [[\{"field": 1}], [\{"line": 1}, \{"field": 0}]]},
     \{"name": "line", "x": 42, "y": 1,
       "fields": [\{"name": "code", "type": "char(2)", "kind": "key"}],
       "lines": [\{"parent": 0, "kind": "identifying", "role": "buyer"}]},
     \{"x": 20, "y": 12,
-      "fields": [\{"name": "price", "type": "numeric(8,2)", "kind": "required"}],
+      "fields": [
+        \{"name": "price", "type": "numeric(8,2)", "kind": "required"},
+        \{"name": "count", "type": "smallint", "default": "-3"}],
       "lines": [\{"parent": 1, "kind": "linking"}, \{"parent": 0, "kind": "linking"}]}]}
   """
 
@@ -414,6 +419,7 @@ test "a file with every part of the format is exported" {
       "line_code" char(2) NOT NULL,
       "user_id" uuid NOT NULL,
       "price" numeric(8,2) NOT NULL,
+      "count" smallint NOT NULL DEFAULT -3,
     """)
 }
 
