@@ -56,8 +56,7 @@
 - A default's words may be in capitals. A number is digits, with an optional minus before them and an
   optional point between them, so +3, .5 and 1e3 are refused. It's exported as typed, and zeros at its
   end need no rounding, so an integer takes 3.0.
-- A change of type that a default doesn't survive is refused, and the reason names the field and its
-  default.
+- When a change of type is refused for a default, the reason names the field and its default.
 - Where PostgreSQL would give a set's index or an auto field's sequence the name of a table, or of
   another index or sequence, the export gives it that name with a number (user_api_key_2). The others
   are left for PostgreSQL to name.
@@ -69,6 +68,8 @@
   other than by crossing straight over it. Nothing is moved for that. The top row counts such lines,
   unless it says NOT SAVED, and so do `e` and `--export`, which still succeed. The caption of a field
   that one carries says so. A long folder name or caption is cut short to leave room for the warning.
+- A row shows 20 columns of its default, with ? for a character that the screen or the SVG can't
+  safely show. Rules that don't fit beside their caption go under it, and are cut short after three rows.
 - A box that's wider than the screen shows only its left part.
 - Deleting a field or a line selects its table, so a second `d` deletes the table.
 - Undo goes back to when the editor was opened. A run of moves is one step.
