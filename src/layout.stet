@@ -104,8 +104,7 @@ pub fn rules_width(labels: [Text]) -> Size {
   if widest == 0 { 0 } else { rules_gap + widest }
 }
 
-// Returns a box that fits rows like "│ PK id  integer  = auto │", and a title like "┌─ order ─ 12
-// ┐".
+// Returns a box that fits rows like "│ PK id  integer  U1 │", and a title like "┌─ order ─ 12 ┐".
 pub fn box_for(entity: Entity, table: Table, corner: Point) -> Rect {
   claim result.height == table.columns.size + 2
 
