@@ -1,3 +1,4 @@
+import unicode
 import ./defaults { Words }
 import ./drawing { Drawing, Field }
 import ./layout { Direction }
@@ -79,19 +80,32 @@ test "a small window shows just its part of the whole picture" (x: u8, y: u8) {
   }
 }
 
+// A default's character can take two cells, of which the second is then empty, or none.
+fn cells_in(line: Str, columns: Size) -> List<Text> {
+  var cells = List<Text>()
+  for grapheme in unicode.graphemes(line) {
+    for at in 0..tui.display_width(grapheme) {
+      cells.push(if at == 0 { grapheme } else { "" })
+    }
+  }
+
+  cells.grow_to(columns, " ")
+  cells
+}
+
 // Reads each row off the screen, with the cell on each side of its box.
 fn expect_marked_rows(picture: Drawing) {
   made = Design.of(picture)
   area = layout.bounds(made.boxes).grown(1, 0)
   screen = painted(picture, area.at(0, 0), (area.width, area.height))
     .lines()
-    .map(line => line.pad_end(area.width).char_list())
+    .map(line => cells_in(line, area.width))
   for at, box in made.boxes {
     table = made.schema.tables[at]
     is_parent = picture.entities.any(entity => entity.lines.any(line => line.parent == at))
     for row, column in table.columns {
       cells = screen[box.y - area.y + 1 + row][box.x - area.x - 1..box.x - area.x + box.width + 1]
-      shown = cells.map(cell => "{cell}").join("")
+      shown = cells.join("")
       expect shown.contains(" {column.name} ") and shown.contains(" {column.sql_type}")
       is_key_end = is_parent and row < table.key_size
       is_single =
@@ -107,6 +121,11 @@ fn expect_marked_rows(picture: Drawing) {
 
 test "a 1 is beside each key that's carried, and a crow's foot or a 1 beside each carried field" {
   expect_marked_rows(each(samples.tangled_shop(), samples.unique_shop()))
+}
+
+test "a line's end is beside a key whose default has a wide character" {
+  picture = samples.scattered([:field(0, :a, :char(1), :key), :line(0, 0, :linking)], [(-2, 0)])
+  expect_marked_rows(samples.ruled(picture, [:default(0, :text("日"))]))
 }
 
 test "the screen of any diagram has its connectors at the right fields" (
