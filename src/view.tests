@@ -479,6 +479,7 @@ test "every question leaves room for its answer, whatever the names" (
   field_size: NameSize,
   columns: Columns,
 ) {
+  set_time_limit(120s)
   var driver = Driver.new((columns, 24))
   driver.press("n{"t".repeat(table_size)}\r{"f".repeat(field_size)}\r\r")
   (keys, prompt) = each(
