@@ -1,9 +1,10 @@
 # Notes
 
 ## Open questions
-- **Which digits count toward the 15 of a real or double precision default?** Taken as all that are
-  written, so 0.123456789012345 is one too many. Counting only the significant ones would let in
-  numbers that are too small or too large for a real.
+- **Should a line take over a field whose unique set doesn't have the line's other columns?** Taken as
+  no, to keep rule 11. A carried field stands for its whole line, so a unique order_id would become a
+  unique (order_id, item_id), which lets an order_id repeat. The field stays typed instead, and the
+  carried one takes a number.
 
 ## Rules that must always hold
 1. When I change a key's type, every field derived from it changes too, however far away.
@@ -24,6 +25,9 @@
 11. A unique set covers just the fields and lines that I chose, with every column that those lines
     carry, whatever I change afterward.
 12. No export has a default that its field can't hold, or sets a required field to null.
+13. Drawing a line never costs me a field: each one that I typed is still typed, or is now carried by
+    that line under the same name.
+14. A field that's taken over follows its key's type, as any carried field does.
 
 ## Other rules
 - The SQL is PostgreSQL's, with its types and limits.
@@ -40,8 +44,17 @@
   or delete the old one.
 - A carried field is called after its parent (customer_id), or its line's role (buyer_id). One that
   the parent inherited keeps its name. A table's line to itself gives parent_id, and starts optional.
-- A derived name gives way to a typed one, by taking a number (customer_id_2). So a line never takes
-  over a field that you typed.
+- A derived name gives way to a typed one, by taking a number (customer_id_2), unless its line takes
+  that field over as it's drawn with `1` or `i`. A field that's in the key, has a default, or has already
+  made another line's field take a number isn't taken over.
+- A line drawn with `1` starts optional if it takes over something, and all of that was optional.
+- A takeover goes by the carried name once it's cut to 63. If two of a line's fields have the same name,
+  the first takes over. A typed name such as customer_id_2 isn't taken over if it would then go to an
+  earlier carried field as its numbered name.
+- A field in unique sets is taken over only if the line takes over a field for each of its columns, and
+  every set has all of those or none. The line then stands in each set where the first of them did.
+- The notice of a takeover names each field, and its old type if that changed. It takes as many rows as
+  it needs, if the screen has them.
 - A linking table is called after its two ends until it's renamed. It can have fields and lines of
   its own, and is deleted, with those, when either end or either half of its line is.
 - A required line is put off only if it closes a loop that has no optional line. An identifying line
@@ -56,6 +69,8 @@
 - A default's words may be in capitals. A number is digits, with an optional minus before them and an
   optional point between them, so +3, .5 and 1e3 are refused. It's exported as typed, and zeros at its
   end need no rounding, so an integer takes 3.0.
+- Every written digit counts toward the 15 of a real or double precision default, so 0.123456789012345
+  is one too many.
 - When a change of type is refused for a default, the reason names the field and its default.
 - Where PostgreSQL would give a set's index or an auto field's sequence the name of a table, or of
   another index or sequence, the export gives it that name with a number (user_api_key_2). The others
