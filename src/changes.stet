@@ -7,6 +7,7 @@ import ./names { Name }
 import ./schema { Column }
 import ./selection { Cursor, Part }
 import ./sql_type { SqlType }
+import ./takeover
 
 pub type Change = add_table(Name, Point) | on_selected(Edit)
 
@@ -171,7 +172,7 @@ fn make(edit drawn: Drawing, source: Design, cursor: Cursor, wanted: Edit) -> (S
     :connect(child, kind) => {
       // The first row of a table that refers to itself has nothing to refer to.
       usable: LineKind = if child == at and kind is :required { :optional } else { kind }
-      return (child, :line(drawn.add_line(at, child, usable)))
+      return (child, :line(takeover.draw_line(edit drawn, source.schema, at, child, usable)))
     }
     :delete => return delete(edit drawn, at, part)
     :move_box(direction) => design.place(edit drawn, at, moved_corner(source.boxes, at, direction))

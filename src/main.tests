@@ -87,6 +87,21 @@ fn screen(size: (Int, Int) = (80, 24)) -> Text {
 
 fn top_row() -> Text { screen().lines()[0].trim() }
 
+test "a role takes over nothing, and nor does opening the diagram again" {
+  run_as_written()
+  for keys in ["ncustomer\r\rnorder\rbuyer_id integer\r\r\t1\t\rrbuyer\r", ""] {
+    Stdin.after(1s, keys + "s")
+    Stdin.after(3s, "qq")
+    _ = tasks.map_index(2, task => {
+      if task == 0 { return main() }
+      _ = tasks.sleep(2s)
+      expect screen().contains(`"buyer_id" integer NOT NULL,`)
+      expect screen().contains(`FOREIGN KEY ("buyer_id_2") REFERENCES "customer" ("id")`)
+      0
+    })
+  }
+}
+
 test "a save that failed is tried again, and the warning goes once it works" {
   run_as_written()
   room = replace(edit Fs.free_bytes, 0)

@@ -251,6 +251,14 @@ pub fn Schema.carried(self, child: Size, position: Size) -> [Column] {
   @tables[child].columns[start..start + @tables[parent].key_size]
 }
 
+// Returns the names that a line's columns would have in the child's table if none took a number.
+pub fn Schema.unnumbered_names(self, child: Size, line: Line) -> List<Text> {
+  parent = @tables[line.parent]
+  parent.key().map(column => {
+    Text(carried_name(column, line, parent.name, @tables[child].name).first_bytes(names.max_size))
+  })
+}
+
 // Returns whether a line alone makes up a unique set, or its table's whole key.
 pub fn Schema.is_one_to_one(self, child: Size, position: Size) -> Bool {
   @tables[child].key().all(column => column.line == position)

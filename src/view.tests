@@ -457,6 +457,98 @@ test "x steps an optional line through cascade and set null, and a required one 
   expect driver.script().contains(`REFERENCES "coupon" ("id") ON DELETE CASCADE`)
 }
 
+// Lists a table's columns in order, with a carried one in brackets.
+fn Driver.columns(self, at: Size) -> Text {
+  @state.design().schema.tables[at].columns
+    .map(column => if column.line is none { "{column.name}" } else { "[{column.name}]" })
+    .join(" ")
+}
+
+// Draws a line with `1` from the first of two tables to the second, which is selected.
+const line_to_second = "\t1\t\r"
+
+test "a line takes over the field that was typed for it, in one undo step" {
+  var driver = Driver.new()
+  driver.press("ncustomer\r\rnorder\rcustomer_id integer\rtotal numeric(8,2)\r\r")
+  before = driver.script()
+  driver.press(line_to_second)
+  after = driver.script()
+  expect driver.columns(1) == "id total [customer_id]"
+  expect after.contains(`"customer_id" integer NOT NULL`)
+  expect after.contains(`FOREIGN KEY ("customer_id") REFERENCES "customer" ("id")`)
+
+  driver.press("u")
+  expect driver.columns(1) == "id customer_id total" and driver.script() == before
+  driver.press("U")
+  expect driver.script() == after
+}
+
+test "an optional field makes its line optional, and then follows its key's type" {
+  var driver = Driver.new()
+  driver.press("ncustomer\r\rjtuuid\rnorder\rcustomer_id text\r\ro" + line_to_second)
+  expect driver.state.design().drawing.entities[1].lines[0].kind is :optional
+  expect driver.script().contains(`"customer_id" uuid,`)
+  driver.press("\tjtbigint\r")
+  expect driver.script().contains(`"customer_id" bigint,`)
+}
+
+test "a line with two columns takes over either or both, and is required if one of them was" {
+  (fields, columns) = each(
+    ("order_id integer\rreason text\r\r", "id reason [order_id] [item_id]"),
+    ("order_id integer\ritem_id integer\r\ro", "id [order_id] [item_id]"),
+  )
+  var driver = Driver.new()
+  driver.press("norder\r\rnitem\r\r\ti\t\rnrefund\r{fields}\t\t1\t\r")
+  expect driver.columns(2) == columns
+  expect driver.state.design().drawing.entities[2].lines[0].kind is :required
+  expect driver.script()
+    .contains(`FOREIGN KEY ("order_id", "item_id") REFERENCES "item" ("order_id", "id")`)
+}
+
+test "a line to its own table takes over a required field, and still starts optional" {
+  var driver = Driver.new()
+  driver.press("ncategory\rparent_id integer\r\r1\r")
+  expect driver.columns(0) == "id [parent_id]" and driver.script().contains(`"parent_id" integer,`)
+}
+
+test "an identifying line takes an optional field into the key, and a refused one takes nothing" {
+  var driver = Driver.new()
+  driver.press("norder\ritem_id integer\r\rnitem\rorder_id integer\r\ro\ti\t\r")
+  expect driver.columns(1) == "[order_id] id"
+  expect driver.script()
+    .contains(each(`"order_id" integer NOT NULL`, `PRIMARY KEY ("order_id", "id")`))
+  expect driver.refuses("i\t\r").contains("inherit its own identity")
+  expect driver.columns(0) == "id item_id"
+}
+
+test "a field stays typed if it has a default, or has made another line's field take a number" {
+  var driver = Driver.new()
+  driver.press("ncustomer\r\rnorder\rcustomer_id integer\r\r=0\r" + line_to_second)
+  expect driver.columns(1) == "id customer_id [customer_id_2]"
+  expect driver.script().contains(`"customer_id" integer NOT NULL DEFAULT 0,`)
+
+  driver.press("k=\x15\r" + line_to_second)
+  expect not driver.script().contains("DEFAULT")
+  expect driver.columns(1) == "id customer_id [customer_id_2] [customer_id_3]"
+}
+
+test "a field in the key stays typed" {
+  var driver = Driver.new()
+  driver.press("ncustomer\r\rnorder\rcustomer_id integer\r\rp" + line_to_second)
+  expect driver.columns(1) == "id customer_id [customer_id_2]"
+}
+
+test "a new field or a rename takes over nothing" {
+  (keys, columns) = each(
+    ("acustomer_id integer\r\r", "id buyer_id customer_id [customer_id_2]"),
+    ("kr\x15customer_id\r", "id customer_id [customer_id_2]"),
+    ("\tr\x15buyer\r", "id buyer_id [buyer_id_2]"),
+  )
+  var driver = Driver.new()
+  driver.press("ncustomer\r\rnorder\rbuyer_id integer\r\r" + line_to_second + keys)
+  expect driver.columns(1) == columns
+}
+
 test "a mistyped answer stays, to be corrected" {
   var driver = Driver.new()
   expect driver.press("n2nd\r").contains("a name is a letter")

@@ -1,0 +1,101 @@
+import ./samples { drawn, field }
+
+fn Drawing.with_fields(take self, at: Size, fields: [Field]) -> Drawing {
+  @entities[at].fields.extend(fields)
+  self
+}
+
+fn Drawing.with_line(take self, parent: Size, child: Size, kind: LineKind = :required) -> Drawing {
+  source = schema.derive(@entities)
+  _ = draw_line(edit self, source, parent, child, kind)
+  self
+}
+
+// Lists a table's columns, with a ? after an optional one, and a carried one in brackets.
+fn Drawing.shown(self, at: Size) -> Text {
+  schema.derive(@entities).tables[at].columns
+    .map(column => {
+      name = if column.is_optional { "{column.name}?" } else { "{column.name}" }
+      if column.line is none { name } else { "[{name}]" }
+    })
+    .join(" ")
+}
+
+fn orders(fields: [Field]) -> Drawing { drawn(["customer", "order"]).with_fields(1, fields) }
+
+// An item's key is order_id and id.
+fn refunds(fields: [Field]) -> Drawing {
+  drawn(["order", "item", "refund"], [(0, 1, :identifying)]).with_fields(2, fields)
+}
+
+test "a line starts optional just if it takes over something, and all of that was optional" {
+  (order_id, item_id) = (field("order_id", "int", :optional), field("item_id", "int", :optional))
+  (fields, expected): (List<Field>, Str) = each(
+    ([field("note", "text", :optional)], "id note? [order_id] [item_id]"),
+    ([item_id, field("note", "text")], "id note [order_id?] [item_id?]"),
+    ([item_id, order_id], "id [order_id?] [item_id?]"),
+    ([item_id, Field { ..order_id, kind: :required }], "id [order_id] [item_id]"),
+    ([Field { ..item_id, default: :number("0") }], "id item_id? [order_id] [item_id_2]"),
+    ([item_id, Field { ..order_id, kind: :key }], "id order_id [order_id_2?] [item_id?]"),
+  )
+  expect refunds(fields).with_line(1, 2).shown(2) == expected
+}
+
+test "a field that made a line from another table take a number stays typed" {
+  before =
+    refunds([]).with_line(0, 2).with_fields(2, [field("order_id", "int"), field("item_id", "int")])
+  expect before.with_line(1, 2).shown(2) == "id order_id [order_id_2] [order_id_3] [item_id]"
+  expect before.with_line(1, 2, :identifying).shown(2)
+    == "[order_id_2] [item_id] id order_id [order_id_3]"
+}
+
+test "a numbered name isn't the carried field's name" {
+  before = orders([]).with_line(0, 1).with_fields(1, [field("customer_id_2", "int")])
+  expect before.with_line(0, 1).shown(1) == "id customer_id_2 [customer_id] [customer_id_3]"
+}
+
+test "a field stays typed if an earlier line would get its name" {
+  var before = drawn(["customer", "order", "buyer"], [(0, 1, :required), (0, 1, :required)])
+  before.entities[0].fields[0].name = "customer_id"
+  before.entities[2].fields.clear()
+  for _ in 0..2 { _ = before.add_line(0, 2, :identifying) }
+  expect before.with_fields(1, [field("customer_id_2", "text", :optional)]).with_line(2, 1).shown(1)
+    == "id customer_id_2? [customer_id] [customer_id_3] [customer_id_4] [customer_id_2_2]"
+}
+
+test "of two columns with one name, the first takes over, and the second gets nobody's name" {
+  key = [field("customer_id", "int", :key), field("id_2", "uuid", :key)]
+  before = orders([field("customer_id", "int"), field("customer_id_2", "uuid")]).with_fields(0, key)
+  expect before.with_line(0, 1).shown(1)
+    == "id customer_id_2 [customer_id] [customer_id_3] [customer_id_2_2]"
+}
+
+test "a long name is taken over as it's cut short" {
+  name = "{"c".repeat(61)}_i"
+  before = drawn(["c".repeat(61), "order"]).with_fields(1, [field(name, "int")])
+  expect before.with_line(0, 1).shown(1) == "id [{name}]"
+}
+
+test "a linking table's field is taken over too" {
+  before = drawn(["a", "b", "c"], [(0, 1, :linking)]).with_fields(3, [field("c_id", "int")])
+  expect before.with_line(2, 3).shown(3) == "[a_id] [b_id] [c_id]"
+}
+
+test "a changed key takes over nothing, even if a new line changed it" {
+  before = drawn(["order", "item", "refund"], [(1, 2, :required)])
+    .with_fields(1, [field("order_id", "int")])
+    .with_fields(2, [field("order_id", "int")])
+  expect before.with_line(0, 1, :identifying).shown(2) == "id order_id [order_id_2] [item_id]"
+}
+
+test "a table that's full has room for a line that takes over" {
+  others = List<Field>.filled_by(1598, at => field("f{at}", "text"))
+  after = orders([field("customer_id", "int")] + others).with_line(0, 1)
+  expect after.shown(1).ends_with("f1597 [customer_id]")
+}
+
+test "a field in a unique set stays typed" {
+  var before = orders([field("customer_id", "int")])
+  before.entities[1].unique_sets = [[:field(1)]]
+  expect before.with_line(0, 1).shown(1) == "id customer_id [customer_id_2]"
+}
