@@ -64,13 +64,18 @@ pub fn Entity.is_linking(self) -> Bool { @lines.any(line => line.kind is :linkin
 
 // Makes these members unique together, or removes the set that has just them, in any order.
 pub fn Entity.toggle_unique(edit self, listed: [Member]) {
-  var chosen = List<Member>()
-  for member in listed { chosen.push_unique(member) }
-
+  chosen = distinct(listed)
   match @unique_sets.find_where(set => have_same_members(set, chosen)) {
     some(at) => _ = @unique_sets.remove(at)
     none => @unique_sets.push(chosen)
   }
+}
+
+// A member counts once, where it's first listed.
+fn distinct(listed: [Member]) -> List<Member> {
+  var members = List<Member>()
+  for member in listed { members.push_unique(member) }
+  members
 }
 
 fn have_same_members(first: [Member], second: [Member]) -> Bool {
@@ -88,6 +93,20 @@ pub fn Entity.remove(edit self, removed: Member) {
 
   kept = @unique_sets.filter(set => not set.has(removed))
   @unique_sets = kept.map(set => set.map(member => member.after_removing(removed)))
+}
+
+// Removes a field, and has a line stand for it in the unique sets that it was in.
+pub fn Entity.merge_into_line(edit self, field: Size, line: Size) {
+  for edit set in @unique_sets {
+    if not set.has(:field(field)) { continue }
+    set = distinct(set.map(member => if member == :field(field) {
+      Member.line(line)
+    } else {
+      member
+    }))
+  }
+
+  @remove(:field(field))
 }
 
 fn Member.after_removing(self, removed: Member) -> Member {

@@ -1,6 +1,6 @@
 // A new line takes over the fields that were typed for it. The drawing keeps no trace of that: the
 // typed field goes, and the line's column is derived with the name that it left free.
-import ./drawing { Drawing, Entity, Field, Line, LineKind }
+import ./drawing { Drawing, Entity, LineKind, Member }
 import ./names { Name }
 import ./schema { Schema }
 
@@ -21,6 +21,7 @@ pub fn draw_line(
   // A name that's set free, such as customer_id_2, could go to an earlier column as its numbered
   // name. So each takeover is tried out, and only stands if the right column gets the name.
   loop {
+    taken = sparing_sets(entity, taken, wanted.size)
     drawn.entities[child] = with_taken_over(entity, position, taken)
     if taken.is_empty() { return position }
 
@@ -40,13 +41,18 @@ fn candidates(source: Schema, child: Size, wanted: [Text]) -> List<Name> {
     .filter(field => wanted.has(field.name) and not contested.has(field.name))
     .filter(field => field.kind is not :key and field.default is none)
     .map(field => field.name)
-    .filter(name => not is_in_set(entity, name))
 }
 
-fn is_in_set(entity: Entity, name: Name) -> Bool {
-  entity.unique_sets.any(
-    set => set.any(member => member is :field(at) and entity.fields[at].name == name)
-  )
+// A carried field stands for its whole line, so a set with only some of the line's `width` columns
+// would gain the others. If there's such a set, this leaves out every field that's in any set.
+fn sparing_sets(entity: Entity, taken: [Name], width: Size) -> List<Name> {
+  shares = entity.unique_sets.map(set => typed_names(entity, set).filter(name => taken.has(name)))
+  are_whole = shares.all(share => share.is_empty() or share.size == width)
+  taken.filter(name => are_whole or not shares.any(share => share.has(name)))
+}
+
+fn typed_names(entity: Entity, set: [Member]) -> List<Name> {
+  set.filter_map(member => if member is :field(at) { entity.fields[at].name } else { none })
 }
 
 // Returns the entity once its line at `position` has taken over the fields with these names.
@@ -57,7 +63,7 @@ fn with_taken_over(take entity: Entity, position: Size, taken: [Name]) -> Entity
   }
 
   for at in reverse 0..entity.fields.size {
-    if taken.has(entity.fields[at].name) { entity.remove(:field(at)) }
+    if taken.has(entity.fields[at].name) { entity.merge_into_line(at, position) }
   }
 
   entity

@@ -1,3 +1,4 @@
+import ./drawing { Field }
 import ./samples { drawn, field }
 
 fn Drawing.with_fields(take self, at: Size, fields: [Field]) -> Drawing {
@@ -94,8 +95,40 @@ test "a table that's full has room for a line that takes over" {
   expect after.shown(1).ends_with("f1597 [customer_id]")
 }
 
-test "a field in a unique set stays typed" {
-  var before = orders([field("customer_id", "int")])
-  before.entities[1].unique_sets = [[:field(1)]]
-  expect before.with_line(0, 1).shown(1) == "id customer_id [customer_id_2]"
+// Lists the names of the columns in each of a table's unique sets.
+fn Drawing.sets(self, at: Size) -> List<Text> {
+  table = schema.derive(@entities).tables[at]
+  table.unique_sets.map(rows => rows.map(row => table.columns[row].name).join(" "))
+}
+
+test "a unique field is still unique once it's taken over, and the other sets keep their fields" {
+  var before = orders([field("customer_id", "int"), field("code", "text")])
+  before.entities[1].unique_sets = [[:field(1)], [:field(2)], [:field(2), :field(1), :field(0)]]
+  after = before.with_line(0, 1, each(:required, :identifying))
+  expect after.shown(1).contains("[customer_id]")
+  expect after.sets(1) == ["customer_id", "code", "code customer_id id"]
+  expect schema.derive(after.entities).is_one_to_one(1, 0)
+}
+
+test "a set never gains a column, so a field stays typed unless its sets have the whole line" {
+  (order_id, item_id, id) = (Member.field(1), Member.field(2), Member.field(0))
+  (sets, columns, covered): (List<List<Member>>, Str, List<Text>) = each(
+    ([[item_id, id, order_id]], "id [order_id] [item_id]", ["order_id item_id id"]),
+    ([[order_id]], "id order_id [order_id_2] [item_id]", ["order_id"]),
+    (
+      [[order_id, item_id], [item_id]],
+      "id order_id item_id [order_id_2] [item_id_2]",
+      ["order_id item_id", "item_id"],
+    ),
+  )
+  var before = refunds([field("order_id", "int"), field("item_id", "int")])
+  before.entities[2].unique_sets = sets
+  after = before.with_line(1, 2)
+  expect after.shown(2) == columns and after.sets(2) == covered
+}
+
+test "a field stays typed if the other in its set has to" {
+  var before = refunds([field("order_id", "int", :key), field("item_id", "int")])
+  before.entities[2].unique_sets = [[:field(1), :field(2)]]
+  expect before.with_line(1, 2).shown(2) == "id order_id item_id [order_id_2] [item_id_2]"
 }
