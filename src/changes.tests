@@ -1,4 +1,5 @@
-import ./drawing { DeleteRule, Line, Member }
+import random
+import ./drawing { DeleteRule, FieldKind, Line, Member }
 import ./problem { Problem }
 import ./samples { Rule, Stroke }
 import ./schema
@@ -165,6 +166,81 @@ fn without_table(picture: Drawing, deleted: Size) -> Drawing {
   }
 }
 
+// Returns the names of a line's fields before any number is added. The samples' typed names are
+// short.
+fn plain_names(made: Design, child: Size, line: Line) -> List<Text> {
+  parent = made.schema.tables[line.parent]
+  prefix = line.role else if line.parent == child { "parent" } else { parent.name }
+  parent.key().map(column => {
+    is_inherited = column.line is not none and line.role is none and line.parent != child
+    is_kept = is_inherited or column.name.starts_with("{prefix}_")
+    if is_kept { "{column.name}" } else { "{prefix}_{column.name}" }
+  })
+}
+
+// Names the carried fields one by one, the key's first, and returns the typed fields that a new
+// line takes over, apart from those in `spared`. One that an earlier field had to avoid stays
+// typed.
+fn taken_over(made: Design, child: Size, new_line: Line, spared: [Member]) -> List<Member> {
+  entity = made.drawing.entities[child]
+  var used = Set.of(entity.fields.map(field => "{field.name}"))
+  var avoided = Set.of(entity.lines.flat_map(line => plain_names(made, child, line)))
+  var taken = List<Member>()
+  earlier = entity.lines
+    .sorted_by(line => not line.kind.is_identifying)
+    .filter(line => line.kind.is_identifying or not new_line.kind.is_identifying)
+  for turn, line in earlier + [new_line] {
+    for name in plain_names(made, child, line) {
+      if turn == earlier.size
+          and entity.fields.find_where(field => field.name == name) is some(at)
+          and entity.fields[at].kind is not :key
+          and entity.fields[at].default is none
+          and not (avoided.has(name) or spared.has(:field(at))) {
+        taken.push(:field(at))
+        avoided.add(name)
+        continue
+      }
+
+      var given = copy name, number = 1
+      while used.has(given) {
+        avoided.add(given)
+        number += 1
+        given = "{name}_{number}"
+      }
+
+      used.add(given)
+    }
+  }
+
+  taken
+}
+
+fn with_new_line(made: Design, child: Size, take line: Line) -> Entity {
+  before = made.drawing.entities[child]
+  width = made.schema.tables[line.parent].key_size
+  var taken = taken_over(made, child, line, [])
+  if before.unique_sets.any(set => 0 < taken.count(member => set.has(member)) < width) {
+    taken = taken_over(made, child, line, before.unique_sets.flat_map(set => set))
+  }
+
+  kinds =
+    taken.filter_map(member => if member is :field(at) { before.fields[at].kind } else { none })
+  if line.kind is :required and Set.of(kinds).keys() == [:optional] { line.kind = :optional }
+
+  added = Member.line(before.lines.size)
+  left = samples.members_of(before).filter(member => not taken.has(member))
+  after = Entity {
+    ..before,
+    fields: left.filter_map(member => if member is :field(at) { before.fields[at] } else { none }),
+    lines: before.lines + [line],
+    unique_sets: before.unique_sets.map(set => {
+      Set.of(set.map(member => if taken.has(member) { added } else { member })).keys()
+    }),
+  }
+
+  with_sets_following(after, left + [added])
+}
+
 // Returns the drawing after an edit, or none if the edit makes no sense for what's selected.
 fn modeled(made: Design, cursor: Cursor, wanted: Edit) -> Drawing? {
   var picture = copy made.drawing
@@ -188,8 +264,9 @@ fn modeled(made: Design, cursor: Cursor, wanted: Edit) -> Drawing? {
       picture.entities.push(Entity { name: none, lines })
     }
     :connect(other, :required) if other == at =>
-      picture.entities[at].lines.push(Line { parent: at, kind: :optional })
-    :connect(other, kind) => picture.entities[other].lines.push(Line { parent: at, kind })
+      picture.entities[at] = with_new_line(made, at, Line { parent: at, kind: :optional })
+    :connect(other, kind) =>
+      picture.entities[other] = with_new_line(made, other, Line { parent: at, kind })
     :move_box(_) => {}
     :toggle_unique(members) => {
       (sets, chosen) = (made.drawing.entities[at].unique_sets, Set.of(members))
@@ -315,4 +392,80 @@ test "any edit of any diagram does what the model does" (
     cursor,
     if wanted is :connect(other, kind) { :connect(other % tables.size, kind) } else { wanted },
   )
+}
+
+// Three tables whose typed and carried names often clash, with and without numbers.
+fn clashing(seed: u64) -> Drawing {
+  pool: List<Name> = [
+    "a_id", "a_id", "b_id", "b_id", "c_id", "a_id_2", "b_id_2", "id_2", "parent_id",
+  ]
+  kinds: List<FieldKind> = [:key, :required, :required, :optional, :optional, :optional]
+  var rng = random.new(seed), picture = samples.drawn(["a", "b", "c"])
+  for _ in 0..rng.below(30) {
+    var next = copy picture
+    edit entity = next.entities[rng.below(3)]
+    members = samples.members_of(entity)
+    match rng.below(8) {
+      0 => entity.lines.push(Line { parent: rng.below(3), kind: LineKind.all[rng.below(3)] })
+      1 => entity.toggle_unique(List.filled_by(2, _ => members[rng.below(members.size)]))
+      else => entity.fields.push(Field {
+        ..samples.field(pool[rng.below(pool.size)], "text", kinds[rng.below(kinds.size)]),
+        default: if rng.chance(0.1) { :text("x") } else { none },
+      })
+    }
+
+    _ = schema.derive(next.entities) catch _ { continue }
+    picture = next
+  }
+
+  picture
+}
+
+// Lists the typed fields that a set has, or the columns that they've become, by name.
+fn typed_in_set(table: schema.Table, at: Size, typed: [Field]) -> Set<Name> {
+  covered = table.unique_sets[at].map(row => table.columns[row].name)
+  Set.of(covered.filter(name => typed.any(field => field.name == name)))
+}
+
+// Returns how many fields the line took over.
+fn expect_no_harm(made: Design, parent: Size, child: Size, kind: LineKind) -> Size {
+  before = Version { design: Frozen.of(made), cursor: Cursor { entity: parent } }
+  after = (before.after(:connect(child, kind)) catch _ { return 0 }).design
+  (typed, left) = (made.drawing.entities[child].fields, after.drawing.entities[child].fields)
+  carried = after.schema.carried(child, made.drawing.entities[child].lines.size)
+  expect typed.all(field => left.has(field) or carried.any(column => column.name == field.name))
+
+  (was, now) = (made.schema.tables[child], after.schema.tables[child])
+  expect now.unique_sets.size == was.unique_sets.size
+  for at in 0..was.unique_sets.size {
+    expect typed_in_set(now, at, typed) == typed_in_set(was, at, typed)
+
+    // An identifying line changes a key, which other lines may then carry back.
+    if kind is :required { expect now.unique_sets[at].size == was.unique_sets[at].size }
+  }
+
+  if kind is :required {
+    expect was.columns.all(
+      column => column.line is none
+        or now.columns.any(other => (other.name, other.line) == (column.name, column.line))
+    )
+  }
+
+  typed.size - left.size
+}
+
+test "where names clash, a line takes over what the model does, and harms no field or set" {
+  set_time_limit(120s)
+  var counts = List<Size>()
+  for seed in 0..200 {
+    made = Design.of(clashing(u64(seed)))
+    for pair in 0..9 {
+      for kind in [LineKind.required, LineKind.identifying] {
+        expect_as_modeled(made, Cursor { entity: pair / 3 }, :connect(pair % 3, kind))
+        counts.push(expect_no_harm(made, pair / 3, pair % 3, kind))
+      }
+    }
+  }
+
+  expect counts.count(count => count == 1) > 300 and counts.count(count => count > 1) > 30
 }
