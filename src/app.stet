@@ -20,8 +20,8 @@ pub type Mode =
   | picking(LineKind, Size)  // A line from the selected table is being drawn to this one.
   | reading(Text)            // A page of text covers the diagram.
 
-// A notice lasts until the next key.
-pub type Notice = done(Text) | warning(Text) | refused(Text)
+// A notice lasts until the next key. One about fields that were taken over may be long.
+pub type Notice = done(Text) | taken_over(Text) | warning(Text) | refused(Text)
 
 // `kept_in` names the copy that got the drawing instead, unless that failed too.
 pub data SaveFailure { reason: Text, kept_in: Text? }
@@ -183,7 +183,7 @@ pub fn App.cancel(edit self) { @mode = :browsing }
 pub fn App.confirm(edit self) {
   change: Change = match @mode {
     :browsing | :reading(_) => return
-    :picking(kind, target) => :on_selected(:connect(target, kind))
+    :picking(kind, target) => return @finish_line(kind, target)
     :asking(question) if @typed.is_blank() and question is not :new_name | :new_default =>
       return @cancel()
     :asking(question) => @answer(question) catch e { return @refuse(e.message) }
@@ -193,6 +193,23 @@ pub fn App.confirm(edit self) {
 
   // Fields are usually listed several at a time, and a new table needs some.
   if @mode is :asking(:new_table | :new_field) { @ask(:new_field) } else { @cancel() }
+}
+
+fn App.finish_line(edit self, kind: LineKind, target: Size) {
+  typed = copy @design().drawing.entities[target].fields
+  if not @try_change(:on_selected(:connect(target, kind))) { return }
+
+  @cancel()
+  taken = @design().schema.tables[target].columns.filter_map(column => {
+    if column.line is none { return none }
+    field = try typed.first_where(each => each.name == column.name)
+    was = if field.sql_type == column.sql_type { "" } else { " (was {field.sql_type})" }
+    "{field.name}{was}"
+  })
+
+  if not taken.is_empty() {
+    @notice = :taken_over("Took over {taken.join(", ")}. Press u to undo.")
+  }
 }
 
 fn App.answer(self, question: Question) -> Change {

@@ -86,8 +86,14 @@ fn page(text: Str) -> Bool {
 
 // The last rows have the notice if there is one, and otherwise say what can be done.
 fn hints(state: App, usual: Str) {
-  ui.column(height: :fixed(2), () => match state.notice {
-    some(:done(text)) => ui.text(text, style: Style { color: :green })
+  needed = if state.notice is some(:taken_over(text)) {
+    wrapped(text, state.window.width).size
+  } else {
+    0
+  }
+
+  ui.column(height: :fixed(max(needed, 2)), () => match state.notice {
+    some(:done(text) | :taken_over(text)) => ui.text(text, style: Style { color: :green })
     some(:warning(text)) => ui.text(text, style: warning_style)
     some(:refused(text)) => ui.text(text, style: Style { color: :red, bold: true })
     none => ui.text(usual, style: muted)
@@ -145,10 +151,14 @@ fn caption(state: App) {
 
 // Rules that don't fit beside their caption go under it. The last row is cut short if need be.
 fn rule_rows(rules: Str, columns: Size) {
-  rows = tui.wrap([tui.Run { text: rules, style: Style {} }], columns)
-    .map(runs => runs.map(run => run.text).join(""))
+  rows = wrapped(rules, columns)
   for row in rows.first_items(max_rule_rows - 1) { ui.label(row.trim_end()) }
   if rows.size >= max_rule_rows { ui.label(rows[max_rule_rows - 1..].join("")) }
+}
+
+fn wrapped(text: Str, columns: Size) -> List<Text> {
+  tui.wrap([tui.Run { text, style: Style {} }], columns)
+    .map(runs => runs.map(run => run.text).join(""))
 }
 
 fn browse(edit state: App) {

@@ -3,6 +3,7 @@ import ./changes { Edit }
 import ./design { Design }
 import ./drawing { Drawing }
 import ./layout { Point }
+import ./names { Name }
 import ./samples { Stroke }
 import ./svg
 
@@ -471,7 +472,7 @@ test "a line takes over the field that was typed for it, in one undo step" {
   var driver = Driver.new()
   driver.press("ncustomer\r\rnorder\rcustomer_id integer\rtotal numeric(8,2)\r\r")
   before = driver.script()
-  driver.press(line_to_second)
+  expect driver.press(line_to_second).contains("Took over customer_id. Press u to undo.")
   after = driver.script()
   expect driver.columns(1) == "id total [customer_id]"
   expect after.contains(`"customer_id" integer NOT NULL`)
@@ -485,7 +486,8 @@ test "a line takes over the field that was typed for it, in one undo step" {
 
 test "an optional field makes its line optional, and then follows its key's type" {
   var driver = Driver.new()
-  driver.press("ncustomer\r\rjtuuid\rnorder\rcustomer_id text\r\ro" + line_to_second)
+  driver.press("ncustomer\r\rjtuuid\rnorder\rcustomer_id text\r\ro")
+  expect driver.press(line_to_second).contains("Took over customer_id (was text).")
   expect driver.state.design().drawing.entities[1].lines[0].kind is :optional
   expect driver.script().contains(`"customer_id" uuid,`)
   driver.press("\tjtbigint\r")
@@ -493,12 +495,13 @@ test "an optional field makes its line optional, and then follows its key's type
 }
 
 test "a line with two columns takes over either or both, and is required if one of them was" {
-  (fields, columns) = each(
-    ("order_id integer\rreason text\r\r", "id reason [order_id] [item_id]"),
-    ("order_id integer\ritem_id integer\r\ro", "id [order_id] [item_id]"),
+  (fields, columns, taken) = each(
+    ("order_id integer\rreason text\r\r", "id reason [order_id] [item_id]", "order_id"),
+    ("order_id integer\ritem_id integer\r\ro", "id [order_id] [item_id]", "order_id, item_id"),
   )
   var driver = Driver.new()
-  driver.press("norder\r\rnitem\r\r\ti\t\rnrefund\r{fields}\t\t1\t\r")
+  driver.press("norder\r\rnitem\r\r\ti\t\rnrefund\r{fields}")
+  expect driver.press("\t\t1\t\r").contains("Took over {taken}.")
   expect driver.columns(2) == columns
   expect driver.state.design().drawing.entities[2].lines[0].kind is :required
   expect driver.script()
@@ -535,7 +538,38 @@ test "a field stays typed if it has a default, or has made another line's field 
 test "a field in the key stays typed" {
   var driver = Driver.new()
   driver.press("ncustomer\r\rnorder\rcustomer_id integer\r\rp" + line_to_second)
-  expect driver.columns(1) == "id customer_id [customer_id_2]"
+  expect driver.columns(1) == "id customer_id [customer_id_2]" and driver.state.notice is none
+}
+
+test "a many-to-many line takes over nothing" {
+  var driver = Driver.new()
+  driver.press("ncustomer\r\rnorder\rcustomer_id integer\r\r\tm\t\r")
+  expect driver.columns(1) == "id customer_id" and driver.state.notice is none
+}
+
+// Returns a table with the widest key, and one with a typed field for each part of that key.
+fn typed_for_widest_key(parent: Name) -> Drawing {
+  var picture = samples.drawn([parent, "child"])
+  picture.entities[0].fields = List.filled_by(32, at => samples.field("k{at}", "int", :key))
+  for at in 0..32 {
+    picture.entities[1].fields.push(samples.field("{parent}_k{at}", "char(2)"))
+  }
+
+  picture
+}
+
+test "the notice grows to name every field of the widest key, until the next key" {
+  var driver = Driver.of(typed_for_widest_key("customer"))
+  words = driver.press("1\t\r").words().list().join(" ")
+  for at in 0..32 { expect words.contains("customer_k{at} (was char(2))") }
+  expect words.ends_with("Press u to undo.")
+  expect caption_rows(driver.press("c")) == ["customer_k0: derived from customer.k0"]
+}
+
+test "a notice that's taller than the screen is cut short" {
+  screen = Driver.of(typed_for_widest_key("c".repeat(59))).press("1\t\r")
+  expect screen.lines()[0].contains("2 tables") and screen.contains("Took over")
+  expect screen.trim_end().ends_with("…")
 }
 
 test "a new field or a rename takes over nothing" {
