@@ -109,6 +109,8 @@ spec fn is_made(source: Design, cursor: Cursor, wanted: Edit, after: [Entity]) -
   match wanted {
     :retype(sql_type) => is_retyped(source, cursor, sql_type, after)
     :connect(other, :linking) => is_linked(source, cursor.entity, other, after)
+    :connect(child, _) =>
+      takeover.has_new_line(source.drawing.entities, cursor.entity, child, after)
     else => is_line_edited(source, cursor, wanted, after)
       and is_field_edited(source, cursor, wanted, after)
   }
@@ -131,6 +133,12 @@ pub fn applied(before: Version, change: Change) -> Version {
       }
   }
 
+  // Drawing a line never costs a field.
+  claim if succeeds and change is :on_selected(:connect(child, kind)) and kind is not :linking {
+    before.design.drawing.entities.get(child) is some(entity)
+      and takeover.keeps_fields(entity, child, result.design.schema)
+  }
+
   var drawn = copy before.design.drawing
   selected: (Size, Part)? = match change {
     :add_table(name, corner) => {
@@ -151,6 +159,13 @@ pub fn applied(before: Version, change: Change) -> Version {
 fn make(edit drawn: Drawing, source: Design, cursor: Cursor, wanted: Edit) -> (Size, Part)? {
   proved require drawn == source.drawing
   claim if succeeds { is_made(source, cursor, wanted, drawn.entities) }
+  claim if succeeds
+      and wanted is :connect(child, kind)
+      and kind is not :linking
+      and schema.derive(drawn.entities) returns after {
+    source.drawing.entities.get(child) is some(entity)
+      and takeover.keeps_fields(entity, child, after)
+  }
 
   (at, part) = (cursor.entity, cursor.part(source))
   match wanted {

@@ -36,6 +36,9 @@ pub type Design {
 // The result's drawing has the boxes where they are once they've made room for each other.
 pub fn Design.of(take drawn: Drawing) -> Design {
   claim if succeeds { result.schema.entities == (old drawn).entities }
+  claim if succeeds {
+    schema.derive((old drawn).entities) returns derived and identical(result.schema, derived)
+  }
 
   derived = schema.derive(drawn.entities)
   boxes = layout.separate(List.filled_by(drawn.entities.size, at => {

@@ -97,6 +97,10 @@ pub fn Entity.remove(edit self, removed: Member) {
 
 // Removes a field, and has a line stand for it in the unique sets that it was in.
 pub fn Entity.merge_into_line(edit self, field: Size, line: Size) {
+  claim field < old @fields.size
+    and @fields == (old @fields).without(field)
+    and @lines == old @lines
+
   for edit set in @unique_sets {
     if not set.has(:field(field)) { continue }
     set = distinct(set.map(member => if member == :field(field) {
