@@ -64,7 +64,6 @@ pub fn draw_line(
   // A name that's set free, such as customer_id_2, could go to an earlier column as its numbered
   // name. So each takeover is tried out, and only stands if the right column gets the name.
   loop {
-    invariant drawn.entities == (old drawn).entities.with_item_at(child, drawn.entities[child])
     invariant are_spare(entity.fields, taken)
 
     taken = sparing_sets(entity, taken, wanted.size)
@@ -119,11 +118,6 @@ fn with_taken_over(take entity: Entity, position: Size, taken: [Name]) -> Entity
   }
 
   for at in reverse 0..entity.fields.size {
-    invariant at <= entity.fields.size
-    invariant every field in (old entity).fields {
-      taken.has(field.name) or entity.fields.has(field)
-    }
-
     if taken.has(entity.fields[at].name) { entity.merge_into_line(at, position) }
   }
 

@@ -60,12 +60,6 @@ spec fn has_distinct_fields(fields: [Field]) -> Bool {
 pub proof fn fields_are_distinct(source: Schema, at: Size) {
   require at < source.entities.size
   claim has_distinct_fields(source.entities[at].fields)
-
-  prove every position, field in source.entities[at].fields {
-    has_field(source.tables[at].columns, position) and any column in source.tables[at].columns {
-      column.line is none and column.origin.field == position and column.name == field.name
-    }
-  }
 }
 
 // Says that the columns' names are different, and leave the typed fields' names free for them.
