@@ -18,6 +18,11 @@ Lines start at the selected table
   1   one-to-many: its key is carried into the other table
   i   identifying: the same, and it becomes part of the other's key
   m   many-to-many: adds a linking table
+  A new 1 or i line takes over the fields that you typed for it: customer_id
+  becomes the carried field, with its key's type. A 1 line starts optional if
+  all that it takes over was. A field stays typed, and the carried one takes a
+  number, if it's in the key, has a default, has already made another line's
+  field take a number, or is in a unique set that would gain a column
 
 Rules for the data
   !   list fields that are unique together, such as: customer_id, product_id

@@ -635,6 +635,7 @@ test "the SQL and the help can be read to their ends" {
   expect driver.press("q").contains("FK customer_id") and not driver.session.has_quit()
 
   expect driver.press("?").contains("Getting around")
+  expect driver.press("j".repeat(16)).contains("takes over the fields that you typed for it")
   expect driver.press("\x1b[F").contains("third to be created")
 }
 
