@@ -36,3 +36,37 @@ identifying line from order, so its key is order_id and id.
 4. **A pasted list of fields becomes one field.** At `a`, paste the two lines `email text` and
    `age integer`, and press Enter. The table gets `email_text_age integer`, since the lines are joined
    and spaces become _.
+
+## 2027-01-07, at c651bf1
+**No bug found.** This looked where the review above didn't, all in the built program:
+- The SVGs of 5,000 random diagrams, read back by a separate script (21 were refused for too wide a
+  key). Each line's ends were at the rows of its FOREIGN KEY, no line went through a box or off the
+  picture, and the count of overlaps was exact, in the 67 that had any.
+- 600 small, scrolled screens, some with wide characters. Each matched its part of one large screen.
+- 1,000 diagrams each against builds of 63ee159 and c235690. The SQL was the same.
+- Ctrl-Z with an unsaved edit, and then `fg`, `bg`, `kill`, `exit` or closing the terminal. The edit
+  was saved each time. 150 SIGKILLs around a save and an export left a whole diagram and no stray file.
+- The folder removed, renamed, replaced or relinked while open, odd paths, a limit on file size, links
+  and pipes in place of the exports, 40 exports at once, and a 74 MB diagram saved and opened again.
+- Other terminals' key codes, Alt, mouse and focus reports, NO_COLOR, and having no terminal.
+- Defaults at each type's limits, `--3`, files with unknown or repeated names, and the longest lines at `s`.
+
+Not tried: PostgreSQL, for the same reason as above, and how the SVG looks in a viewer.
+
+### For the owner to decide
+Each of these was seen, and none breaks a rule as it's written. The four above are still open.
+
+5. **Alt in a prompt closes it, and the next letters run as commands.** In README.md's diagram, select
+   order, press `a` and type `qty`. Press Alt-Backspace, or Alt-B (a Mac's Option-Left), and type
+   `old_qty`. The `d` deletes order and its linking table, `_` clears the notice, and `q` saves and
+   exits with 0, so there's no undo. Alt is read as Esc and a key on purpose, so that a quick Esc
+   works. Is that worth it in a prompt, where people edit by words from habit?
+6. **Two lines can swap their fields' names, with no notice.** Draw `1` twice from customer to order,
+   and press `x` on customer_id_2 to make it cascade. Press `p` there: that line is now customer_id, and
+   the other is customer_id_2. Deleting the first line instead also leaves a customer_id that cascades.
+   It's like 3, but needs no takeover. Roles avoid it.
+7. **A refused export can be half done.** Put your own diagram.svg in the folder, and press `e`. It says
+   `Can't do that: diagram.svg isn't an earlier export, so it was left alone`, but schema.sql has been
+   replaced. `--export` also writes schema.sql, and exits with 1.
+8. **Undo's memory has no limit.** With 100 tables of 12 fields, each edit keeps about 230 KB. After
+   2,970 edits the editor had grown from 6 MB to about 690 MB.
