@@ -164,6 +164,25 @@ fn session(keys: [Str], prepare: concurrent fn(Size) fails Failure) -> u8 {
   })[0]
 }
 
+// Draws the diagram in README.md, and selects order.
+const readme_keys =
+  "ncustomer\remail varchar(80)\r\rnorder\r\rnproduct\r\r\x1b[A1\x1b[C\rm\x1b[B\r\t\t"
+
+test "Alt in a prompt edits by words, and leaves it open until Esc comes alone" {
+  (keys, field) = each(
+    ("\x1b\x7fold_qty integer", "old_qty integer"),
+    ("\x1bbold_", "old_qty text"),
+    (each("\x1bd", "\x1bq", "\x1b\x1b"), "qty text"),
+  )
+  code = session([readme_keys, "aqty{keys}", "\r", "\x1b", "q"], at => if at >= 2 {
+    expect screen().contains("New field of order:") == (at < 4)
+  })
+
+  expect code == 0 and saved_names() == ["customer", "order", "product", "order_product"]
+  order = (storage.load("shop").0 else panic("it has tables")).drawing.entities[1]
+  expect order.fields.map(each => "{each.name} {each.sql_type}") == ["id integer", field]
+}
+
 test "work that can't be saved outlives its terminal" {
   Fs.files["shop/diagram.json"] = file_with(["customer"])
   Signals.after(2010ms, :hup)
