@@ -60,6 +60,12 @@ test "Ctrl-C isn't a success, but the work is saved" {
   expect main() == 130 and saved_names() == ["post"]
 }
 
+test "Ctrl-C stops the editor in a prompt or outside one, even straight after Esc" {
+  run_as_written()
+  Stdin.after(1s, "npost\r{each("", "\r")}{each("", "\x1b")}\x03")
+  expect main() == 130 and saved_names() == ["post"]
+}
+
 test "the work is saved and the terminal is put back after SIGTERM" {
   run_as_written()  // If the signal were lost, the program would rightly keep running.
   Stdin.after(1s, "npost\r")

@@ -13,8 +13,9 @@ fn Driver.new(size: (Int, Int) = (80, 24)) -> Driver {
   Driver { state: App.new(Design.empty()), session: ui.Session.new(size) }
 }
 
-// Types the keys, and returns the text on the screen.
+// Pauses, types the keys all at once, and returns the text on the screen.
 fn Driver.press(edit self, keys: Str) -> ignorable Text {
+  @session.advance(1s)
   @session.send_keys(keys, uses_alt: false)
   @session
     .render((edit provider) => with ui.View = edit provider { show(edit @state, @title) })
@@ -590,6 +591,52 @@ test "a mistyped answer stays, to be corrected" {
   screen = driver.press("\x7f\x7fext\rnote\rprice numeric(8, 2)\r")
   expect screen.contains(each("person", "first_name", "note", "numeric(8,2)"))
   expect not screen.contains("Can't")
+}
+
+// Returns what terminals send for every key but Esc, and Ctrl-C and Ctrl-Z, which stop a Session.
+fn every_key() -> List<Text> {
+  ascii = List<Text>.filled_by(128, code => "{Char(u8(code))}")
+  ascii.filter(key => key is not "\x1b" | "\x03" | "\x1a")
+    + ["é", "\x1b[A", "\x1b[B", "\x1b[C", "\x1bOD", "\x1b[H", "\x1b[3~", "\x1b[Z", "\x1bOP"]
+}
+
+fn pasted(text: Str) -> Text { "\x1b[200~{text}\x1b[201~" }
+
+// With two_tables, each of these opens a prompt.
+const prompt_keys: List<Text> = ["n", "a", "r", "t", "!", "kk="]
+
+test "whatever is typed or pasted stays in its prompt, until Enter or Esc alone" {
+  var driver = Driver.new()
+  driver.press(two_tables + prompt_keys[each(0..prompt_keys.size)])
+  before = copy driver.state
+  expect before.mode is :asking(_)
+
+  inputs = every_key().filter(key => key != "\r")
+    + every_key().map(key => "\x1b{key}")
+    + ["\x1b\x1b", "\x1b[1;3D", "\x1b[13;3u", "\x1b[27;3u", pasted("\x1bdq\r")]
+  for input in inputs {
+    driver.press(input)
+    expect driver.press("\x15dq").contains(": dq")
+    expect driver.state.mode == before.mode and not driver.session.has_quit()
+    expect driver.state.history.now == before.history.now
+  }
+
+  driver.press("\x1b")
+  driver.press("q")
+  expect driver.session.has_quit()
+}
+
+test "outside a prompt, Esc and a quick key do what they would with a pause between them" {
+  set_time_limit(120s)
+  opening = each("", "1", "?")
+
+  // After Esc, these two begin the code of another key.
+  for key in every_key().filter(key => key != "[" and key != "O") {
+    var quick = Driver.of(samples.ruled_orders()), slow = Driver.of(samples.ruled_orders())
+    slow.press("\tjj{opening}\x1b")
+    expect quick.press("\tjj{opening}\x1b{key}") == slow.press(key)
+    expect quick.session.has_quit() == slow.session.has_quit()
+  }
 }
 
 test "a field can be seen as it's typed into a table with the longest name" {
