@@ -28,6 +28,7 @@
 13. Drawing a line never costs me a field: each one that I typed is still typed, or is now carried by
     that line under the same name.
 14. A field that's taken over follows its key's type, as any carried field does.
+15. Nothing that I type or paste in a prompt runs as a command, until Enter or Esc alone has closed it.
 
 ## Other rules
 - The SQL is PostgreSQL's, with its types and limits.
@@ -87,6 +88,8 @@
   safely show. Rules that don't fit beside their caption go under it, and are cut short after three rows.
 - A box that's wider than the screen shows only its left part.
 - Deleting a field or a line selects its table, so a second `d` deletes the table.
+- In a prompt, a word is a run of letters, digits and _. Esc twice at once is Alt-Esc, which does nothing.
+  Ctrl-C, Ctrl-Z and Ctrl-L work even straight after Esc.
 - Undo goes back to when the editor was opened. A run of moves is one step.
 - If another program changes diagram.json while it's open, the editor doesn't save over it. When a
   save fails for any reason, the top row says so, and the diagram is printed at exit, with code 1

@@ -1,4 +1,5 @@
 // The state of the editor, and what a person can do to it. It knows nothing about keys.
+import extra/tui { Editor }
 import ./changes { Change, Edit, Misuse }
 import ./defaults { Default }
 import ./design { Design }
@@ -30,7 +31,8 @@ pub type App {
   pub readonly history: History,
   pub readonly window: Rect,
   pub readonly mode: Mode = :browsing,
-  pub typed: Text = "",
+  pub typed: Editor = Editor.new([]),
+  pub escaped: (Question, Duration)? = none,  // The prompt that the last key closed, and when.
   pub notice: Notice? = none,
   pub wants_export: Bool = false,
   pub save_failure: SaveFailure? = none,
@@ -148,24 +150,28 @@ pub fn App.begin_line(edit self, kind: LineKind) {
 }
 
 pub fn App.ask(edit self, question: Question) {
-  @typed = ""
+  var offered = ""
   if question is not :new_table {
     cursor = @cursor() else return @refuse(Misuse.no_table.message)
     if question is :new_type and cursor.row is none { return @refuse(Misuse.no_field.message) }
-    if question is :new_name { @typed = given_name(@design(), cursor) else "" }
+    if question is :new_name { offered = given_name(@design(), cursor) else "" }
     if question is :unique_set and cursor.row is some(row) {
-      @typed = @design().schema.tables[cursor.entity].columns[row].name
+      offered = @design().schema.tables[cursor.entity].columns[row].name
     }
 
     if question is :new_default {
       at = changes.field_for_default(cursor.part(@design())) catch e { return @refuse(e.message) }
       field = @design().drawing.entities[cursor.entity].fields[at]
-      @typed = field.default.map(value => "{value}") else ""
+      offered = field.default.map(value => "{value}") else ""
     }
   }
 
+  @typed = Editor.with_text(offered, [])
   @mode = :asking(question)
 }
+
+// Goes back to a question that was canceled, with what had been typed.
+pub fn App.resume(edit self, question: Question) { @mode = :asking(question) }
 
 fn given_name(source: Design, cursor: Cursor) -> Name? {
   entity = source.drawing.entities[cursor.entity]
@@ -184,7 +190,7 @@ pub fn App.confirm(edit self) {
   change: Change = match @mode {
     :browsing | :reading(_) => return
     :picking(kind, target) => return @finish_line(kind, target)
-    :asking(question) if @typed.is_blank() and question is not :new_name | :new_default =>
+    :asking(question) if @typed.text().is_blank() and question is not :new_name | :new_default =>
       return @cancel()
     :asking(question) => @answer(question) catch e { return @refuse(e.message) }
   }
@@ -213,16 +219,17 @@ fn App.finish_line(edit self, kind: LineKind, target: Size) {
 }
 
 fn App.answer(self, question: Question) -> Change {
+  typed = @typed.text()
   match question {
-    :new_table => :add_table(read_name(@typed), viewport.free_corner(@window, @design().boxes))
-    :new_field => :on_selected(read_field(@typed.trim()))
-    :new_name => :on_selected(:rename(if @typed.is_blank() { none } else { read_name(@typed) }))
-    :new_type => :on_selected(:retype(read_type(@typed)))
+    :new_table => :add_table(read_name(typed), viewport.free_corner(@window, @design().boxes))
+    :new_field => :on_selected(read_field(typed.trim()))
+    :new_name => :on_selected(:rename(if typed.is_blank() { none } else { read_name(typed) }))
+    :new_type => :on_selected(:retype(read_type(typed)))
     :new_default =>
-      :on_selected(:set_default(if @typed.is_blank() { none } else { read_default(@typed) }))
+      :on_selected(:set_default(if typed.is_blank() { none } else { read_default(typed) }))
     :unique_set => {
       cursor = @cursor() else panic("a set is only asked for in the selected table")
-      :on_selected(:toggle_unique(read_members(@design().schema.tables[cursor.entity], @typed)))
+      :on_selected(:toggle_unique(read_members(@design().schema.tables[cursor.entity], typed)))
     }
   }
 }

@@ -41,6 +41,11 @@ Rules for the data
       refuse, cascade (delete this row too), and for an optional line, set
       null. A line with set null has to stay optional
 
+In a prompt
+  Alt-B, Alt-F          move back or forward by a word
+  Alt-Backspace, Alt-D  delete the word before or after the cursor
+  Esc                   close it. A key that follows at once counts as Alt
+
 The whole diagram, which is saved as you go
   u U undo, redo
   s   show the SQL

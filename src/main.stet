@@ -26,7 +26,7 @@ Options is cli.Cli { folder as "FOLDER" }
 const time_to_stop = 10m
 const save_interval = 250ms
 
-// Without Alt, an Esc that's followed at once by a letter is two keys.
+// Without Alt, an Esc that's followed at once by a letter is two keys. Only a prompt joins them.
 fn screen_options() -> ui.Options { ui.Options { uses_mouse: false, uses_alt: false } }
 
 type State { app: App, file: DrawingFile, unsaved: UnsavedCopy }

@@ -1,9 +1,10 @@
 // What the screen shows, and what each key does.
 import extra/term_ui as ui
-import extra/tui { Key, Style }
+import extra/tui { Event, Key, Style }
 import ./app { App, Question }
 import ./captions
 import ./drawing { LineKind }
+import ./input
 import ./layout { Direction }
 import ./paint { Scene }
 import ./sql
@@ -24,9 +25,11 @@ const direction_keys: [(Direction, Key, Char); 4] = [
 
 // This runs again after every key or timer, so it changes the diagram only inside a handler.
 pub fn show(edit state: App, title: Str) {
-  ui.intercept_keys(_ => {
+  ui.intercept_keys(event => {
     state.notice = none
-    false
+
+    // The library acts on these, to stop, suspend or redraw.
+    prompt_key(edit state, event) and event is not :key(:char('c' | 'z' | 'l'), :ctrl)
   })
 
   header(state, title)
@@ -117,11 +120,33 @@ fn ask(edit state: App, question: Question) {
   ui.row(gap: 1, () => {
     // A prompt has names in it, which could otherwise leave no room for the answer.
     ui.label(prompt, style: prompt_style, width: :at_most(state.window.width * 2 / 3))
-    if ui.text_input("answer", edit state.typed) { state.confirm() }
+    input.show(state.typed)
   })
 
   hints(state, hint)
-  if ui.is_pressed(:escape) { state.cancel() }
+}
+
+// Returns false if the event isn't a prompt's. Esc closes a prompt at once, but that's taken back
+// if the next key shows that it stood for Alt.
+fn prompt_key(edit state: App, sent: Event) -> Bool {
+  var event = copy sent
+  if state.escaped.take() is some((closed, at))
+      and input.came_with_escape(sent, ui.elapsed() - at) {
+    state.resume(closed)
+    event = input.with_alt(sent)
+  }
+
+  :asking(question) = state.mode else return false
+  match event {
+    :key(:enter, :plain) => state.confirm()
+    :key(:escape, :plain) => {
+      state.cancel()
+      state.escaped = (question, ui.elapsed())
+    }
+    else => input.apply(edit state.typed, event)
+  }
+
+  true
 }
 
 fn selection_keys(edit state: App) {

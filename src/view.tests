@@ -603,7 +603,7 @@ fn every_key() -> List<Text> {
 fn pasted(text: Str) -> Text { "\x1b[200~{text}\x1b[201~" }
 
 // With two_tables, each of these opens a prompt.
-const prompt_keys: List<Text> = ["n", "a", "r", "t", "!", "kk="]
+const prompt_keys: List<Text> = ["n", "a", "r", "t", "!", "k="]
 
 test "whatever is typed or pasted stays in its prompt, until Enter or Esc alone" {
   var driver = Driver.new()
@@ -624,6 +624,16 @@ test "whatever is typed or pasted stays in its prompt, until Enter or Esc alone"
   driver.press("\x1b")
   driver.press("q")
   expect driver.session.has_quit()
+}
+
+test "Alt moves and deletes by words, however the terminal sends it" {
+  (keys, expected) = each(
+    (each("\x1b\x7f", "\x1b\x08", "\x1b[127;3u"), "unit old_price |"),
+    (each("\x1bb", "\x1b\x1b[D", "\x1b[1;3D"), "unit old_price |real"),
+    ("\x01\x1bf", "unit| old_price real"),
+    ("\x01\x1bf\x1bd", "unit| real"),
+  )
+  expect Driver.new().press("nitem\runit old_price real{keys}|").contains("item: {expected}\n")
 }
 
 test "outside a prompt, Esc and a quick key do what they would with a pause between them" {

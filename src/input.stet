@@ -1,0 +1,48 @@
+// The line that a person types in a prompt.
+//
+// A ui.text_input won't do, since it only gets Alt if the whole screen does. Here Alt arrives as
+// Esc and then the key, and is put together again.
+import extra/term_ui as ui
+import extra/tui { Editor, Event, Key, Mods, Style }
+
+// Returns whether an event was sent together with the Esc that came `gap` before it. Keys that are
+// read together have the same time, but a last Esc is held for 50 ms in case more follows.
+pub fn came_with_escape(event: Event, gap: Duration) -> Bool {
+  gap == 0s or (event is :key(:escape, :plain) and gap < 75ms)
+}
+
+// Returns what an event means when it's sent together with Esc.
+pub fn with_alt(event: Event) -> Event {
+  match event {
+    :key(key, :plain) => :key(key, :alt)
+    :key(:char('h'), :ctrl) => :key(:backspace, :alt)  // Some terminals send this for Backspace.
+    :key(key, mods) => :key(key, if mods.has_ctrl { :ctrl_alt } else { :alt_shift })
+    else => event
+  }
+}
+
+// Edits with readline's keys, apart from those that would start a second line.
+pub fn apply(edit line: Editor, event: Event) {
+  _ = match event {
+    :key(:enter, _) | :key(:char('j'), :ctrl) => false
+    :paste(text) => line.handle_event(:paste(on_one_line(text)))
+    else => line.handle_event(event)
+  }
+}
+
+// Line breaks become spaces, and any at the end are dropped.
+fn on_one_line(text: Str) -> Text {
+  var lines = text.replace("\r\n", "\n").replace("\r", "\n")
+  while lines.ends_with("\n") { _ = lines.pop() }
+  lines.replace("\n", " ")
+}
+
+// A line that's too long is scrolled to keep the cursor in view.
+pub fn show(line: Editor) {
+  ui.canvas(height: :fixed(1), (edit frame) => {
+    cursor = tui.display_width(line.before_cursor)
+    hidden = max(cursor + 1 - frame.columns, 0)
+    frame.put(-hidden, 0, line.text(), Style {})
+    frame.cursor = (cursor - hidden, 0)
+  })
+}
