@@ -246,6 +246,38 @@ test "a copy that has fallen behind stays, but isn't said to have the drawing" {
   expect names_in("unsaved-1.json") == ["invoice"]
 }
 
+test "a saved drawing that has been removed is saved again at closing" {
+  closing_key = each("q", "")
+  if closing_key.is_empty() { Signals.after(2010ms, :hup) }
+  code = session(["ncustomer\r\r", closing_key], at => if at == 1 {
+    expect top_row().ends_with(" saved")
+    _ = Fs.files.swap_remove("shop/diagram.json")
+  })
+
+  expect saved_names() == ["customer"] and io.list_names("shop") == ["diagram.json"]
+  expect code == if closing_key.is_empty() { 130 } else { 0 }
+}
+
+test "a saved drawing that has been replaced is kept as a copy at closing" {
+  Fs.files["shop/diagram.json"] = file_with(["customer"])
+  code = session(["norder\r\r", "q"], at => if at == 1 {
+    expect top_row().ends_with(" saved")
+    Fs.files["shop/diagram.json"] = file_with(["customer"])
+  })
+
+  expect code == 1 and Fs.files["shop/diagram.json"] == file_with(["customer"])
+  expect names_in("unsaved-1.json") == ["customer", "order"]
+  expect Log.lines.any(line => line.contains("printed above and kept in unsaved-1.json: another"))
+}
+
+test "with no edit, closing writes nothing, whatever happened to the file" {
+  Fs.files["shop/diagram.json"] = file_with(["customer"])
+  var left = Map<Text, List<u8>>()
+  if each(true, false) { left["shop/diagram.json"] = file_with(["theirs"]) }
+  code = session(["j", "q"], at => if at == 1 { Fs.files = left })
+  expect code == 0 and Fs.files == left
+}
+
 table FolderFile | file: Str {
   diagram        | "diagram.json"
   first_copy     | "unsaved-1.json"
