@@ -93,6 +93,9 @@ fn notice_of_copies(folder: Path) -> Notice? {
 }
 
 fn run_editor(folder: Path, title: Str) -> ui.Ending {
+  claim after terminal.full_screen(_, _) returned _ { save_at_exit called }
+  claim after terminal.full_screen(_, _) failed _ { save_at_exit called }
+
   (loaded, file) = storage.load(folder)
   var state = State { app: App.new(loaded else Design.empty()), file, unsaved: UnsavedCopy.new() }
   state.app.notice = notice_of_copies(folder)
@@ -118,6 +121,16 @@ fn run_editor(folder: Path, title: Str) -> ui.Ending {
 }
 
 fn save_at_exit(folder: Path, edit state: State) {
+  // An earlier save is never trusted, and an editor that changed nothing writes nothing.
+  spec drawn = (old state).app.history.now.design.drawing
+  claim if (old state).app.history.revision == 0 {
+    DrawingFile.save never called and UnsavedCopy.keep never called
+  } else if succeeds {
+    DrawingFile.save(_, _, drawn) returned _
+  } else {
+    UnsavedCopy.keep(_, _, drawn) called
+  }
+
   failure = save_or_keep(folder, edit state) else return
   Console.print(storage.encode(state.app.design().drawing).trim_end())
   kept = failure.kept_in.map(name => " and kept in {name}") else ""

@@ -294,6 +294,7 @@ type Event =
 test "whatever happened, closing leaves my drawing in one file, and other people's as they were" (
   generated: List<Event>,
 ) {
+  set_time_limit(120s)
   events = generated.first_items(8)
   var keys = List<Text>(), mine = List<Text>(), theirs = Set<Text>()
   for at, event in events {
@@ -307,8 +308,9 @@ test "whatever happened, closing leaves my drawing in one file, and other people
   }
 
   closing_key = each("q", "\x03", "")
-  keys.push("nlatest\r\r{closing_key}")
-  mine.push("latest")
+  edits_last = each(true, false)
+  keys.push(if edits_last { "nlatest\r\r{closing_key}" } else { closing_key })
+  if edits_last { mine.push("latest") }
   if closing_key.is_empty() { Signals.after(1s * keys.size + 10ms, :hup) }
 
   room = Fs.free_bytes
@@ -321,6 +323,11 @@ test "whatever happened, closing leaves my drawing in one file, and other people
   })
 
   for name in theirs { expect Fs.files["shop/{name}"] == file_with(["theirs"]) }
+  if mine.is_empty() {
+    expect Fs.files.size == theirs.size
+    return
+  }
+
   left = io.list_names("shop").filter(name => not theirs.has(name))
   expect left.size == 1 and names_in(left[0]) == mine
   expect left[0] == "diagram.json" or theirs.has("diagram.json")
