@@ -17,8 +17,8 @@
 6. A connector stays attached to its field rows wherever I move the boxes.
 7. I don't lose work: a refused change changes nothing, any change can be undone, and a save never
    damages the diagram or replaces somebody else's file.
-8. While the folder can be written, closing the editor or its terminal leaves my latest drawing in a
-   file there, and costs nobody else theirs.
+8. If I've edited and the folder can be written, closing the editor or its terminal leaves my latest
+   drawing in a file there, whatever happened to diagram.json, and costs nobody else theirs.
 9. I can insert a first row into every table, one at a time in the order of creation, in one
    transaction, leaving optional references empty.
 10. The count of overlapping lines is exact, so no warning means that none overlap.
@@ -97,7 +97,8 @@
 - A drawing whose save fails is kept as unsaved-N.json, with the lowest N from 1 that's free. An editor
   has one such copy, writes it at each failed save, and removes it once a save succeeds. The top row and
   the message at exit name it only if its last write worked.
-- A drawing that was saved needs no copy if another program replaces it later.
+- Closing checks diagram.json after any edit, even one that was undone. It compares bytes, so a file
+  that was only reformatted, or can't be read, is a failed save too.
 - A copy is its editor's only while it holds what that editor wrote. If somebody changes, protects or
   removes it, the editor takes the lowest free N again.
 - After a signal or a closed terminal, the editor finishes the keys that it has read, and then saves.

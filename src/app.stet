@@ -65,6 +65,9 @@ pub fn App.mark_saved(edit self) {
   @save_failure = none
 }
 
+// Any edit since opening then has to be saved again.
+pub fn App.forget_saves(edit self) { @saved_revision = 0 }
+
 // Gives the window the screen's size, and scrolls it to what's selected or being picked.
 pub fn App.fit_window(edit self, width: Size, height: Size) {
   @window = Rect { ..@window, width, height }

@@ -126,11 +126,12 @@ fn save_at_exit(folder: Path, edit state: State) {
   claim if (old state).app.history.revision == 0 {
     DrawingFile.save never called and UnsavedCopy.keep never called
   } else if succeeds {
-    DrawingFile.save(_, _, drawn) returned _
+    storage.is_on_disk(_, drawn) returned true or DrawingFile.save(_, _, drawn) returned _
   } else {
     UnsavedCopy.keep(_, _, drawn) called
   }
 
+  if not storage.is_on_disk(folder, state.app.design().drawing) { state.app.forget_saves() }
   failure = save_or_keep(folder, edit state) else return
   Console.print(storage.encode(state.app.design().drawing).trim_end())
   kept = failure.kept_in.map(name => " and kept in {name}") else ""

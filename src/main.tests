@@ -278,6 +278,23 @@ test "with no edit, closing writes nothing, whatever happened to the file" {
   expect code == 0 and Fs.files == left
 }
 
+test "an edit that was undone still counts at closing" {
+  Fs.files["shop/diagram.json"] = file_with(["customer"])
+  code = session(["norder\r\ru", "q"], at => if at == 1 { Fs.files.clear() })
+  expect code == 0 and saved_names() == ["customer"]
+}
+
+test "a full disk only matters at closing if the drawing has gone" {
+  is_removed = each(false, true)
+  code = session(["ncustomer\r\r", "q"], at => if at == 1 {
+    if is_removed { Fs.files.clear() }
+    Fs.free_bytes = 0
+  })
+
+  expect code == if is_removed { 1 } else { 0 }
+  expect Stdout.out.contains(`"name": "customer"`) == is_removed
+}
+
 table FolderFile | file: Str {
   diagram        | "diagram.json"
   first_copy     | "unsaved-1.json"

@@ -44,6 +44,13 @@ pub fn load(folder: Path) -> (Design?, DrawingFile) {
 
 pub fn encode(drawn: Drawing) -> Text { json.pretty(json.encode(drawn)) + "\n" }
 
+// Returns whether the folder's diagram can be read, and is just as a save of `drawn` would leave
+// it.
+pub fn is_on_disk(folder: Path, drawn: Drawing) -> Bool {
+  found = io.read("{folder}/{drawing_name}") catch _ { return false }
+  found == encode(drawn)
+}
+
 // Refuses to replace what another editor, or a checkout, has put there since this one read it.
 pub fn DrawingFile.save(edit self, folder: Path, drawn: Drawing) {
   contents = encode(drawn).into_bytes()

@@ -1,9 +1,10 @@
 #!/usr/bin/env python3
-"""Closes the terminal of a built editor that can't save, and then of one that's busy."""
+"""Closes the terminal of a built editor that can't save, of one whose folder has gone, and of one that's busy."""
 import json
 import os
 import pty
 import random
+import shutil
 import signal
 import termios
 import time
@@ -44,6 +45,12 @@ first.close_terminal()
 
 left = {name: tables_in(name) for name in os.listdir("shop")}
 assert left == {"diagram.json": ["product"], "unsaved-1.json": ["invoice", "payment"]}, left
+
+third = Editor()
+third.press("nrefund\r\r", until=" saved")
+shutil.rmtree("shop")
+third.close_terminal()
+assert os.listdir("shop") == ["diagram.json"] and tables_in("diagram.json") == ["product", "refund"]
 
 # Each edit routes the lines, as opening does, so these moves keep the editor busy for about 10 s.
 rng = random.Random(1)
