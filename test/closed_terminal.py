@@ -1,5 +1,5 @@
 #!/usr/bin/env python3
-"""Closes the terminal of a built editor that can't save, of one whose folder has gone, and of one that's busy."""
+"""Closes the terminal of a built editor that can't save, has lost its folder, is quitting or is busy."""
 import json
 import os
 import pty
@@ -51,6 +51,20 @@ third.press("nrefund\r\r", until=" saved")
 shutil.rmtree("shop")
 third.close_terminal()
 assert os.listdir("shop") == ["diagram.json"] and tables_in("diagram.json") == ["product", "refund"]
+
+# This much takes a moment to save, which happens after the screen has been left.
+fields = [{"name": f"f{at}", "type": "integer", "kind": "required" if at else "key"} for at in range(1500)]
+with open("shop/diagram.json", "w") as file:
+    json.dump({"entities": [{"name": f"t{at}", "x": at * 40, "fields": fields} for at in range(30)]}, file)
+
+quitting = Editor()
+quitting.press("nlast\r\r", until=" saved")
+os.remove("shop/diagram.json")
+quitting.press("q", until="\x1b[?1049l")
+time.sleep(0.005)
+os.kill(quitting.pid, signal.SIGINT)
+quitting.close_terminal()
+assert os.listdir("shop") == ["diagram.json"] and tables_in("diagram.json")[-1] == "last"
 
 # Each edit routes the lines, as opening does, so these moves keep the editor busy for about 10 s.
 rng = random.Random(1)
