@@ -102,7 +102,7 @@
 - A copy is its editor's only while it holds what that editor wrote. If somebody changes, protects or
   removes it, the editor takes the lowest free N again.
 - After a signal or a closed terminal, the editor finishes the keys that it has read, and then saves.
-  It has 10 minutes for that.
+  It has 10 minutes for that. A signal that comes during the save at closing is ignored.
 - The folder may be a link, but diagram.json may not: it can't be saved through one.
 - An export only replaces a file that begins with an earlier export's first line.
 - `e` first tries to save. It and `--export` are refused while diagram.json holds another program's

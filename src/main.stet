@@ -4,6 +4,7 @@
 import cli
 import io
 import screen_io { ScreenIo }
+import sockets
 import system
 import terminal
 import extra/term_ui as ui
@@ -93,12 +94,18 @@ fn notice_of_copies(folder: Path) -> Notice? {
 }
 
 fn run_editor(folder: Path, title: Str) -> ui.Ending {
-  claim after terminal.full_screen(_, _) returned _ { save_at_exit called }
-  claim after terminal.full_screen(_, _) failed _ { save_at_exit called }
-
   (loaded, file) = storage.load(folder)
   var state = State { app: App.new(loaded else Design.empty()), file, unsaved: UnsavedCopy.new() }
   state.app.notice = notice_of_copies(folder)
+
+  // The screen catches these itself. Once it has closed, they mustn't cut the last save short.
+  sockets.ignore_signals([:hup, :int, :term, :quit], () => edit_and_save(folder, title, edit state))
+}
+
+fn edit_and_save(folder: Path, title: Str, edit state: State) -> ui.Ending {
+  claim after terminal.full_screen(_, _) returned _ { save_at_exit called }
+  claim after terminal.full_screen(_, _) failed _ { save_at_exit called }
+
   outcome = terminal.full_screen(time_to_stop, screen => with ScreenIo = screen.io() {
     ui.run(
       edit state,
