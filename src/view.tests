@@ -561,7 +561,7 @@ fn typed_for_widest_key(parent: Name) -> Drawing {
 
 test "the notice grows to name every field of the widest key, until the next key" {
   var driver = Driver.of(typed_for_widest_key("customer"))
-  words = driver.press("1\t\r").words().list().join(" ")
+  words = unwrapped(driver.press("1\t\r"))
   for at in 0..32 { expect words.contains("customer_k{at} (was char(2))") }
   expect words.ends_with("Press u to undo.")
   expect caption_rows(driver.press("c")) == ["customer_k0: derived from customer.k0"]
@@ -582,6 +582,36 @@ test "a new field or a rename takes over nothing" {
   var driver = Driver.new()
   driver.press("ncustomer\r\rnorder\rbuyer_id integer\r\r" + line_to_second + keys)
   expect driver.columns(1) == columns
+}
+
+// Returns the screen's words, so that it doesn't matter where a notice wraps.
+fn unwrapped(screen: Str) -> Text { screen.words().list().join(" ") }
+
+test "the notice says when two lines' fields trade names, or one gets the other's" {
+  var driver = Driver.new()
+  expect not driver.press("ncustomer\r\rnorder\r\r" + line_to_second).contains("is now")
+  expect not driver.press(line_to_second).contains("is now")
+  expect unwrapped(driver.press("p"))
+    .ends_with("In order, customer_id_2 is now customer_id, and customer_id is now customer_id_2.")
+  for key in ["u", "U", "u"] { expect not driver.press(key).contains("is now") }
+
+  expect unwrapped(driver.press("kd"))
+    .ends_with("Deleted. Press u to undo. In order, customer_id_2 is now customer_id.")
+  expect not driver.press("\tr\x15client\r").contains("is now")
+  expect driver.columns(1) == "id [client_id]"
+}
+
+test "the notice says when a new line takes a carried field's name" {
+  var driver = Driver.new()
+  driver.press("norder\r\rnitem\r\r\ti\t\rnrefund\rorder_id integer\r\ro\t1\t\t\r")
+  expect driver.columns(2) == "id [order_id]"
+  expect unwrapped(driver.press("\t\ti\t\r")).ends_with("In refund, order_id is now order_id_2.")
+}
+
+test "the notice says when a new field takes a carried field's name" {
+  var driver = Driver.new()
+  expect unwrapped(driver.press(two_tables + "acustomer_id text\r"))
+    .ends_with("New field of order: In order, customer_id is now customer_id_2.")
 }
 
 test "a mistyped answer stays, to be corrected" {
