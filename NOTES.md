@@ -29,6 +29,7 @@
     that line under the same name.
 14. A field that's taken over follows its key's type, as any carried field does.
 15. Nothing that I type or paste in a prompt runs as a command, until Enter or Esc alone has closed it.
+16. No edit gives one field's name to another field of its table without telling me.
 
 ## Other rules
 - The SQL is PostgreSQL's, with its types and limits.
@@ -56,6 +57,9 @@
   every set has all of those or none. The line then stands in each set where the first of them did.
 - The notice of a takeover names each field, and its old type if that changed. It takes as many rows as
   it needs, if the screen has them.
+- Renames are listed under the rest of the notice, in the order of the tables and their rows, on as many
+  rows as the screen has. A long notice of a takeover is cut short to leave room for their count. A
+  field that's taken over is still the same field, so that's no rename.
 - A linking table is called after its two ends until it's renamed. It can have fields and lines of
   its own, and is deleted, with those, when either end or either half of its line is.
 - A required line is put off only if it closes a loop that has no optional line. An identifying line

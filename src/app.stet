@@ -8,6 +8,7 @@ import ./history { History }
 import ./layout { Direction, Rect }
 import ./names { Name }
 import ./problem { Problem }
+import ./renames { Rename }
 import ./schema { Table }
 import ./selection { Cursor }
 import ./sql_type { SqlType }
@@ -34,6 +35,7 @@ pub type App {
   pub typed: Editor = Editor.new([]),
   pub escaped: (Question, Duration)? = none,  // The prompt that the last key closed, and when.
   pub notice: Notice? = none,
+  pub renamed: List<Rename> = [],  // These are shown with the notice, for as long.
   pub wants_export: Bool = false,
   pub save_failure: SaveFailure? = none,
   saved_revision: Size = 0,
@@ -109,6 +111,7 @@ pub fn App.change(edit self, wanted: Edit) { _ = @try_change(:on_selected(wanted
 
 // Returns false, and leaves a notice, if the change is refused.
 fn App.try_change(edit self, change: Change) -> Bool {
+  start = copy @history.now
   @history.apply(change) catch e {
     match e {
       Problem(problem) => @refuse(problem.message())
@@ -118,6 +121,7 @@ fn App.try_change(edit self, change: Change) -> Bool {
     return false
   }
 
+  @renamed = renames.passed(start, change, @design().schema)
   true
 }
 

@@ -266,19 +266,30 @@ pub fn Drawing.add_many_to_many(edit self, first: Size, second: Size) -> Size {
   @entities.size - 1
 }
 
+// Returns where each entity would be once one is removed, with none for those that would go.
+pub fn Drawing.places_without(self, removed: Size) -> List<Size?> {
+  // A linking table comes after its ends, so one pass also finds those that link linking tables.
+  var places = List<Size?>(), count: Size = 0
+  for at, entity in @entities {
+    if at == removed or entity.linked().any(end => places[end] is none) {
+      places.push(none)
+    } else {
+      places.push(count)
+      count += 1
+    }
+  }
+
+  places
+}
+
 // Removes an entity, its lines, and the linking tables that it was an end of.
 pub fn Drawing.remove_entity(edit self, removed: Size) {
   require removed < @entities.size
 
-  // A linking table comes after its ends, so one pass also finds those that link linking tables.
-  var moved_to = List<Size?>(), kept = List<Entity>()
+  moved_to = @places_without(removed)
+  var kept = List<Entity>()
   for at, entity in @entities {
-    if at == removed or entity.linked().any(end => moved_to[end] is none) {
-      moved_to.push(none)
-    } else {
-      moved_to.push(kept.size)
-      kept.push(entity)
-    }
+    if moved_to[at] is not none { kept.push(entity) }
   }
 
   for edit entity in kept {

@@ -11,6 +11,7 @@ import extra/term_ui as ui
 import ./app { App, Notice, SaveFailure }
 import ./captions
 import ./design { Design }
+import ./history { History }
 import ./storage { DrawingFile, Failure, UnsavedCopy }
 import ./view
 
@@ -34,6 +35,9 @@ type State { app: App, file: DrawingFile, unsaved: UnsavedCopy }
 
 claim never uses App.mark_saved except [save_changes]
 claim never uses UnsavedCopy.remove except [save_or_keep]
+
+// No change gets by without a look at the names that it passed on.
+claim never uses History.apply except [App.try_change]
 
 fn save_changes(folder: Path, edit state: State) {
   // The editor is only marked as saved just after the drawing that it shows has been.

@@ -38,7 +38,7 @@ pub data Table {
 pub type Schema {
   pub readonly entities: List<Entity>,
   pub readonly tables: List<Table>,
-  identity_order: Order,
+  pub readonly identity_order: Order,
 }
   claim @tables.size == @entities.size and has_parents(@entities)
 

@@ -7,6 +7,7 @@ import ./drawing { LineKind }
 import ./input
 import ./layout { Direction }
 import ./paint { Scene }
+import ./renames { Rename }
 import ./sql
 
 const help: Str = embed "help.txt"
@@ -26,7 +27,7 @@ const direction_keys: [(Direction, Key, Char); 4] = [
 // This runs again after every key or timer, so it changes the diagram only inside a handler.
 pub fn show(edit state: App, title: Str) {
   ui.intercept_keys(event => {
-    state.notice = none
+    (state.notice, state.renamed) = (none, [])
 
     // The library acts on these, to stop, suspend or redraw.
     prompt_key(edit state, event) and event is not :key(:char('c' | 'z' | 'l'), :ctrl)
@@ -89,18 +90,42 @@ fn page(text: Str) -> Bool {
 
 // The last rows have the notice if there is one, and otherwise say what can be done.
 fn hints(state: App, usual: Str) {
-  needed = if state.notice is some(:taken_over(text)) {
-    wrapped(text, state.window.width).size
-  } else {
-    0
+  (text, style): (Str, Style) = match state.notice {
+    some(:done(text) | :taken_over(text)) => (text, Style { color: :green })
+    some(:warning(text)) => (text, warning_style)
+    some(:refused(text)) => (text, Style { color: :red, bold: true })
+    none => (if state.renamed.is_empty() { usual } else { "" }, muted)
   }
 
-  ui.column(height: :fixed(max(needed, 2)), () => match state.notice {
-    some(:done(text) | :taken_over(text)) => ui.text(text, style: Style { color: :green })
-    some(:warning(text)) => ui.text(text, style: warning_style)
-    some(:refused(text)) => ui.text(text, style: Style { color: :red, bold: true })
-    none => ui.text(usual, style: muted)
-  })
+  columns = state.window.width
+  if not state.renamed.is_empty() { return with_renames(text, style, state.renamed, columns) }
+
+  needed = if state.notice is some(:taken_over(_)) { row_count(text, columns) } else { 0 }
+  ui.column(height: :fixed(max(needed, 2)), () => ui.text(text, style: style))
+}
+
+// Renames go under the rest of the notice, which is cut short if there's no room to count them.
+fn with_renames(notice: Str, style: Style, all: [Rename], columns: Size) {
+  above = row_count(notice, columns)
+  needed = above + row_count(captions.renamed(all, all.size), columns)
+  ui.column(height: :fixed(max(needed, 2)), () => ui.with_size((_, rows) => {
+    listed = captions.renamed(all, fitting_count(all, columns, rows - above))
+    room = max(rows - row_count(listed, columns), 0)
+    ui.column(height: :fixed(min(above, room)), () => ui.text(notice, style: style))
+    ui.text(listed, style: warning_style)
+  }))
+}
+
+// Returns how many renames can be listed in this much room, along with the count of the rest.
+fn fitting_count(all: [Rename], columns: Size, rows: Int) -> Size {
+  if row_count(captions.renamed(all, all.size), columns) <= rows { return all.size }
+  List
+    .filled_by(all.size, at => at + 1)
+    .partition_point(shown => row_count(captions.renamed(all, shown), columns) <= rows)
+}
+
+fn row_count(text: Str, columns: Size) -> Size {
+  if text.is_empty() { 0 } else { wrapped(text, columns).size }
 }
 
 fn pick(edit state: App, kind: LineKind, target: Size) {

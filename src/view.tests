@@ -617,6 +617,41 @@ test "the notice says when a new field takes a carried field's name" {
     .ends_with("New field of order: In order, customer_id is now customer_id_2.")
 }
 
+test "the notice says when a new table moves linking tables' names, and so their fields'" {
+  var picture = samples.drawn(["a", "b", "c"], [(0, 1, :linking), (0, 1, :linking)])
+  for link in [3, 4] {
+    picture.entities[link].fields.push(samples.field("k", "int", :key))
+    _ = picture.add_line(link, 2, :required)
+  }
+
+  expect told_renames(Driver.of(picture).press("na_b\r"))
+    == ["c: a_b_2_k a_b_3_k", "c: a_b_k a_b_2_k"]
+}
+
+test "renames that don't all fit on the screen are counted" {
+  (columns, rows) = each((80, 24), (40, 8), (30, 5), (200, 60))
+  var picture = samples.drawn(["customer", "order"], List.filled(100, (0, 1, :required)))
+  var driver = Driver { ..Driver.of(picture), session: ui.Session.new((columns, rows)) }
+  screen = driver.press("\tjjd")
+  listed = told_renames(screen).size
+  expect screen.contains("Deleted") and (listed == 99) == (rows == 60)
+  expect unwrapped(screen).ends_with(match listed {
+    0 => "99 fields were renamed."
+    99 => "and customer_id_100 is now customer_id_99."
+    else => "{99 - listed} more fields were renamed."
+  })
+}
+
+test "a takeover's notice that fills the screen leaves room to count renames" {
+  var picture = typed_for_widest_key("c".repeat(59))
+  picture.entities[0].fields.truncate(30)
+  order = picture.add_entity("order")
+  _ = picture.add_line(order, 0, :identifying)
+  _ = picture.add_line(order, 1, :required)
+  screen = Driver.of(picture).press("i\t\r")
+  expect screen.contains("Took over") and screen.trim_end().ends_with("…\n1 field was renamed.")
+}
+
 const contested_names: List<Name> = ["a", "b", "id", "a_id", "a_id_2", "b_id", "b_id_2", "c_id"]
 
 // Tables whose fields often want the same names. Each typed field has a type of its own.
