@@ -852,6 +852,45 @@ test "outside a prompt, Esc and a quick key do what they would with a pause betw
   }
 }
 
+// Lists the fields that were typed in the first table.
+fn Driver.fields(self) -> List<Text> {
+  @state.design().drawing.entities[0].fields.map(field => "{field.name} {field.sql_type}")
+}
+
+test "a pasted list adds a field for each line, as one undo step" {
+  ending = each("\r", "\n", "\r\n")
+  list = ["email text", "", "age integer"].join(ending) + each("", ending)
+  var driver = Driver.new()
+  expect driver.press("ncustomer\r\ra{pasted(list)}").contains("New field of customer:\n")
+  expect driver.fields() == ["id integer", "email text", "age integer"]
+
+  driver.press("\x1b")
+  driver.press("u")
+  expect driver.fields() == ["id integer"]
+}
+
+test "a pasted list with a line that's refused adds nothing, and the reason quotes that line" {
+  (line, reason) = each(
+    ("age intger", "intger isn't one of the types"),
+    ("email text", "customer already has a field called email"),
+  )
+  var driver = Driver.new()
+  screen = driver.press("ncustomer\rnote{pasted("email text\r{line}")}")
+  expect unwrapped(screen).ends_with("customer: note Can't do that: \"{line}\": {reason}.")
+  expect driver.fields() == ["id integer"]
+}
+
+test "another prompt refuses a pasted list" {
+  screen = Driver.new().press("n{pasted("order\ritem")}")
+  expect screen.contains("New table:\nCan't do that") and screen.contains("0 tables")
+}
+
+test "one pasted line just fills the prompt" {
+  var driver = Driver.new()
+  screen = driver.press("ncustomer\r{pasted("email text{each("", "\r", "\r\n", "\n \n")}")}")
+  expect screen.contains("New field of customer: email text\n") and driver.fields().size == 1
+}
+
 test "a field can be seen as it's typed into a table with the longest name" {
   var driver = Driver.new()
   expect driver.press("n{"a".repeat(63)}\rnickname").contains("nickname")
