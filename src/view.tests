@@ -891,6 +891,50 @@ test "one pasted line just fills the prompt" {
   expect screen.contains("New field of customer: email text\n") and driver.fields().size == 1
 }
 
+table PastedLine | text: Str {
+  email          | "email text"
+  age            | " Age  integer "
+  price          | "unit price numeric(8, 2)"
+  bare           | "note"
+  carried        | "customer_id"
+  empty          | ""
+  spaces         | " \t"
+  mistyped       | "age intger"
+  existing       | "id uuid"
+  reserved       | "xmin"
+}
+
+test "a pasted list does all that entering each line would, or nothing, in any prompt" (
+  generated: List<PastedLine>,
+) {
+  set_time_limit(120s)
+  lines = ["first"] + generated.first_items(4).map(line => line.text) + ["last"]
+  opening = prompt_keys[each(0..prompt_keys.size)]
+  var typist = Driver.new(), refused: Text? = none
+  typist.press(two_tables + "a")
+  for line in lines.filter(line => not line.is_blank()) {
+    if typist.press("{line}\r").contains("Can't do that") {
+      refused = line.trim()
+      break
+    }
+  }
+
+  var driver = Driver.new()
+  driver.press("{two_tables}{opening}\x15kept\x02")
+  before = copy driver.state
+  screen = driver.press(pasted(lines.join("\r")))
+  if opening == "a" and refused is none {
+    expect driver.script() == typist.script() and not screen.contains("Can't do that")
+    expect screen.contains("customer_id is now customer_id_2") == lines.has("customer_id")
+    expect driver.state.history.revision == before.history.revision + 1
+  } else {
+    expect screen.contains("Can't do that") and driver.state.history.now == before.history.now
+    if opening == "a" and refused is some(line) { expect screen.contains("\"{line}\"") }
+  }
+
+  expect driver.press("|").contains(": kep|t\n") and driver.state.mode == before.mode
+}
+
 test "a field can be seen as it's typed into a table with the longest name" {
   var driver = Driver.new()
   expect driver.press("n{"a".repeat(63)}\rnickname").contains("nickname")
