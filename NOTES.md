@@ -94,6 +94,8 @@
 - Deleting a field or a line selects its table, so a second `d` deletes the table.
 - In a prompt, a word is a run of letters, digits and _. Esc twice at once is Alt-Esc, which does nothing.
   Ctrl-C, Ctrl-Z and Ctrl-L work even straight after Esc.
+- A pasted line ends in CR, LF or both, and is read as if it had been entered by itself. The reason
+  quotes the first line that's refused, on as many rows as it needs. The last new field is selected.
 - Undo goes back to when the editor was opened. A run of moves is one step.
 - If another program changes diagram.json while it's open, the editor doesn't save over it. When a
   save fails for any reason, the top row says so, and the diagram is printed at exit, with code 1

@@ -22,8 +22,9 @@ pub type Mode =
   | picking(LineKind, Size)  // A line from the selected table is being drawn to this one.
   | reading(Text)            // A page of text covers the diagram.
 
-// A notice lasts until the next key. One about fields that were taken over may be long.
-pub type Notice = done(Text) | taken_over(Text) | warning(Text) | refused(Text)
+// A notice lasts until the next key. One about fields that were taken over, or a line that was
+// pasted, may be long.
+pub type Notice = done(Text) | taken_over(Text) | warning(Text) | refused(Text) | refused_line(Text)
 
 // `kept_in` names the copy that got the drawing instead, unless that failed too.
 pub data SaveFailure { reason: Text, kept_in: Text? }
@@ -208,6 +209,38 @@ pub fn App.confirm(edit self) {
   if @mode is :asking(:new_table | :new_field) { @ask(:new_field) } else { @cancel() }
 }
 
+// Adds a field for each line, or none if any is refused. The question stays as it was.
+pub fn App.answer_with_list(edit self, lines: [Str]) {
+  if @mode is not :asking(:new_field) {
+    return @refuse("this takes one line, and that paste has several")
+  }
+
+  change = read_fields(lines) catch _ { return @refuse_first_bad(lines) }
+  if not @try_change(change) { @refuse_first_bad(lines) }
+}
+
+// Later lines can't make up for one that's refused, so a binary search finds it.
+fn App.refuse_first_bad(edit self, lines: [Str]) {
+  at = List
+    .filled_by(lines.size - 1, at => at)
+    .partition_point(at => @refusal(lines[..at + 1]) is none)
+  reason = @refusal(lines[..at + 1]) else panic("the whole list was refused")
+  @notice = :refused_line("Can't do that: \"{lines[at].trim()}\": {reason}.")
+}
+
+// Returns why these fields couldn't be added.
+fn App.refusal(self, lines: [Str]) -> Text? {
+  _ = changes.applied(@history.now, read_fields(lines)) catch e {
+    return match e {
+      Mistyped(mistyped) => mistyped.message
+      Problem(problem) => problem.message()
+      Misuse(misuse) => misuse.message
+    }
+  }
+
+  none
+}
+
 fn App.finish_line(edit self, kind: LineKind, target: Size) {
   typed = copy @design().drawing.entities[target].fields
   if not @try_change(:on_selected(:connect(target, kind))) { return }
@@ -229,7 +262,7 @@ fn App.answer(self, question: Question) -> Change {
   typed = @typed.text()
   match question {
     :new_table => :add_table(read_name(typed), viewport.free_corner(@window, @design().boxes))
-    :new_field => :on_selected(read_field(typed.trim()))
+    :new_field => read_fields([typed])
     :new_name => :on_selected(:rename(if typed.is_blank() { none } else { read_name(typed) }))
     :new_type => :on_selected(:retype(read_type(typed)))
     :new_default =>
@@ -264,14 +297,18 @@ fn read_members(table: Table, typed: Str) -> List<Member> {
   })
 }
 
+fn read_fields(lines: [Str]) -> Change {
+  :on_selected(:add_fields(lines.map(line => read_field(line.trim()))))
+}
+
 // Reads a name and then a type. One word is the name of a text field.
-fn read_field(typed: Str) -> Edit {
+fn read_field(typed: Str) -> (Name, SqlType) {
   for at, byte in typed.bytes {
     if byte == ' ' and sql_type.parse(typed[at..]) is some(found) {
-      return :add_field(read_name(typed[..at]), found)
+      return (read_name(typed[..at]), found)
     }
   }
 
   (name, rest) = typed.cut(' ')
-  :add_field(read_name(name), read_type(rest else "text"))
+  (read_name(name), read_type(rest else "text"))
 }

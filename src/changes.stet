@@ -11,8 +11,10 @@ import ./takeover
 
 pub type Change = add_table(Name, Point) | on_selected(Edit)
 
+pub type NewFields = List<(Name, SqlType)> where it.size > 0
+
 pub type Edit =
-  | add_field(Name, SqlType)
+  | add_fields(NewFields)
   | rename(Name?)    // On a carried field, this names its line's role.
   | retype(SqlType)  // On a carried field, this changes the key that it's derived from.
   | toggle_key
@@ -169,8 +171,8 @@ fn make(edit drawn: Drawing, source: Design, cursor: Cursor, wanted: Edit) -> (S
 
   (at, part) = (cursor.entity, cursor.part(source))
   match wanted {
-    :add_field(name, sql_type) => {
-      drawn.entities[at].fields.push(Field { name, sql_type })
+    :add_fields(added) => {
+      for (name, sql_type) in added { drawn.entities[at].fields.push(Field { name, sql_type }) }
       return (at, :field(drawn.entities[at].fields.size - 1))
     }
     :rename(name) => rename(edit drawn.entities[at], part, name)

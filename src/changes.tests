@@ -56,7 +56,7 @@ test "a line from a table to itself starts optional, and can be given a role" {
 
 test "a linking table is added without moving the others, and can have fields" {
   before = shop_at("customer")
-  after = before.after(:connect(3, :linking)).after(:add_field("liked", :simple(:date)))
+  after = before.after(:connect(3, :linking)).after(:add_fields([("liked", :simple(:date))]))
   expect after.shown()
     == "customer_product: PF customer_id integer, PF product_id integer, [liked date]"
   expect after.design.boxes[..7] == before.design.boxes
@@ -85,7 +85,7 @@ test "a box moves a step, or jumps over one in its way" {
 }
 
 test "a field moves among those of its own kind" {
-  added = shop_at("line").after(:add_field("note", :simple(:text)))
+  added = shop_at("line").after(:add_fields([("note", :simple(:text))]))
   moved = added.after(:move_field(:up))
   expect moved.shown().contains("PK number smallint, [note text], quantity integer")
   expect moved.after(:move_field(:up)).shown() == moved.shown()
@@ -253,7 +253,8 @@ fn modeled(made: Design, cursor: Cursor, wanted: Edit) -> Drawing? {
 
   is_half_of_link = line is some(position) and picture.entities[at].lines[position].kind is :linking
   match wanted {
-    :add_field(name, sql_type) => picture.entities[at].fields.push(Field { name, sql_type })
+    :add_fields(added) =>
+      picture.entities[at].fields += added.map(((name, sql_type)) => Field { name, sql_type })
     :retype(sql_type) => {
       (entity, field) = typed_field(made, at, try cursor.row)
       picture.entities[entity].fields[field].sql_type = sql_type

@@ -6,7 +6,7 @@ Getting around
 
 Tables and fields
   n   add a table, which starts with the key id
-  a   add fields, such as: email varchar(80)
+  a   add fields, such as: email varchar(80). Or paste a list, one to a line
   r   rename the table or field. On a carried field, give its line a role
   t   change the field's type, and that of every field derived from it
   p   put the field in the primary key, or take it out

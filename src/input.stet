@@ -21,6 +21,12 @@ pub fn with_alt(event: Event) -> Event {
   }
 }
 
+// Returns the lines of a paste that aren't blank, if there are several.
+pub fn pasted_list(text: Str) -> List<Str>? {
+  lines = text.split_in(ascii_set("\r\n")).filter(line => not line.is_blank())
+  if lines.size > 1 { lines } else { none }
+}
+
 // Edits with readline's keys, apart from those that would start a second line.
 pub fn apply(edit line: Editor, event: Event) {
   _ = match event {

@@ -93,14 +93,19 @@ fn hints(state: App, usual: Str) {
   (text, style): (Str, Style) = match state.notice {
     some(:done(text) | :taken_over(text)) => (text, Style { color: :green })
     some(:warning(text)) => (text, warning_style)
-    some(:refused(text)) => (text, Style { color: :red, bold: true })
+    some(:refused(text) | :refused_line(text)) => (text, Style { color: :red, bold: true })
     none => (if state.renamed.is_empty() { usual } else { "" }, muted)
   }
 
   columns = state.window.width
   if not state.renamed.is_empty() { return with_renames(text, style, state.renamed, columns) }
 
-  needed = if state.notice is some(:taken_over(_)) { row_count(text, columns) } else { 0 }
+  needed = if state.notice is some(:taken_over(_) | :refused_line(_)) {
+    row_count(text, columns)
+  } else {
+    0
+  }
+
   ui.column(height: :fixed(max(needed, 2)), () => ui.text(text, style: style))
 }
 
@@ -168,6 +173,7 @@ fn prompt_key(edit state: App, sent: Event) -> Bool {
       state.cancel()
       state.escaped = (question, ui.elapsed())
     }
+    :paste(text) if input.pasted_list(text) is some(lines) => state.answer_with_list(lines)
     else => input.apply(edit state.typed, event)
   }
 

@@ -64,7 +64,7 @@ fn Driver.at(table: Size, row: Int) -> Driver {
 
 test "each key makes the change that the help says, and u takes it back" {
   (keys, wanted): (Str, Edit) = each(
-    ("anote\r\r", :add_field("note", :simple(:text))),
+    ("anote\r\r", :add_fields([("note", :simple(:text))])),
     ("r\x15mass\r", :rename("mass")),
     ("tuuid\r", :retype(:simple(:uuid))),
     ("p", :toggle_key),
@@ -878,6 +878,16 @@ test "a pasted list with a line that's refused adds nothing, and the reason quot
   screen = driver.press("ncustomer\rnote{pasted("email text\r{line}")}")
   expect unwrapped(screen).ends_with("customer: note Can't do that: \"{line}\": {reason}.")
   expect driver.fields() == ["id integer"]
+}
+
+test "a pasted list can fill a table, and the first line too many is quoted in full" {
+  name = "t".repeat(63)
+  lines = List.filled_by(1601, at => "{"f".repeat(58)}{at} timestamptz")
+  var driver = Driver.new()
+  screen = driver.press("n{name}\r{pasted(lines.join("\n"))}")
+  expect unwrapped(screen).ends_with("\"{lines[1599]}\": {name} would have more than 1600 fields.")
+  driver.press(pasted(lines[..1599].join("\n")))
+  expect driver.fields() == [Text("id integer")] + lines[..1599]
 }
 
 test "another prompt refuses a pasted list" {
