@@ -389,6 +389,25 @@ test "an export that's refused says so" {
   expect Stdout.out.contains("isn't an earlier export") and not Stdout.out.contains("Exported")
 }
 
+test "neither way of exporting writes the SQL if the picture is somebody else's" {
+  code = session(["ncustomer\r\re", "norder\r\re", "q"], at => match at {
+    0 => {}
+    1 => Fs.files["shop/diagram.svg"] = copy "<svg/>".bytes
+    else => expect screen().contains("Can't do that: diagram.svg isn't an earlier export")
+  })
+
+  expect code == 0 and Fs.files["shop/diagram.svg"] == "<svg/>"
+  expect Fs.files["shop/schema.sql"].contains("customer")
+  expect not Fs.files["shop/schema.sql"].contains(`"order"`)
+
+  io.remove("shop/schema.sql")
+  Env.arguments = ["shop", "--export"]
+  expect main() == 1 and not Fs.files.has("shop/schema.sql")
+
+  io.remove("shop/diagram.svg")
+  expect main() == 0 and Fs.files[each("shop/schema.sql", "shop/diagram.svg")].contains("order")
+}
+
 // Does what another editor would to save these tables and export them.
 fn export_theirs(names: [Name]) {
   var (_, file) = storage.load("shop")
