@@ -304,6 +304,76 @@ test "an export replaces an earlier one, and no other file" {
   expect Fs.files[name] == mine
 }
 
+type Occupant =
+  | nothing
+  | earlier_export
+  | own_file
+  | empty_file
+  | folder
+  | link
+  | broken_link
+  | unreadable
+
+fn occupy(name: Str, occupant: Occupant) {
+  path: Path = "shop/{name}"
+  match occupant {
+    :nothing => io.remove(path)
+    :earlier_export => {}
+    :own_file => io.save(path, "mine")
+    :empty_file => io.save(path, "")
+    :folder => {
+      io.remove(path)
+      io.make_folders(path)
+    }
+    :link | :broken_link => {
+      io.rename(path, "shop/moved-{name}")
+      file_details.make_symlink(if occupant is :link { "moved-{name}" } else { "nowhere" }, path)
+    }
+    :unreadable => Fs.denied.push("shop/{name}")
+  }
+}
+
+test "an export writes both files if each is missing or an earlier export, and otherwise neither" {
+  run_as_written()
+  (_, file) = load("shop")
+  file.export("shop", Design.of(drawn(["first"])))
+  occupants = [(sql_name, each(Occupant.all)), (svg_name, each(Occupant.all))]
+  for (name, occupant) in occupants { occupy(name, occupant) }
+
+  before = copy Fs.files
+  second = Design.of(drawn(["second"]))
+  match occupants.first_where(((_, occupant)) => occupant is not :nothing | :earlier_export) {
+    some((name, _)) => {
+      expect file.export("shop", second) fails Failure { message } and message.contains(name)
+      expect Fs.files == before
+    }
+    none => {
+      file.export("shop", second)
+      expect [sql_name, svg_name].all(name => Fs.files["shop/{name}"].contains("second"))
+    }
+  }
+}
+
+test "whatever stops an export between its files, the message says which was written" {
+  (_, file) = load("shop")
+  file.export("shop", Design.of(drawn(["first"])))
+  second = Design.of(drawn(["second"]))
+  var message = ""
+  simulate(() => {
+    file.export("shop", second) catch e { message = e.message }
+  })
+
+  is_new = [sql_name, svg_name].map(name => Fs.files["shop/{name}"].contains("second"))
+  if message.is_empty() { expect is_new == [true, true] }
+  if message.contains("wrote schema.sql") { expect is_new[0] }
+
+  // A write that fails at its last step has still replaced its file, and its error names that.
+  if is_new[0] and not message.is_empty() {
+    expect message.contains("wrote schema.sql")
+      or (not is_new[1] and message.contains("schema.sql"))
+  }
+}
+
 test "an old diagram's export never lands on a newer one that's made at the same time" {
   Fs.files["shop/diagram.json"] = encode(drawn(["customer"])).into_bytes()
   (older, newer) = (Design.of(drawn(["customer"])), Design.of(drawn(["customer", "product"])))
