@@ -110,7 +110,9 @@
 - After a signal or a closed terminal, the editor finishes the keys that it has read, and then saves.
   It has 10 minutes for that. A signal that comes during the save at closing is ignored.
 - The folder may be a link, but diagram.json may not: it can't be saved through one.
-- An export only replaces a file that begins with an earlier export's first line.
+- An export only replaces a file that begins with an earlier export's first line. If either name has
+  anything else, even a link or a file that can't be read, it writes neither. If it's stopped after
+  schema.sql, the message says that that was written.
 - `e` first tries to save. It and `--export` are refused while diagram.json holds another program's
-  change or can't be read, even with no edits here. That's checked as each of the two files is written.
+  change or can't be read, even with no edits here. That's checked again as each file is written.
   `s` still shows the editor's own SQL.

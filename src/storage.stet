@@ -72,30 +72,50 @@ fn DrawingFile.check_unchanged(self, found: [u8]?, ours: [u8]) {
   }
 }
 
-// Refuses when a save would, since the exports may then be of a newer diagram.
+data Export { name: Text, heading: Text, contents: Text }
+
+// Refuses when a save would, since the exports may then be of a newer diagram. Neither file is
+// written unless both may be.
 pub fn DrawingFile.export(self, folder: Path, source: Design) {
   ours = encode(source.drawing)
-  @replace_export(folder, ours, sql_name, sql.heading, sql.script(source.schema, source.plan))
-  @replace_export(folder, ours, svg_name, svg.heading, svg.picture(source))
+  script = Export {
+    name: sql_name,
+    heading: sql.heading,
+    contents: sql.script(source.schema, source.plan),
+  }
+
+  picture = Export { name: svg_name, heading: svg.heading, contents: svg.picture(source) }
+  for each in [script, picture] { @replace_export(folder, ours, each, is_trial: true) }
+
+  @replace_export(folder, ours, script)
+  @replace_export(folder, ours, picture) catch e {
+    fail Failure { message: "wrote {sql_name}, but couldn't finish {svg_name}: {e.message}" }
+  }
 }
 
+data TrialPassed {}
+
+// A trial stops just short of writing, so it also refuses a link or a folder in the file's place.
 fn DrawingFile.replace_export(
   self,
   folder: Path,
   ours: [u8],
-  name: Str,
-  heading: Str,
-  contents: Str,
+  wanted: Export,
+  is_trial: Bool = false,
 ) {
-  write_in(folder, () => io.update("{folder}/{name}", wait: lock_wait, found => {
-    // This is checked during the export's turn, so that a newer export can only come after it.
-    @check_unchanged(file_changes.snapshot("{folder}/{drawing_name}").bytes, ours)
-    if found is some(bytes) and not bytes.starts_with(heading) {
-      fail Failure { message: "{name} isn't an earlier export, so it was left alone" }
-    }
+  write_in(
+    folder,
+    () => io.update("{folder}/{wanted.name}", wait: lock_wait, found => {
+      // This is checked during the export's turn, so that a newer export can only come after it.
+      @check_unchanged(file_changes.snapshot("{folder}/{drawing_name}").bytes, ours)
+      if found is some(bytes) and not bytes.starts_with(wanted.heading) {
+        fail Failure { message: "{wanted.name} isn't an earlier export, so it was left alone" }
+      }
 
-    copy contents.bytes
-  }))
+      if is_trial { fail TrialPassed {} }
+      copy wanted.contents.bytes
+    }) catch TrialPassed(_) {},
+  )
 }
 
 // The file that an editor keeps its drawing in while that can't be saved. It's the editor's own

@@ -325,9 +325,13 @@ fn occupy(name: Str, occupant: Occupant) {
       io.remove(path)
       io.make_folders(path)
     }
-    :link | :broken_link => {
-      io.rename(path, "shop/moved-{name}")
-      file_details.make_symlink(if occupant is :link { "moved-{name}" } else { "nowhere" }, path)
+    :link => {
+      io.rename(path, "shop/moved")
+      file_details.make_symlink("moved", path)
+    }
+    :broken_link => {
+      io.remove(path)
+      file_details.make_symlink("nowhere", path)
     }
     :unreadable => Fs.denied.push("shop/{name}")
   }
