@@ -1,10 +1,7 @@
 # Notes
 
 ## Open questions
-- **Should a line take over a field whose unique set doesn't have the line's other columns?** Taken as
-  no, to keep rule 11. A carried field stands for its whole line, so a unique order_id would become a
-  unique (order_id, item_id), which lets an order_id repeat. The field stays typed instead, and the
-  carried one takes a number.
+None.
 
 ## Rules that must always hold
 1. When I change a key's type, every field derived from it changes too, however far away.
@@ -54,7 +51,8 @@
   the first takes over. A typed name such as customer_id_2 isn't taken over if it would then go to an
   earlier carried field as its numbered name.
 - A field in unique sets is taken over only if the line takes over a field for each of its columns, and
-  every set has all of those or none. The line then stands in each set where the first of them did.
+  every set has all of those or none, since no set may gain a column. The line then stands in each set
+  where the first of them did.
 - The notice of a takeover names each field, and its old type if that changed. It takes as many rows as
   it needs, if the screen has them.
 - Renames are listed under the rest of the notice, in the order of the tables and their rows, on as many

@@ -1,5 +1,8 @@
 # Reviews
 
+Of the cases for the owner below, only 8 is still open. The owner has settled 2 as it stands, and the
+others have been fixed.
+
 ## 2027-01-07, at f5531d0
 **No bug found.**
 
@@ -54,7 +57,7 @@ identifying line from order, so its key is order_id and id.
 Not tried: PostgreSQL, for the same reason as above, and how the SVG looks in a viewer.
 
 ### For the owner to decide
-Each of these was seen, and none breaks a rule as it's written. The four above are still open.
+Each of these was seen, and none breaks a rule as it's written.
 
 5. **Alt in a prompt closes it, and the next letters run as commands.** In README.md's diagram, select
    order, press `a` and type `qty`. Press Alt-Backspace, or Alt-B (a Mac's Option-Left), and type
