@@ -34,9 +34,9 @@ pub type App {
   pub readonly window: Rect,
   pub readonly mode: Mode = :browsing,
   pub typed: Editor = Editor.new([]),
-  pub escaped: (Question, Duration)? = none,  // The prompt that the last key closed, and when.
+  pub escaped: (Question, Duration)? = none,  // What Esc closed, and when, until the next key.
   pub notice: Notice? = none,
-  pub renamed: List<Rename> = [],  // These are shown with the notice, for as long.
+  pub renamed: List<Rename> = [],  // These are shown under the notice, until the next key.
   pub wants_export: Bool = false,
   pub save_failure: SaveFailure? = none,
   saved_revision: Size = 0,

@@ -27,13 +27,17 @@ pub fn pasted_list(text: Str) -> List<Str>? {
   if lines.size > 1 { lines } else { none }
 }
 
-// Edits with readline's keys, apart from those that would start a second line.
+// Edits with readline's keys, apart from those that start another line or move to one.
 pub fn apply(edit line: Editor, event: Event) {
-  _ = match event {
-    :key(:enter, _) | :key(:char('j'), :ctrl) => false
-    :paste(text) => line.handle_event(:paste(on_one_line(text)))
-    else => line.handle_event(event)
+  // Even a key that the editor doesn't handle would end its undo step, so this works on a copy.
+  var edited = copy line
+  is_handled = match event {
+    :key(:enter | :up | :down, _) | :key(:char('j' | 'n' | 'p'), :ctrl) => false
+    :paste(text) => edited.handle_event(:paste(on_one_line(text)))
+    else => edited.handle_event(event)
   }
+
+  if is_handled { line = edited }
 }
 
 // Line breaks become spaces, and any at the end are dropped.

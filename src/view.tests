@@ -839,6 +839,11 @@ test "Alt moves and deletes by words, however the terminal sends it" {
   expect Driver.new().press("nitem\runit old_price real{keys}|").contains("item: {expected}\n")
 }
 
+test "a key that does nothing in a prompt doesn't end a step of its undo" {
+  key = each("\x1b[A", "\x1b[B", "\x10", "\x0e", "\x04", "\t")
+  expect Driver.new().press("na{key}b\x1f").contains("New table:\n")
+}
+
 test "outside a prompt, Esc and a quick key do what they would with a pause between them" {
   set_time_limit(120s)
   opening = each("", "1", "?")
