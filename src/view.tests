@@ -950,6 +950,76 @@ test "a pasted list does all that entering each line would, or nothing, in any p
   expect driver.press("|").contains(": kep|t\n") and driver.state.mode == before.mode
 }
 
+test "rows pasted from a spreadsheet add their names and types, as one undo step" {
+  var driver = Driver.new()
+  driver.press("ncustomer\r\ra{pasted("age\tinteger\r\nborn\tdate\r\n")}")
+  expect driver.fields() == ["id integer", "age integer", "born date"]
+  expect driver.script().contains(each(`"age" integer`, `"born" date`))
+
+  driver.press("\x1b")
+  driver.press("u")
+  expect driver.fields() == ["id integer"]
+}
+
+test "one pasted row adds its name and type at Enter" {
+  var driver = Driver.new()
+  driver.press("ncustomer\r\ra{pasted("born\tdate")}")
+  expect driver.fields() == ["id integer"]
+  driver.press("\r")
+  expect driver.fields() == ["id integer", "born date"]
+}
+
+test "a pasted row's cells may have spaces in them, or be empty" {
+  (rows, added): (List<Text>, List<Text>) = each(
+    (
+      [
+        "first name\tvarchar(80)",
+        "price\tnumeric(8, 2)",
+        "weight\tdouble precision",
+        "\tcount\t\tint\t",
+      ],
+      ["first_name varchar(80)", "price numeric(8,2)", "weight double precision", "count integer"],
+    ),
+    (["note\t", "\t", "paid\tbool"], ["note text", "paid boolean"]),
+  )
+  var driver = Driver.new()
+  driver.press("ncustomer\r\ra{pasted(rows.join("\r\n"))}")
+  expect driver.fields() == [Text("id integer")] + added
+}
+
+test "a pasted row whose other cells aren't a type is refused, with its list" {
+  (row, reason) = each(
+    ("age\tintger", `"age intger": intger isn't one of the types`),
+    ("age\tinteger\tnot null", `"age integer not null": integer not null isn't one of the types`),
+  )
+  var driver = Driver.new()
+  screen = driver.press("ncustomer\r\ra{pasted("born\tdate\r\n{row}")}")
+  expect unwrapped(screen).ends_with("Can't do that: {reason}.")
+  expect driver.fields() == ["id integer"]
+}
+
+test "a new type may have a tab or two spaces between its words" {
+  var driver = Driver.new()
+  driver.press(
+    "ncustomer\rweight real\r\rt{each(pasted("double\tprecision"), "double  precision")}\r"
+  )
+  expect driver.fields() == ["id integer", "weight double precision"]
+}
+
+test "a text default keeps each of its spaces, and is refused if it has a tab" {
+  var driver = Driver.new()
+  expect driver.press("ncustomer\rnote text\r\r={pasted("'a\tb'")}\r").contains("Can't do that")
+  expect not driver.script().contains("DEFAULT")
+  driver.press("\x15{pasted("'a  b'")}\r")
+  expect driver.script().contains("DEFAULT 'a  b'")
+}
+
+test "a tab that's pasted in a table's name becomes _, and the Tab key does nothing" {
+  var driver = Driver.new()
+  driver.press("ncustomer\r\rn{pasted("order\tline")}\rno\tte\r")
+  expect driver.script().contains(each(`CREATE TABLE "order_line"`, `"note" text`))
+}
+
 test "a field can be seen as it's typed into a table with the longest name" {
   var driver = Driver.new()
   expect driver.press("n{"a".repeat(63)}\rnickname").contains("nickname")
