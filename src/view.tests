@@ -8,6 +8,7 @@ import ./names { Name }
 import ./samples { Stroke }
 import ./schema
 import ./selection { Cursor }
+import ./sql_type { SqlType }
 import ./svg
 
 type Driver { state: App, session: ui.Session, title: Text = "shop" }
@@ -1018,6 +1019,66 @@ test "a tab that's pasted in a table's name becomes _, and the Tab key does noth
   var driver = Driver.new()
   driver.press("ncustomer\r\rn{pasted("order\tline")}\rno\tte\r")
   expect driver.script().contains(each(`CREATE TABLE "order_line"`, `"note" text`))
+}
+
+// Puts one to three spaces and tabs between the words, and up to two at each end.
+fn scattered(words: [Str], edit rng: random.Rng) -> Text {
+  var line = ""
+  for at in 0..=words.size {
+    least = if 0 < at < words.size { 1 } else { 0 }
+    for _ in 0..least + rng.below(3) { line.add([" ", "\t"][rng.below(2)]) }
+    if at < words.size { line.add(words[at]) }
+  }
+
+  line
+}
+
+type Delivery = in_list | pasted_alone | typed
+
+// Returns the keys that enter a line. The Tab key does nothing, so a typist uses spaces.
+fn Delivery.keys(self, line: Str) -> Text {
+  match self {
+    :in_list => pasted("before\r\n{line}\r\n")
+    :pasted_alone => "{pasted(line)}\r"
+    :typed => "{line.replace("\t", " ")}\r"
+  }
+}
+
+test "a field gets its name and type, whatever spaces and tabs are around their words" (
+  wanted: SqlType,
+  seed: u64,
+) {
+  set_time_limit(120s)
+  var rng = random.new(seed)
+  name = ["age", "first name", "due date", "a double"][rng.below(4)]
+  spelling = "{wanted}".replace("(", " ( ").replace(",", " , ").replace(")", " )")
+  (opening, line, delivery): (Str, Text, Delivery) = each(
+    ("", "{name} {spelling}", each(Delivery.all)),
+    ("{name} text\r\rt", spelling, each(:pasted_alone, :typed)),
+  )
+  var driver = Driver.new()
+  driver.press("ncustomer\r{opening}{delivery.keys(scattered(line.words().list(), edit rng))}")
+  expect driver.fields().last() == "{name.replace(" ", "_")} {wanted}"
+}
+
+test "any line does what it would with single spaces, as a field or as a type" (seed: u64) {
+  set_time_limit(120s)
+  var rng = random.new(seed)
+  known = "age id xmin 2nd é date int intger double precision numeric(8, 2) char (3)".words().list()
+  words = List.filled_by(rng.below(5), _ => known[rng.below(known.size)])
+  (opening, delivery) = (each("ncustomer\r", "ncustomer\rnote\r\rt"), each(Delivery.all))
+
+  var plain = Driver.new(), driver = Driver.new()
+  plain.press(opening + delivery.keys(words.join(" ")))
+  driver.press(opening + delivery.keys(scattered(words, edit rng)))
+  expect driver.fields() == plain.fields() and driver.state.mode == plain.state.mode
+  match plain.state.notice {
+    // The quoted line has a space for each tab.
+    some(:refused_line(reason)) => expect driver.state.notice is some(:refused_line(given))
+      and unwrapped(given) == reason
+      and not given.has('\t')
+    else => expect driver.state.notice == plain.state.notice
+  }
 }
 
 test "a field can be seen as it's typed into a table with the longest name" {
