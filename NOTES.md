@@ -1,7 +1,10 @@
 # Notes
 
 ## Open questions
-None.
+- Should a pasted row with `first name` and an empty second cell add `first_name text`? Such a row is
+  "just a name", but a tab counts as a space, and a typed `first name` is refused because name isn't a
+  type. The row is refused too, since that's also what refuses `age intger`. For the same reason,
+  `due date` with an empty second cell adds the field due, of type date.
 
 ## Rules that must always hold
 1. When I change a key's type, every field derived from it changes too, however far away.
@@ -27,6 +30,8 @@ None.
 14. A field that's taken over follows its key's type, as any carried field does.
 15. Nothing that I type or paste in a prompt runs as a command, until Enter or Esc alone has closed it.
 16. No edit gives one field's name to another field of its table without telling me.
+17. A field's line adds the same field, or is refused just the same, whether it has tabs or spaces between
+    its words.
 
 ## Other rules
 - The SQL is PostgreSQL's, with its types and limits.
@@ -93,7 +98,8 @@ None.
 - In a prompt, a word is a run of letters, digits and _. Esc twice at once is Alt-Esc, which does nothing.
   Ctrl-C, Ctrl-Z and Ctrl-L work even straight after Esc.
 - A pasted line ends in CR, LF or both, and is read as if it had been entered by itself. The reason
-  quotes the first line that's refused, on as many rows as it needs. The last new field is selected.
+  quotes the first line that's refused, with a space for each tab, on as many rows as it needs. The last
+  new field is selected.
 - Undo goes back to when the editor was opened. A run of moves is one step.
 - If another program changes diagram.json while it's open, the editor doesn't save over it. When a
   save fails for any reason, the top row says so, and the diagram is printed at exit, with code 1

@@ -225,7 +225,8 @@ fn App.refuse_first_bad(edit self, lines: [Str]) {
     .filled_by(lines.size - 1, at => at)
     .partition_point(at => @refusal(lines[..at + 1]) is none)
   reason = @refusal(lines[..at + 1]) else panic("the whole list was refused")
-  @notice = :refused_line("Can't do that: \"{lines[at].trim()}\": {reason}.")
+  quoted = lines[at].trim().replace("\t", " ")
+  @notice = :refused_line("Can't do that: \"{quoted}\": {reason}.")
 }
 
 // Returns why these fields couldn't be added.
@@ -264,7 +265,7 @@ fn App.answer(self, question: Question) -> Change {
     :new_table => :add_table(read_name(typed), viewport.free_corner(@window, @design().boxes))
     :new_field => read_fields([typed])
     :new_name => :on_selected(:rename(if typed.is_blank() { none } else { read_name(typed) }))
-    :new_type => :on_selected(:retype(read_type(typed)))
+    :new_type => :on_selected(:retype(read_type(single_spaced(typed))))
     :new_default =>
       :on_selected(:set_default(if typed.is_blank() { none } else { read_default(typed) }))
     :unique_set => {
@@ -274,6 +275,9 @@ fn App.answer(self, question: Question) -> Change {
   }
 }
 
+// Any run of spaces and tabs counts as one space. A spreadsheet puts tabs between a row's cells.
+fn single_spaced(typed: Str) -> Text { typed.words().list().join(" ") }
+
 fn read_name(typed: Str) -> Name {
   names.parse(typed) else fail Mistyped {
     message: "a name is a letter, then a-z, 0-9 or _, up to {names.max_size} in all",
@@ -281,7 +285,7 @@ fn read_name(typed: Str) -> Name {
 }
 
 fn read_type(typed: Str) -> SqlType {
-  sql_type.parse(typed) else fail Mistyped { message: "{typed.trim()} isn't one of the types" }
+  sql_type.parse(typed) else fail Mistyped { message: "{typed} isn't one of the types" }
 }
 
 fn read_default(typed: Str) -> Default {
@@ -298,10 +302,11 @@ fn read_members(table: Table, typed: Str) -> List<Member> {
 }
 
 fn read_fields(lines: [Str]) -> Change {
-  :on_selected(:add_fields(lines.map(line => read_field(line.trim()))))
+  :on_selected(:add_fields(lines.map(line => read_field(single_spaced(line)))))
 }
 
-// Reads a name and then a type. One word is the name of a text field.
+// Reads a name and then a type, with single spaces between words. One word is the name of a text
+// field.
 fn read_field(typed: Str) -> (Name, SqlType) {
   for at, byte in typed.bytes {
     if byte == ' ' and sql_type.parse(typed[at..]) is some(found) {
