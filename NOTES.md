@@ -1,11 +1,5 @@
 # Notes
 
-## Open questions
-- Should a pasted row with `first name` and an empty second cell add `first_name text`? Such a row is
-  "just a name", but a tab counts as a space, and a typed `first name` is refused because name isn't a
-  type. The row is refused too, since that's also what refuses `age intger`. For the same reason,
-  `due date` with an empty second cell adds the field due, of type date.
-
 ## Rules that must always hold
 1. When I change a key's type, every field derived from it changes too, however far away.
 2. Every line carries its parent's whole key into the table that needs it, and every many-to-many
