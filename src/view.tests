@@ -1,8 +1,8 @@
-// A Session runs the view with no terminal.
 import random
 import ./changes { Edit, Version }
 import ./design { Design }
 import ./drawing { Drawing, FieldKind, Line }
+import ./driver { Driver, caption_rows, line_to_second, pasted, prompt_keys, two_tables, unwrapped }
 import ./layout { Point }
 import ./names { Name }
 import ./samples { Stroke }
@@ -10,24 +10,6 @@ import ./schema
 import ./selection { Cursor }
 import ./sql_type { SqlType }
 import ./svg
-
-type Driver { state: App, session: ui.Session, title: Text = "shop" }
-
-fn Driver.new(size: (Int, Int) = (80, 24)) -> Driver {
-  Driver { state: App.new(Design.empty()), session: ui.Session.new(size) }
-}
-
-// Pauses, types the keys all at once, and returns the text on the screen.
-fn Driver.press(edit self, keys: Str) -> ignorable Text {
-  @session.advance(1s)
-  @session.send_keys(keys, uses_alt: false)
-  @session
-    .render((edit provider) => with ui.View = edit provider { show(edit @state, @title) })
-    .text()
-}
-
-// Adds customer and order, with a line between them, and selects order's customer_id.
-const two_tables = "ncustomer\remail varchar(80)\r\rnorder\r\r\t1\t\r"
 
 test "two tables are drawn and joined" {
   var driver = Driver.new()
@@ -53,14 +35,6 @@ test "a type that's changed on a carried field changes its key, and can be undon
   expect driver.press(two_tables + "t").contains("Type of customer.id:")
   expect driver.press("uuid\r").count("uuid") == 2
   expect driver.press("u").count("uuid") == 0 and driver.press("U").count("uuid") == 2
-}
-
-// Opens the tangled shop, and goes to a row of a table, counting its title as -1.
-fn Driver.at(table: Size, row: Int) -> Driver {
-  first = Design.of(samples.tangled_shop())
-  var driver = Driver { state: App.new(first), session: ui.Session.new((120, 40)) }
-  driver.press("\t".repeat(table) + "j".repeat(row + 1))
-  driver
 }
 
 test "each key makes the change that the help says, and u takes it back" {
@@ -115,10 +89,6 @@ test "only a line that's put off is called circular" {
   var driver = Driver.at(table, row)
   screen = driver.press("")
   expect screen.contains("derived from") and screen.contains("circular") == is_circular
-}
-
-fn Driver.of(picture: Drawing) -> Driver {
-  Driver { state: App.new(Design.of(picture)), session: ui.Session.new((80, 24)) }
 }
 
 // Selects every field in turn, and returns those whose captions say that their lines overlap.
@@ -263,17 +233,6 @@ test "a loop of identity is refused, and another loop is put off" {
   expect driver.press("\x1b1h\r").contains("derived from customer.id, circular, so added later")
 }
 
-fn Driver.script(self) -> Text { sql.script(@state.design().schema, @state.design().plan) }
-
-// Types keys that have to be refused, and returns the screen that says so.
-fn Driver.refuses(edit self, keys: Str) -> ignorable Text {
-  before = @state.history.revision
-  screen = @press(keys)
-  expect screen.contains("Can't do that") and @state.history.revision == before
-  @press("\x1b")
-  screen
-}
-
 test "a unique field follows its name, and listing it again removes the set" {
   var driver = Driver.new()
   expect driver.press("ncustomer\remail varchar(80)\r\r!").contains("in customer: email")
@@ -353,13 +312,6 @@ test "lines that are only unique together keep their crow's feet" {
   var driver = Driver.new((160, 50))
   driver.press(reviews)
   expect driver.script().contains("UNIQUE") and driver.line_ends() == (2, 2)
-}
-
-// Returns the rows between the sheet and the hints.
-fn caption_rows(screen: Str) -> List<Text> {
-  lines = screen.lines()
-  top = lines.find_last_where(line => line.starts_with("────")) else panic("there's no separator")
-  lines[top + 1..lines.size - 2].map(line => line)
 }
 
 test "the caption spells out a row's rules, under it if they don't fit" {
@@ -469,9 +421,6 @@ fn Driver.columns(self, at: Size) -> Text {
     .map(column => if column.line is none { "{column.name}" } else { "[{column.name}]" })
     .join(" ")
 }
-
-// Draws a line with `1` from the first of two tables to the second, which is selected.
-const line_to_second = "\t1\t\r"
 
 test "a line takes over the field that was typed for it, in one undo step" {
   var driver = Driver.new()
@@ -588,9 +537,6 @@ test "a new field or a rename takes over nothing" {
   expect driver.columns(1) == columns
 }
 
-// Returns the screen's words, so that it doesn't matter where a notice wraps.
-fn unwrapped(screen: Str) -> Text { screen.words().list().join(" ") }
-
 test "the notice says when two lines' fields trade names, or one gets the other's" {
   var driver = Driver.new()
   expect not driver.press("ncustomer\r\rnorder\r\r" + line_to_second).contains("is now")
@@ -632,7 +578,7 @@ test "the notice says when a new table moves linking tables' names, and so their
 test "renames that don't all fit on the screen are counted" {
   (columns, rows) = each((80, 24), (40, 8), (30, 5), (200, 60))
   var picture = samples.drawn(["customer", "order"], List.filled(100, (0, 1, :required)))
-  var driver = Driver { ..Driver.of(picture), session: ui.Session.new((columns, rows)) }
+  var driver = Driver.of(picture, (columns, rows))
   screen = driver.press("\tjjd")
   listed = told_renames(screen).size
   expect screen.contains("Deleted") and (listed == 99) == (rows == 60)
@@ -769,7 +715,7 @@ fn expect_renames_told(seed: u64) -> Size {
   ]
   (keys, same_edit) = edits[rng.below(edits.size)]
 
-  var driver = Driver { ..Driver.of(picture), session: ui.Session.new((80, 50)) }
+  var driver = Driver.of(picture, (80, 50))
   screen = driver.press("\t".repeat(entity) + "j".repeat(row + 1) + keys)
   var edited = Version { design: Frozen.of(twin), cursor: Cursor { entity, row: Size.of(row) } }
   if same_edit is some(wanted) and driver.state.history.revision > 0 {
@@ -803,11 +749,6 @@ fn every_key() -> List<Text> {
   ascii.filter(key => key is not "\x1b" | "\x03" | "\x1a")
     + ["é", "\x1b[A", "\x1b[B", "\x1b[C", "\x1bOD", "\x1b[H", "\x1b[3~", "\x1b[Z", "\x1bOP"]
 }
-
-fn pasted(text: Str) -> Text { "\x1b[200~{text}\x1b[201~" }
-
-// With two_tables, each of these opens a prompt.
-const prompt_keys: List<Text> = ["n", "a", "r", "t", "!", "k="]
 
 test "whatever is typed or pasted stays in its prompt, until Enter or Esc alone" {
   var driver = Driver.new()
@@ -856,11 +797,6 @@ test "outside a prompt, Esc and a quick key do what they would with a pause betw
     expect quick.press("\tjj{opening}\x1b{key}") == slow.press(key)
     expect quick.session.has_quit() == slow.session.has_quit()
   }
-}
-
-// Lists the fields that were typed in the first table.
-fn Driver.fields(self) -> List<Text> {
-  @state.design().drawing.entities[0].fields.map(field => "{field.name} {field.sql_type}")
 }
 
 test "a pasted list adds a field for each line, as one undo step" {
