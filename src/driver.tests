@@ -40,6 +40,8 @@ pub fn Driver.refuses(edit self, keys: Str) -> ignorable Text {
   screen
 }
 
+pub fn Driver.drawing(self) -> read Drawing { @state.design().drawing }
+
 pub fn Driver.script(self) -> Text { sql.script(@state.design().schema, @state.design().plan) }
 
 // Lists the fields that were typed in the first table.

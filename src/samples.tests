@@ -241,3 +241,13 @@ pub fn ruled_orders() -> Drawing {
   order.unique_sets = [[:line(0)], [:field(1), :line(0)]]
   picture
 }
+
+// Lists a table's columns, with a ? after an optional one, and a carried one in brackets.
+pub fn columns(picture: Drawing, at: Size) -> Text {
+  schema.derive(picture.entities).tables[at].columns
+    .map(column => {
+      name = if column.is_optional { "{column.name}?" } else { "{column.name}" }
+      if column.line is none { name } else { "[{name}]" }
+    })
+    .join(" ")
+}

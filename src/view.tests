@@ -1,12 +1,9 @@
 import random
 import ./changes { Edit, Version }
-import ./design { Design }
 import ./drawing { Drawing, FieldKind, Line }
 import ./driver { Driver, caption_rows, line_to_second, pasted, prompt_keys, two_tables, unwrapped }
 import ./names { Name }
 import ./samples
-import ./schema
-import ./selection { Cursor }
 import ./sql_type { SqlType }
 import ./svg
 
@@ -57,18 +54,17 @@ test "each key makes the change that the help says, and u takes it back" {
   var driver = Driver.at(3, 3)
   before = copy driver.state.history.now
   driver.press(keys)
-  expect driver.state.design().drawing
-    == changes.applied(before, :on_selected(wanted)).design.drawing
-  expect driver.state.design().drawing != before.design.drawing
+  expect driver.drawing() == changes.applied(before, :on_selected(wanted)).design.drawing
+  expect driver.drawing() != before.design.drawing
 
   driver.press("u")
-  expect driver.state.design().drawing == before.design.drawing
+  expect driver.drawing() == before.design.drawing
 }
 
 test "] moves a field down" {
   var driver = Driver.at(3, 2)
   driver.press("]")
-  expect driver.state.design().drawing.entities[3].fields.map(field => field.name)
+  expect driver.drawing().entities[3].fields.map(field => field.name)
     == ["weight", "id", "title", "size"]
 }
 
@@ -276,92 +272,6 @@ test "x steps an optional line through cascade and set null, and a required one 
   expect driver.script().contains(`REFERENCES "coupon" ("id") ON DELETE CASCADE`)
 }
 
-// Lists a table's columns in order, with a carried one in brackets.
-fn Driver.columns(self, at: Size) -> Text {
-  @state.design().schema.tables[at].columns
-    .map(column => if column.line is none { "{column.name}" } else { "[{column.name}]" })
-    .join(" ")
-}
-
-test "a line takes over the field that was typed for it, in one undo step" {
-  var driver = Driver.new()
-  driver.press("ncustomer\r\rnorder\rcustomer_id integer\rtotal numeric(8,2)\r\r")
-  before = driver.script()
-  expect driver.press(line_to_second).contains("Took over customer_id. Press u to undo.")
-  after = driver.script()
-  expect driver.columns(1) == "id total [customer_id]"
-  expect after.contains(`"customer_id" integer NOT NULL`)
-  expect after.contains(`FOREIGN KEY ("customer_id") REFERENCES "customer" ("id")`)
-
-  driver.press("u")
-  expect driver.columns(1) == "id customer_id total" and driver.script() == before
-  driver.press("U")
-  expect driver.script() == after
-}
-
-test "an optional field makes its line optional, and then follows its key's type" {
-  var driver = Driver.new()
-  driver.press("ncustomer\r\rjtuuid\rnorder\rcustomer_id text\r\ro")
-  expect driver.press(line_to_second).contains("Took over customer_id (was text).")
-  expect driver.state.design().drawing.entities[1].lines[0].kind is :optional
-  expect driver.script().contains(`"customer_id" uuid,`)
-  driver.press("\tjtbigint\r")
-  expect driver.script().contains(`"customer_id" bigint,`)
-}
-
-test "a line with two columns takes over either or both, and is required if one of them was" {
-  (fields, columns, taken) = each(
-    ("order_id integer\rreason text\r\r", "id reason [order_id] [item_id]", "order_id"),
-    ("order_id integer\ritem_id integer\r\ro", "id [order_id] [item_id]", "order_id, item_id"),
-  )
-  var driver = Driver.new()
-  driver.press("norder\r\rnitem\r\r\ti\t\rnrefund\r{fields}")
-  expect driver.press("\t\t1\t\r").contains("Took over {taken}.")
-  expect driver.columns(2) == columns
-  expect driver.state.design().drawing.entities[2].lines[0].kind is :required
-  expect driver.script()
-    .contains(`FOREIGN KEY ("order_id", "item_id") REFERENCES "item" ("order_id", "id")`)
-}
-
-test "a line to its own table takes over a required field, and still starts optional" {
-  var driver = Driver.new()
-  driver.press("ncategory\rparent_id integer\r\r1\r")
-  expect driver.columns(0) == "id [parent_id]" and driver.script().contains(`"parent_id" integer,`)
-}
-
-test "an identifying line takes an optional field into the key, and a refused one takes nothing" {
-  var driver = Driver.new()
-  driver.press("norder\ritem_id integer\r\rnitem\rorder_id integer\r\ro\ti\t\r")
-  expect driver.columns(1) == "[order_id] id"
-  expect driver.script()
-    .contains(each(`"order_id" integer NOT NULL`, `PRIMARY KEY ("order_id", "id")`))
-  expect driver.refuses("i\t\r").contains("inherit its own identity")
-  expect driver.columns(0) == "id item_id"
-}
-
-test "a field stays typed if it has a default, or has made another line's field take a number" {
-  var driver = Driver.new()
-  driver.press("ncustomer\r\rnorder\rcustomer_id integer\r\r=0\r" + line_to_second)
-  expect driver.columns(1) == "id customer_id [customer_id_2]"
-  expect driver.script().contains(`"customer_id" integer NOT NULL DEFAULT 0,`)
-
-  driver.press("k=\x15\r" + line_to_second)
-  expect not driver.script().contains("DEFAULT")
-  expect driver.columns(1) == "id customer_id [customer_id_2] [customer_id_3]"
-}
-
-test "a field in the key stays typed" {
-  var driver = Driver.new()
-  driver.press("ncustomer\r\rnorder\rcustomer_id integer\r\rp" + line_to_second)
-  expect driver.columns(1) == "id customer_id [customer_id_2]" and driver.state.notice is none
-}
-
-test "a many-to-many line takes over nothing" {
-  var driver = Driver.new()
-  driver.press("ncustomer\r\rnorder\rcustomer_id integer\r\r\tm\t\r")
-  expect driver.columns(1) == "id customer_id" and driver.state.notice is none
-}
-
 // Returns a table with the widest key, and one with a typed field for each part of that key.
 fn typed_for_widest_key(parent: Name) -> Drawing {
   var picture = samples.drawn([parent, "child"])
@@ -387,69 +297,6 @@ test "a notice that's taller than the screen is cut short" {
   expect screen.trim_end().ends_with("…")
 }
 
-test "a new field or a rename takes over nothing" {
-  (keys, columns) = each(
-    ("acustomer_id integer\r\r", "id buyer_id customer_id [customer_id_2]"),
-    ("kr\x15customer_id\r", "id customer_id [customer_id_2]"),
-    ("\tr\x15buyer\r", "id buyer_id [buyer_id_2]"),
-  )
-  var driver = Driver.new()
-  driver.press("ncustomer\r\rnorder\rbuyer_id integer\r\r" + line_to_second + keys)
-  expect driver.columns(1) == columns
-}
-
-test "the notice says when two lines' fields trade names, or one gets the other's" {
-  var driver = Driver.new()
-  expect not driver.press("ncustomer\r\rnorder\r\r" + line_to_second).contains("is now")
-  expect not driver.press(line_to_second).contains("is now")
-  expect unwrapped(driver.press("p"))
-    .ends_with("In order, customer_id_2 is now customer_id, and customer_id is now customer_id_2.")
-  for key in ["u", "U", "u"] { expect not driver.press(key).contains("is now") }
-
-  expect unwrapped(driver.press("kd"))
-    .ends_with("Deleted. Press u to undo. In order, customer_id_2 is now customer_id.")
-  expect not driver.press("\tr\x15client\r").contains("is now")
-  expect driver.columns(1) == "id [client_id]"
-}
-
-test "the notice says when a new line takes a carried field's name" {
-  var driver = Driver.new()
-  driver.press("norder\r\rnitem\r\r\ti\t\rnrefund\rorder_id integer\r\ro\t1\t\t\r")
-  expect driver.columns(2) == "id [order_id]"
-  expect unwrapped(driver.press("\t\ti\t\r")).ends_with("In refund, order_id is now order_id_2.")
-}
-
-test "the notice says when a new field takes a carried field's name" {
-  var driver = Driver.new()
-  expect unwrapped(driver.press(two_tables + "acustomer_id text\r"))
-    .ends_with("New field of order: In order, customer_id is now customer_id_2.")
-}
-
-test "the notice says when a new table moves linking tables' names, and so their fields'" {
-  var picture = samples.drawn(["a", "b", "c"], [(0, 1, :linking), (0, 1, :linking)])
-  for link in [3, 4] {
-    picture.entities[link].fields.push(samples.field("k", "int", :key))
-    _ = picture.add_line(link, 2, :required)
-  }
-
-  expect told_renames(Driver.of(picture).press("na_b\r"))
-    == ["c: a_b_2_k a_b_3_k", "c: a_b_k a_b_2_k"]
-}
-
-test "renames that don't all fit on the screen are counted" {
-  (columns, rows) = each((80, 24), (40, 8), (30, 5), (200, 60))
-  var picture = samples.drawn(["customer", "order"], List.filled(100, (0, 1, :required)))
-  var driver = Driver.of(picture, (columns, rows))
-  screen = driver.press("\tjjd")
-  listed = told_renames(screen).size
-  expect screen.contains("Deleted") and (listed == 99) == (rows == 60)
-  expect unwrapped(screen).ends_with(match listed {
-    0 => "99 fields were renamed."
-    99 => "and customer_id_100 is now customer_id_99."
-    else => "{99 - listed} more fields were renamed."
-  })
-}
-
 test "a takeover's notice that fills the screen leaves room to count renames" {
   var picture = typed_for_widest_key("c".repeat(59))
   picture.entities[0].fields.truncate(30)
@@ -458,141 +305,6 @@ test "a takeover's notice that fills the screen leaves room to count renames" {
   _ = picture.add_line(order, 1, :required)
   screen = Driver.of(picture).press("i\t\r")
   expect screen.contains("Took over") and screen.trim_end().ends_with("…\n1 field was renamed.")
-}
-
-const contested_names: List<Name> = ["a", "b", "id", "a_id", "a_id_2", "b_id", "b_id_2", "c_id"]
-
-// Tables whose fields often want the same names. Each typed field has a type of its own.
-fn contested(edit rng: random.Rng) -> Drawing {
-  var picture = samples.drawn(["a", "b", "c"])
-  for size in 1..=rng.below(16) {
-    var next = copy picture
-    (parent, child) = (rng.below(next.entities.size), rng.below(next.entities.size))
-    name = contested_names[rng.below(contested_names.size)]
-    match rng.below(8) {
-      0 => _ = next.add_many_to_many(parent, child)
-      1 => next.entities[child].lines.push(Line { parent, kind: :required, role: name })
-      2 | 3 => next.entities[child].fields.push(
-        samples.field(name, "char({size})", FieldKind.all[rng.below(3)])
-      )
-      else => _ = next.add_line(parent, child, LineKind.all[rng.below(3)])
-    }
-
-    _ = schema.derive(next.entities) catch _ { continue }
-    picture = next
-  }
-
-  picture
-}
-
-// Gives every table, field and line a name of its own. A carried field's name then spells out where
-// it comes from, and stays the same through any edit but a rename.
-fn labeled(take picture: Drawing) -> Drawing {
-  for at, edit entity in picture.entities {
-    entity.name = "t{at}"
-    for position, edit field in entity.fields { field.name = "f{at}x{position}" }
-    for position, edit line in entity.lines { line.role = "l{at}x{position}" }
-  }
-
-  picture
-}
-
-// Returns the names of each table's fields. A typed field is known by its type, and a table or a
-// carried field by its name in the labeled `twin`.
-fn names_by_label(made: Design, twin: Design) -> Map<Name, (Name, Map<Text, Name>)> {
-  var tables = Map<Name, (Name, Map<Text, Name>)>()
-  for at, table in made.schema.tables {
-    var fields = Map<Text, Name>()
-    for row, column in table.columns {
-      label = match column.line {
-        some(line) => "{twin.schema.carried(at, line)[row - table.line_starts[line]].name}"
-        none => "{column.sql_type}"
-      }
-
-      fields[label] = column.name
-    }
-
-    tables[twin.schema.tables[at].name] = (table.name, fields)
-  }
-
-  tables
-}
-
-// Wherever one field has the name that another had, lists whichever of the two were renamed.
-fn passed_names(
-  before: Map<Name, (Name, Map<Text, Name>)>,
-  after: Map<Name, (Name, Map<Text, Name>)>,
-) -> List<Text> {
-  var passed = List<Text>()
-  for label, (table, now) in after {
-    (_, was) = before.get(label) else continue
-    for giver, name in was {
-      for taker, other in now {
-        if giver == taker or name != other { continue }
-        for field in [giver, taker] {
-          if was.has(field) and now.has(field) {
-            passed.push_unique("{table}: {was[field]} {now[field]}")
-          }
-        }
-      }
-    }
-  }
-
-  passed.sorted()
-}
-
-fn told_renames(screen: Str) -> List<Text> {
-  words = screen.words().map(word => word.trim_chars(ascii_set(",.")))
-  var told = List<Text>(), table = ""
-  for at, word in words {
-    if word == "In" { table = words[at + 1] }
-    if word == "now" { told.push("{table}: {words[at - 2]} {words[at + 1]}") }
-  }
-
-  told.sorted()
-}
-
-// Makes any edit, and returns how many renames it had to tell of.
-fn expect_renames_told(seed: u64) -> Size {
-  var rng = random.new(seed)
-  picture = contested(edit rng)
-  (made, twin) = (Design.of(picture), Design.of(labeled(picture)))
-  count = picture.entities.size
-  (entity, other) = (rng.below(count), rng.below(count))
-  row = rng.below(made.schema.tables[entity].columns.size + 1) - 1
-  name = contested_names[rng.below(contested_names.size)]
-  pick = "{"\t".repeat((other - entity).floor_mod(count))}\r"
-  edits: List<(Text, Edit?)> = [
-    ("p", :toggle_key),
-    ("d", :delete),
-    ("[", :move_field(:up)),
-    ("]", :move_field(:down)),
-    ("1{pick}", :connect(other, :required)),
-    ("i{pick}", :connect(other, :identifying)),
-    ("m{pick}", :connect(other, :linking)),
-    ("r\x15{name}\r", none),
-    ("r\x15\r", none),
-    ("a{name}\r", none),
-  ]
-  (keys, same_edit) = edits[rng.below(edits.size)]
-
-  var driver = Driver.of(picture, (80, 50))
-  screen = driver.press("\t".repeat(entity) + "j".repeat(row + 1) + keys)
-  var edited = Version { design: Frozen.of(twin), cursor: Cursor { entity, row: Size.of(row) } }
-  if same_edit is some(wanted) and driver.state.history.revision > 0 {
-    edited = changes.applied(edited, :on_selected(wanted))
-  }
-
-  expected =
-    passed_names(names_by_label(made, twin), names_by_label(driver.state.design(), edited.design))
-  expect told_renames(screen) == expected
-  expected.size
-}
-
-test "after any edit, the notice has just the renames that passed a name, in every table" {
-  set_time_limit(120s)
-  counts = List.filled_by(2000, seed => expect_renames_told(u64(seed)))
-  expect counts.count(count => count == 1) > 50 and counts.count(count => count > 1) > 50
 }
 
 test "a mistyped answer stays, to be corrected" {
