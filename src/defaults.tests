@@ -1,3 +1,5 @@
+import ./driver { Driver, pasted, two_tables }
+
 fn takes(spelling: Str, typed: Str) -> Bool {
   chosen = sql_type.parse(spelling) else panic("no such type")
   parse(typed) is some(value) and value.fits(chosen)
@@ -79,3 +81,59 @@ test "a numeric takes a number just if it's a whole count of its steps, and in r
 }
 
 test "a default reads back as it's written" (value: Default) { expect parse("{value}") == value }
+
+// The rest give their defaults in the editor.
+
+test "auto stays with the key that has it, and goes on through a change of type or refuses it" {
+  var driver = Driver.new()
+  driver.press(two_tables + "\tj=auto\r")
+  expect driver.script().contains(`"id" integer NOT NULL GENERATED BY DEFAULT AS IDENTITY,`)
+  expect driver.script().contains(`"customer_id" integer NOT NULL,`)
+
+  driver.press("\tjjtuuid\r")
+  expect driver.script().contains(`"id" uuid NOT NULL DEFAULT gen_random_uuid(),`)
+  expect driver.script().contains(`"customer_id" uuid NOT NULL,`)
+  expect driver.refuses("ttext\r").contains("customer.id, as text, can't have the default auto")
+  expect driver.refuses("=").contains("a carried field can't have a default")
+  expect driver.refuses("\t=").contains("select a field first")
+}
+
+test "= starts with the present default, and blank removes it" {
+  var driver = Driver.new()
+  driver.press("nitem\rnote varchar(9)\r\r='it''s <né>'\r")
+  expect driver.script().contains(`"note" varchar(9) NOT NULL DEFAULT 'it''s <né>',`)
+  driver.refuses("tvarchar(8)\r")
+
+  expect driver.press("=").contains("Default of item.note: 'it''s <né>'")
+  driver.press("\x15\r")
+  expect not driver.script().contains("DEFAULT")
+  driver.press("u")
+  expect driver.script().contains("DEFAULT 'it''s <né>'")
+}
+
+test "a default that its field can't hold is refused" {
+  (field, taken, refused, exported) = each(
+    ("price numeric(4,2)", "99.99", each("100", "1.005"), "numeric(4,2) NOT NULL DEFAULT 99.99,"),
+    ("count smallint", "-32768", each("32768", "0; drop table x"), "NOT NULL DEFAULT -32768,"),
+    ("placed_at timestamptz", "now", "auto", "timestamptz NOT NULL DEFAULT CURRENT_TIMESTAMP,"),
+  )
+  var driver = Driver.new()
+  driver.press("nitem\r{field}\r\r={taken}\r")
+  driver.refuses("=\x15{refused}\r")
+  expect driver.script().contains(exported)
+}
+
+test "a field can't be optional and auto, whichever comes first" {
+  (first, second) = each(("=auto\r", "o"), ("o", "=auto\r"))
+  var driver = Driver.new()
+  driver.press("nitem\rnumber integer\r\r{first}")
+  expect driver.refuses(second).contains("item.number can't both be optional")
+}
+
+test "a text default keeps each of its spaces, and is refused if it has a tab" {
+  var driver = Driver.new()
+  expect driver.press("ncustomer\rnote text\r\r={pasted("'a\tb'")}\r").contains("Can't do that")
+  expect not driver.script().contains("DEFAULT")
+  driver.press("\x15{pasted("'a  b'")}\r")
+  expect driver.script().contains("DEFAULT 'a  b'")
+}

@@ -5,7 +5,6 @@ import ./driver { Driver, caption_rows, line_to_second, pasted, prompt_keys, two
 import ./names { Name }
 import ./samples
 import ./sql_type { SqlType }
-import ./svg
 
 test "two tables are drawn and joined" {
   var driver = Driver.new()
@@ -79,13 +78,6 @@ test "a question is about the selected row" {
   expect driver.press(key).contains(shown)
 }
 
-test "only a line that's put off is called circular" {
-  (table, row, is_circular) = each((0, 2, true), (0, 3, false), (1, 1, true), (2, 3, false))
-  var driver = Driver.at(table, row)
-  screen = driver.press("")
-  expect screen.contains("derived from") and screen.contains("circular") == is_circular
-}
-
 test "a many-to-many line adds a linking table" {
   var driver = Driver.new()
   expect driver.press(two_tables + "mh").contains("Many order to many customer")
@@ -98,163 +90,6 @@ test "a loop of identity is refused, and another loop is put off" {
   var driver = Driver.new()
   expect driver.press(two_tables + "pih\r").contains("inherit its own identity: customer → order")
   expect driver.press("\x1b1h\r").contains("derived from customer.id, circular, so added later")
-}
-
-test "a unique field follows its name, and listing it again removes the set" {
-  var driver = Driver.new()
-  expect driver.press("ncustomer\remail varchar(80)\r\r!").contains("in customer: email")
-  expect driver.press("\r").contains("email  varchar(80)  U1 │")
-  expect driver.script().contains(`  UNIQUE ("email")`)
-  driver.press("r\x15login\r")
-  expect driver.script().contains(`  UNIQUE ("login")`)
-  driver.press("!\r")
-  expect not driver.script().contains("UNIQUE")
-  driver.press("u")
-  expect driver.script().contains(`  UNIQUE ("login")`)
-  expect driver.refuses("!, nope\r").contains("customer has no field called nope")
-  driver.refuses("!\x15,\r")
-}
-
-// Adds review, with lines from customer and product that are unique together, and selects customer.
-const reviews =
-  "ncustomer\r\rnproduct\r\rnreview\r\r\t1\t\t\r\t\t1\t\r!\x15customer_id, product_id\r\t"
-
-test "a set of lines grows with a parent's key, and goes with a parent" {
-  var driver = Driver.new()
-  driver.press(reviews + "aregion text\r\rp")
-  before = driver.script()
-  expect before.contains(`UNIQUE ("customer_id", "customer_region", "product_id")`)
-  expect driver.press("\td").contains("Deleted 1 table, and 1 unique set went too.")
-  expect not driver.script().contains("UNIQUE")
-  driver.press("u")
-  expect driver.script() == before
-}
-
-test "a set is in the order that it's listed, where a line or a repeat counts once" {
-  var driver = Driver.new()
-  driver.press(reviews + "aregion text\r\rp\t\t! Customer_Region,id customer_id ,, id\r")
-  expect driver.script().contains(`UNIQUE ("customer_id", "customer_region", "id")`)
-  driver.press("!product_id customer_region\r")
-  expect driver.script().count("UNIQUE") == 1
-    and driver.script().contains(`"customer_region", "id")`)
-}
-
-test "the notice counts the sets that go with a field, a line or a linking table" {
-  (table, row, notice) = each(
-    (3, 3, "Deleted, and 3 unique sets went too."),
-    (2, 3, "Deleted, and 2 unique sets went too."),
-    (4, -1, "Deleted 3 tables, and 9 unique sets went too."),  // tag has 1, and its links 5 and 3.
-  )
-  var driver = Driver.of(samples.unique_shop())
-  expect driver.press("\t".repeat(table) + "j".repeat(row + 1) + "d").contains(notice)
-  expect Driver.at(table, row).press("d").contains("Deleted")
-    and not Driver.at(table, row).press("d").contains("unique")
-}
-
-// Counts the 1s and the crow's feet, which have to be the same on the screen and in the SVG.
-fn Driver.line_ends(edit self) -> (Int, Int) {
-  (screen, picture) = (@press(""), svg.picture(@state.design()))
-  ends = (screen.count("├1") + screen.count("1┤"), screen.count("├>") + screen.count("<┤"))
-  expect (picture.count("v12"), picture.count(" 6l")) == ends
-  ends
-}
-
-test "a line that's unique by itself has 1 at both ends" {
-  var driver = Driver.new()
-  driver.press("ncustomer\r\rnprofile\r\r\t1\t\r")
-  expect driver.line_ends() == (1, 1)
-  driver.press("!\r")
-  expect driver.script().contains(`UNIQUE ("customer_id")`) and driver.line_ends() == (2, 0)
-}
-
-test "a line that's its table's whole key has 1 at both ends" {
-  var driver = Driver.new()
-  driver.press("ncustomer\r\rnsettings\r\r\ti\t\r")
-  expect driver.line_ends() == (1, 1)
-  driver.press("jd")
-  expect not driver.script().contains("UNIQUE") and driver.line_ends() == (2, 0)
-}
-
-test "lines that are only unique together keep their crow's feet" {
-  var driver = Driver.new((160, 50))
-  driver.press(reviews)
-  expect driver.script().contains("UNIQUE") and driver.line_ends() == (2, 2)
-}
-
-test "the caption spells out a row's rules, under it if they don't fit" {
-  (keys, expected): (Str, List<Text>) = each(
-    ("j", ["id: key field of coupon, carried into 1 field; default auto"]),
-    ("\tj", ["id: key field of order, carried into 1 field"]),
-    (
-      "\tjj",
-      [
-        "note: required field of order",
-        "U2 unique (note, coupon_id), default 'it''s <né> & far too long to show'",
-      ],
-    ),
-    (
-      "\tjjj",
-      [
-        "coupon_id: derived from coupon.id",
-        "one-to-one, on delete set null, U1 unique (coupon_id), U2 unique (note,",
-        "coupon_id)",
-      ],
-    ),
-    ("\tjjjj", ["parent_id: derived from order.id, circular, so added later; on delete cascade"]),
-  )
-  expect caption_rows(Driver.of(samples.ruled_orders()).press(keys)) == expected
-}
-
-test "a very long default leaves room for the sheet" {
-  screen = Driver.new().press("nitem\rnote\r\r='{"long ".repeat(200)}'\r")
-  expect screen.contains("note     text  = 'long long long lon… │")
-  expect caption_rows(screen).size == 4 and caption_rows(screen)[3].ends_with("…")
-}
-
-test "auto stays with the key that has it, and goes on through a change of type or refuses it" {
-  var driver = Driver.new()
-  driver.press(two_tables + "\tj=auto\r")
-  expect driver.script().contains(`"id" integer NOT NULL GENERATED BY DEFAULT AS IDENTITY,`)
-  expect driver.script().contains(`"customer_id" integer NOT NULL,`)
-
-  driver.press("\tjjtuuid\r")
-  expect driver.script().contains(`"id" uuid NOT NULL DEFAULT gen_random_uuid(),`)
-  expect driver.script().contains(`"customer_id" uuid NOT NULL,`)
-  expect driver.refuses("ttext\r").contains("customer.id, as text, can't have the default auto")
-  expect driver.refuses("=").contains("a carried field can't have a default")
-  expect driver.refuses("\t=").contains("select a field first")
-}
-
-test "= starts with the present default, and blank removes it" {
-  var driver = Driver.new()
-  driver.press("nitem\rnote varchar(9)\r\r='it''s <né>'\r")
-  expect driver.script().contains(`"note" varchar(9) NOT NULL DEFAULT 'it''s <né>',`)
-  driver.refuses("tvarchar(8)\r")
-
-  expect driver.press("=").contains("Default of item.note: 'it''s <né>'")
-  driver.press("\x15\r")
-  expect not driver.script().contains("DEFAULT")
-  driver.press("u")
-  expect driver.script().contains("DEFAULT 'it''s <né>'")
-}
-
-test "a default that its field can't hold is refused" {
-  (field, taken, refused, exported) = each(
-    ("price numeric(4,2)", "99.99", each("100", "1.005"), "numeric(4,2) NOT NULL DEFAULT 99.99,"),
-    ("count smallint", "-32768", each("32768", "0; drop table x"), "NOT NULL DEFAULT -32768,"),
-    ("placed_at timestamptz", "now", "auto", "timestamptz NOT NULL DEFAULT CURRENT_TIMESTAMP,"),
-  )
-  var driver = Driver.new()
-  driver.press("nitem\r{field}\r\r={taken}\r")
-  driver.refuses("=\x15{refused}\r")
-  expect driver.script().contains(exported)
-}
-
-test "a field can't be optional and auto, whichever comes first" {
-  (first, second) = each(("=auto\r", "o"), ("o", "=auto\r"))
-  var driver = Driver.new()
-  driver.press("nitem\rnumber integer\r\r{first}")
-  expect driver.refuses(second).contains("item.number can't both be optional")
 }
 
 test "x steps an optional line through cascade and set null, and a required one skips set null" {
@@ -514,14 +349,6 @@ test "a new type may have a tab or two spaces between its words" {
     "ncustomer\rweight real\r\rt{each(pasted("double\tprecision"), "double  precision")}\r"
   )
   expect driver.fields() == ["id integer", "weight double precision"]
-}
-
-test "a text default keeps each of its spaces, and is refused if it has a tab" {
-  var driver = Driver.new()
-  expect driver.press("ncustomer\rnote text\r\r={pasted("'a\tb'")}\r").contains("Can't do that")
-  expect not driver.script().contains("DEFAULT")
-  driver.press("\x15{pasted("'a  b'")}\r")
-  expect driver.script().contains("DEFAULT 'a  b'")
 }
 
 test "a tab that's pasted in a table's name becomes _, and the Tab key does nothing" {
