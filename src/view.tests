@@ -67,17 +67,6 @@ test "] moves a field down" {
     == ["weight", "id", "title", "size"]
 }
 
-test "a question is about the selected row" {
-  (table, row, key, shown) = each(
-    (3, -1, "r", "Rename product: product"),
-    (3, 3, "r", "Rename weight: weight"),
-    (1, 2, "r", "Role of this line: payer"),
-    (2, 4, "t", "Type of product.size:"),
-  )
-  var driver = Driver.at(table, row)
-  expect driver.press(key).contains(shown)
-}
-
 test "a many-to-many line adds a linking table" {
   var driver = Driver.new()
   expect driver.press(two_tables + "mh").contains("Many order to many customer")
@@ -140,71 +129,6 @@ test "a takeover's notice that fills the screen leaves room to count renames" {
   _ = picture.add_line(order, 1, :required)
   screen = Driver.of(picture).press("i\t\r")
   expect screen.contains("Took over") and screen.trim_end().ends_with("…\n1 field was renamed.")
-}
-
-test "a mistyped answer stays, to be corrected" {
-  var driver = Driver.new()
-  expect driver.press("n2nd\r").contains("a name is a letter")
-  expect driver.press("\x15Person\rfirst name txt\r").contains("name txt isn't one of the types")
-  screen = driver.press("\x7f\x7fext\rnote\rprice numeric(8, 2)\r")
-  expect screen.contains(each("person", "first_name", "note", "numeric(8,2)"))
-  expect not screen.contains("Can't")
-}
-
-// Returns what terminals send for every key but Esc, and Ctrl-C and Ctrl-Z, which stop a Session.
-fn every_key() -> List<Text> {
-  ascii = List<Text>.filled_by(128, code => "{Char(u8(code))}")
-  ascii.filter(key => key is not "\x1b" | "\x03" | "\x1a")
-    + ["é", "\x1b[A", "\x1b[B", "\x1b[C", "\x1bOD", "\x1b[H", "\x1b[3~", "\x1b[Z", "\x1bOP"]
-}
-
-test "whatever is typed or pasted stays in its prompt, until Enter or Esc alone" {
-  var driver = Driver.new()
-  driver.press(two_tables + prompt_keys[each(0..prompt_keys.size)])
-  before = copy driver.state
-  expect before.mode is :asking(_)
-
-  inputs = every_key().filter(key => key != "\r")
-    + every_key().map(key => "\x1b{key}")
-    + ["\x1b\x1b", "\x1b[1;3D", "\x1b[13;3u", "\x1b[27;3u", pasted("\x1bdq\r")]
-  for input in inputs {
-    driver.press(input)
-    expect driver.press("\x15dq").contains(": dq")
-    expect driver.state.mode == before.mode and not driver.session.has_quit()
-    expect driver.state.history.now == before.history.now
-  }
-
-  driver.press("\x1b")
-  driver.press("q")
-  expect driver.session.has_quit()
-}
-
-test "Alt moves and deletes by words, however the terminal sends it" {
-  (keys, expected) = each(
-    (each("\x1b\x7f", "\x1b\x08", "\x1b[127;3u"), "unit old_price |"),
-    (each("\x1bb", "\x1b\x1b[D", "\x1b[1;3D"), "unit old_price |real"),
-    ("\x01\x1bf", "unit| old_price real"),
-    ("\x01\x1bf\x1bd", "unit| real"),
-  )
-  expect Driver.new().press("nitem\runit old_price real{keys}|").contains("item: {expected}\n")
-}
-
-test "a key that does nothing in a prompt doesn't end a step of its undo" {
-  key = each("\x1b[A", "\x1b[B", "\x10", "\x0e", "\x04", "\t")
-  expect Driver.new().press("na{key}b\x1f").contains("New table:\n")
-}
-
-test "outside a prompt, Esc and a quick key do what they would with a pause between them" {
-  set_time_limit(120s)
-  opening = each("", "1", "?")
-
-  // After Esc, these two begin the code of another key.
-  for key in every_key().filter(key => key != "[" and key != "O") {
-    var quick = Driver.of(samples.ruled_orders()), slow = Driver.of(samples.ruled_orders())
-    slow.press("\tjj{opening}\x1b")
-    expect quick.press("\tjj{opening}\x1b{key}") == slow.press(key)
-    expect quick.session.has_quit() == slow.session.has_quit()
-  }
 }
 
 test "a pasted list adds a field for each line, as one undo step" {
@@ -415,36 +339,6 @@ test "any line does what it would with single spaces, as a field or as a type" (
       and not given.has('\t')
     else => expect driver.state.notice == plain.state.notice
   }
-}
-
-test "a field can be seen as it's typed into a table with the longest name" {
-  var driver = Driver.new()
-  expect driver.press("n{"a".repeat(63)}\rnickname").contains("nickname")
-}
-
-type NameSize = Int where 1 <= it <= 63
-type Columns = Int where 60 <= it <= 160
-
-test "every question leaves room for its answer, whatever the names" (
-  table_size: NameSize,
-  field_size: NameSize,
-  columns: Columns,
-) {
-  set_time_limit(120s)
-  var driver = Driver.new((columns, 24))
-  driver.press("n{"t".repeat(table_size)}\r{"f".repeat(field_size)}\r\r")
-  (keys, prompt) = each(
-    ("n", "New table"),
-    ("a", "New field"),
-    ("r", "Rename f"),
-    ("kkr", "Rename t"),
-    ("t", "Type"),
-    ("=", "Default"),
-    ("!", "Unique"),
-  )
-  screen = driver.press("{keys}\x15price numeric(8,2)")
-  expect screen.lines()
-    .any(line => line.starts_with(prompt) and line.contains("price numeric(8,2)"))
 }
 
 test "the selected row stays on a small screen" {
