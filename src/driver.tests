@@ -1,5 +1,6 @@
 // Runs the editor with no terminal, for the tests that press its keys and read its screen.
 import extra/term_ui as ui
+import extra/tui { Frame, Style }
 import ./app { App }
 import ./design { Design }
 import ./drawing { Drawing }
@@ -22,14 +23,17 @@ pub fn Driver.at(table: Size, row: Int) -> Driver {
   driver
 }
 
-// Pauses, types the keys all at once, and returns the text on the screen.
-pub fn Driver.press(edit self, keys: Str) -> ignorable Text {
+// Pauses, types the keys all at once, and returns the screen's cells.
+pub fn Driver.frame_after(edit self, keys: Str) -> Frame {
   @session.advance(1s)
   @session.send_keys(keys, uses_alt: false)
-  @session
-    .render((edit provider) => with ui.View = edit provider { view.show(edit @state, @title) })
-    .text()
+  @session.render((edit provider) => with ui.View = edit provider {
+    view.show(edit @state, @title)
+  })
 }
+
+// The same, but returns just the text on the screen.
+pub fn Driver.press(edit self, keys: Str) -> ignorable Text { @frame_after(keys).text() }
 
 // Types keys that have to be refused, and returns the screen that says so.
 pub fn Driver.refuses(edit self, keys: Str) -> ignorable Text {
@@ -58,6 +62,11 @@ pub fn caption_rows(screen: Str) -> List<Text> {
 
 // Returns the screen's words, so that it doesn't matter where a notice wraps.
 pub fn unwrapped(screen: Str) -> Text { screen.words().list().join(" ") }
+
+// Returns the style of the first run of cells that has this text.
+pub fn style_of(frame: Frame, text: Str) -> Style? {
+  frame.runs().flat_map(row => row).first_where(run => run.text.contains(text))?.style
+}
 
 pub fn pasted(text: Str) -> Text { "\x1b[200~{text}\x1b[201~" }
 

@@ -30,6 +30,19 @@ test "q quits, and the terminal is put back" {
   expect Stdout.out.contains("empty") and Fs.files.is_empty()
 }
 
+test "in a new folder, each key that needs a table or an edit says so, and nothing is written" {
+  (key, reason) = each(
+    ("u", "there's nothing to undo"),
+    ("U", "there's nothing to redo"),
+    (each("a", "r", "1", "d", "!", "="), "there's no table yet, so press n to add one"),
+  )
+  code = session([key, "q"], at => if at == 1 {
+    expect screen().lines().has("Can't do that: {reason}.")
+  })
+
+  expect code == 0 and Fs.files.is_empty()
+}
+
 test "a diagram is saved, and carries on where it was" {
   run_as_written()
   Stdin.after(1s, "npost\r\rq")

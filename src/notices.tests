@@ -1,6 +1,7 @@
 // What the last rows of the screen say, and how they're laid out.
+import extra/tui { Style }
 import ./drawing { Drawing }
-import ./driver { Driver, caption_rows, unwrapped }
+import ./driver { Driver, caption_rows, line_to_second, style_of, unwrapped }
 import ./names { Name }
 import ./samples
 
@@ -37,4 +38,19 @@ test "a takeover's notice that fills the screen leaves room to count renames" {
   _ = picture.add_line(order, 1, :required)
   screen = Driver.of(picture).press("i\t\r")
   expect screen.contains("Took over") and screen.trim_end().ends_with("…\n1 field was renamed.")
+}
+
+test "a notice has its own color, and lasts with its renames until the next key" {
+  var driver = Driver.new()
+  driver.press("ncustomer\r\rnorder\r\r{line_to_second}{line_to_second}k")
+  (deleted, renamed) = ("Deleted. Press u to undo.", "In order, customer_id_2 is now customer_id.")
+  frame = driver.frame_after("d")
+  expect frame.text().lines()[22..] == [deleted, renamed]
+  expect style_of(frame, deleted) == Style { color: :green }
+  expect style_of(frame, renamed) == Style { color: :yellow, bold: true }
+
+  hints = driver.press("j").lines()[22..].map(line => Text(line))
+  expect hints[0].starts_with("n table") and hints[1].ends_with("q quit")
+  expect style_of(driver.frame_after("U"), "Can't do that: there's nothing to redo.")
+    == Style { color: :red, bold: true }
 }

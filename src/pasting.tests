@@ -128,6 +128,16 @@ test "a pasted row's cells may have spaces in them, or be empty" {
   expect driver.fields() == [Text("id integer")] + added
 }
 
+test "a pasted row with an empty type is read as if it had been typed" {
+  var driver = Driver.new()
+  driver.press("ncustomer\r\ra{pasted("due date\t\npaid\tbool")}")
+  expect driver.fields() == ["id integer", "due date", "paid boolean"]
+  expect driver.press(pasted("first name\t\nx\tint"))
+    .lines()
+    .has(`Can't do that: "first name": name isn't one of the types.`)
+  expect driver.fields().size == 3
+}
+
 test "a pasted row whose other cells aren't a type is refused, with its list" {
   (row, reason) = each(
     ("age\tintger", `"age intger": intger isn't one of the types`),

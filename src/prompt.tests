@@ -66,3 +66,9 @@ test "outside a prompt, Esc and a quick key do what they would with a pause betw
     expect quick.session.has_quit() == slow.session.has_quit()
   }
 }
+
+test "Esc with a key code that the editor doesn't know closes the prompt" {
+  var driver = Driver.new()
+  expect driver.press("nitem").contains("New table: item")
+  expect not driver.press("\x1b\x1b[E").contains("New table:")
+}

@@ -1,5 +1,5 @@
-import ./changes { Edit, Version }
-import ./driver { Driver, caption_rows, line_to_second, pasted, prompt_keys, two_tables, unwrapped }
+import ./changes { Edit }
+import ./driver { Driver, style_of, two_tables }
 
 test "two tables are drawn and joined" {
   var driver = Driver.new()
@@ -89,6 +89,48 @@ test "x steps an optional line through cascade and set null, and a required one 
   expect not driver.script().contains("ON DELETE")
   driver.press("u")
   expect driver.script().contains(`REFERENCES "coupon" ("id") ON DELETE CASCADE`)
+}
+
+// Leaves product selected.
+const three_tables = "ncustomer\r\rnorder\r\rnproduct\r\r"
+
+test "Tab and Shift-Tab go round the tables, and t needs a field" {
+  var driver = Driver.new()
+  expect driver.press(three_tables).contains("product: table")
+  expect driver.press("\t").contains("customer: table")
+  expect driver.press("\x1b[Z").contains("product: table")
+  expect driver.press("\x1b[Z").contains("order: table")
+  expect driver.press("t").lines()[21..]
+    == ["order: table, number 2 of 3 to be created", "Can't do that: select a field first."]
+}
+
+test "Shift-Tab picks the other end of a line, and Esc draws none" {
+  var driver = Driver.new()
+  driver.press(three_tables + "\x1b[Z")
+  before = copy driver.drawing()
+  expect driver.press("i\x1b[Z").lines()[21]
+    == "One order to many customer, as part of the key of customer"
+  expect driver.press("\x1b").contains("order: table") and driver.drawing() == before
+  expect driver.press("j!").lines()[21] == "Unique together in order: id"
+}
+
+test "c puts the box in the middle of the screen, and is no edit" {
+  var driver = Driver.new()
+  expect driver.press("ncustomer\r\r").lines()[2].starts_with("{" ".repeat(4)}╒")
+  before = copy driver.state.history
+  expect driver.press("c").lines()[9].starts_with("{" ".repeat(31)}╒")
+  expect driver.drawing() == before.now.design.drawing
+  expect driver.state.history.revision == before.revision
+  expect driver.press("u").contains("The sheet is empty")
+}
+
+test "an identifying line is yellow, and one that's put off is magenta" {
+  var driver = Driver.new((120, 24))
+  frame = driver.frame_after("ncustomer\r\rnorder\r\rnitem\r\r\t1\t\ri\t\r1\r\t")
+  expect frame.text().contains("customer: table")
+  expect style_of(frame, "╰─<┤") == Style {}
+  expect style_of(frame, "├1─────────<┤") == Style { color: :yellow }
+  expect style_of(frame, "├>┬╯") == Style { color: :magenta }
 }
 
 test "the selected row stays on a small screen" {
