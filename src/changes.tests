@@ -1,5 +1,5 @@
 import random
-import ./drawing { DeleteRule, FieldKind, Line, Member }
+import ./drawing { DeleteRule, Line, Member }
 import ./problem { Problem }
 import ./samples { Rule, Stroke }
 import ./schema
@@ -395,33 +395,6 @@ test "any edit of any diagram does what the model does" (
   )
 }
 
-// Three tables whose typed and carried names often clash, with and without numbers.
-fn clashing(seed: u64) -> Drawing {
-  pool: List<Name> = [
-    "a_id", "a_id", "b_id", "b_id", "c_id", "a_id_2", "b_id_2", "id_2", "parent_id",
-  ]
-  kinds: List<FieldKind> = [:key, :required, :required, :optional, :optional, :optional]
-  var rng = random.new(seed), picture = samples.drawn(["a", "b", "c"])
-  for _ in 0..rng.below(30) {
-    var next = copy picture
-    edit entity = next.entities[rng.below(3)]
-    members = samples.members_of(entity)
-    match rng.below(8) {
-      0 => entity.lines.push(Line { parent: rng.below(3), kind: LineKind.all[rng.below(3)] })
-      1 => entity.toggle_unique(List.filled_by(2, _ => members[rng.below(members.size)]))
-      else => entity.fields.push(Field {
-        ..samples.field(pool[rng.below(pool.size)], "text", kinds[rng.below(kinds.size)]),
-        default: if rng.chance(0.1) { :text("x") } else { none },
-      })
-    }
-
-    _ = schema.derive(next.entities) catch _ { continue }
-    picture = next
-  }
-
-  picture
-}
-
 // Lists the typed fields that a set has, or the columns that they've become, by name.
 fn typed_in_set(table: schema.Table, at: Size, typed: [Field]) -> Set<Name> {
   covered = table.unique_sets[at].map(row => table.columns[row].name)
@@ -459,7 +432,8 @@ test "where names clash, a line takes over what the model does, and harms no fie
   set_time_limit(120s)
   var counts = List<Size>()
   for seed in 0..200 {
-    made = Design.of(clashing(u64(seed)))
+    var rng = random.new(u64(seed))
+    made = Design.of(samples.clashing_fields(edit rng))
     for pair in 0..9 {
       for kind in [LineKind.required, LineKind.identifying] {
         expect_as_modeled(made, Cursor { entity: pair / 3 }, :connect(pair % 3, kind))

@@ -1,7 +1,7 @@
 import random
 import ./changes { Edit }
 import ./design { Design }
-import ./drawing { Drawing, FieldKind, Line, LineKind }
+import ./drawing { Drawing }
 import ./driver { Driver, line_to_second, two_tables, unwrapped }
 import ./samples { columns }
 import ./selection { Cursor }
@@ -69,31 +69,6 @@ test "renames that don't all fit on the screen are counted" {
   })
 }
 
-const contested_names: List<Name> = ["a", "b", "id", "a_id", "a_id_2", "b_id", "b_id_2", "c_id"]
-
-// Tables whose fields often want the same names. Each typed field has a type of its own.
-fn contested(edit rng: random.Rng) -> Drawing {
-  var picture = samples.drawn(["a", "b", "c"])
-  for size in 1..=rng.below(16) {
-    var next = copy picture
-    (parent, child) = (rng.below(next.entities.size), rng.below(next.entities.size))
-    name = contested_names[rng.below(contested_names.size)]
-    match rng.below(8) {
-      0 => _ = next.add_many_to_many(parent, child)
-      1 => next.entities[child].lines.push(Line { parent, kind: :required, role: name })
-      2 | 3 => next.entities[child].fields.push(
-        samples.field(name, "char({size})", FieldKind.all[rng.below(3)])
-      )
-      else => _ = next.add_line(parent, child, LineKind.all[rng.below(3)])
-    }
-
-    _ = schema.derive(next.entities) catch _ { continue }
-    picture = next
-  }
-
-  picture
-}
-
 // Gives every table, field and line a name of its own. A carried field's name then spells out where
 // it comes from, and stays the same through any edit but a rename.
 fn labeled(take picture: Drawing) -> Drawing {
@@ -153,12 +128,12 @@ fn passed_names(
 // Makes any edit, and returns how many renames it had to tell of.
 fn expect_renames_told(seed: u64) -> Size {
   var rng = random.new(seed)
-  picture = contested(edit rng)
+  picture = samples.clashing_lines(edit rng)
   (made, twin) = (Design.of(picture), Design.of(labeled(picture)))
   count = picture.entities.size
   (entity, other) = (rng.below(count), rng.below(count))
   row = rng.below(made.schema.tables[entity].columns.size + 1) - 1
-  name = contested_names[rng.below(contested_names.size)]
+  name = samples.clashing_name(edit rng)
   pick = "{"\t".repeat((other - entity).floor_mod(count))}\r"
   edits: List<(Text, Edit?)> = [
     ("p", :toggle_key),

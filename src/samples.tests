@@ -1,7 +1,7 @@
 // Drawings that several modules' tests share.
 import random
 import ./defaults { Default }
-import ./drawing { DeleteRule, Drawing, Entity, Field, FieldKind, LineKind, Member }
+import ./drawing { DeleteRule, Drawing, Entity, Field, FieldKind, Line, LineKind, Member }
 import ./names { Name }
 import ./schema
 import ./sql_type { SqlType }
@@ -58,13 +58,17 @@ pub fn with_stroke(before: Drawing, stroke: Stroke) -> Drawing {
   after
 }
 
+fn is_valid(picture: Drawing) -> Bool {
+  _ = schema.derive(picture.entities) catch _ { return false }
+  true
+}
+
 // Returns a valid drawing, by leaving out the strokes that are refused.
 pub fn generated(strokes: [Stroke]) -> Drawing {
   var result = five_entities()
   for stroke in strokes.first_items(25) {
     next = with_stroke(result, stroke)
-    _ = schema.derive(next.entities) catch _ { continue }
-    result = next
+    if is_valid(next) { result = next }
   }
 
   result
@@ -108,8 +112,7 @@ fn with_rule(before: Drawing, rule: Rule) -> Drawing? {
 pub fn ruled(take picture: Drawing, rules: [Rule]) -> Drawing {
   for rule in rules.first_items(25) {
     next = with_rule(picture, rule) else continue
-    _ = schema.derive(next.entities) catch _ { continue }
-    picture = next
+    if is_valid(next) { picture = next }
   }
 
   picture
@@ -140,6 +143,61 @@ pub fn crowded(seed: u64, line_count: Size = 11) -> Drawing {
   }
 
   picture
+}
+
+// Returns the tables a, b and c after `count` calls of `add`, leaving out what's refused.
+fn grown(count: Size, add: fn(edit Drawing, Size)) -> Drawing {
+  var picture = drawn(["a", "b", "c"])
+  for step in 0..count {
+    var next = copy picture
+    add(edit next, step)
+    if is_valid(next) { picture = next }
+  }
+
+  picture
+}
+
+// Mostly typed fields, whose names clash with those that a new line would carry.
+pub fn clashing_fields(edit rng: random.Rng) -> Drawing {
+  pool: List<Name> = [
+    "a_id", "a_id", "b_id", "b_id", "c_id", "a_id_2", "b_id_2", "id_2", "parent_id",
+  ]
+  kinds: List<FieldKind> = [:key, :required, :required, :optional, :optional, :optional]
+  count = rng.below(30)
+  grown(count, (edit next, _) => {
+    edit entity = next.entities[rng.below(3)]
+    members = members_of(entity)
+    match rng.below(8) {
+      0 => entity.lines.push(Line { parent: rng.below(3), kind: LineKind.all[rng.below(3)] })
+      1 => entity.toggle_unique(List.filled_by(2, _ => members[rng.below(members.size)]))
+      else => entity.fields.push(Field {
+        ..field(pool[rng.below(pool.size)], "text", kinds[rng.below(kinds.size)]),
+        default: if rng.chance(0.1) { :text("x") } else { none },
+      })
+    }
+  })
+}
+
+pub fn clashing_name(edit rng: random.Rng) -> Name {
+  pool: List<Name> = ["a", "b", "id", "a_id", "a_id_2", "b_id", "b_id_2", "c_id"]
+  pool[rng.below(pool.size)]
+}
+
+// Mostly lines, whose carried names clash with each other. Each typed field has a type of its own.
+pub fn clashing_lines(edit rng: random.Rng) -> Drawing {
+  count = rng.below(16)
+  grown(count, (edit next, step) => {
+    (parent, child) = (rng.below(next.entities.size), rng.below(next.entities.size))
+    name = clashing_name(edit rng)
+    match rng.below(8) {
+      0 => _ = next.add_many_to_many(parent, child)
+      1 => next.entities[child].lines.push(Line { parent, kind: :required, role: name })
+      2 | 3 => next.entities[child].fields.push(
+        field(name, "char({step + 1})", FieldKind.all[rng.below(3)])
+      )
+      else => _ = next.add_line(parent, child, LineKind.all[rng.below(3)])
+    }
+  })
 }
 
 // Four tables side by side, with more lines than there's room for if they're close.
