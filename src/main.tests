@@ -17,6 +17,49 @@ with Env = FakeEnv { vars: Map(), arguments: ["shop"] },
   Stdout, Console = FakeStdout.new(),
   Terminal = FakeTerminal.new()
 
+// Runs main, with `meanwhile` beside it, and returns the exit code.
+fn main_with(meanwhile: concurrent fn() fails Failure) -> u8 {
+  tasks.map_index(2, task => {
+    if task == 0 { return main() }
+    meanwhile()
+    0
+  })[0]
+}
+
+// Opens the editor, types one of `keys` each second, and returns the exit code. `prepare` is called
+// just before each, with its position, by when the editor has had time to save the one before.
+fn session(keys: [Str], prepare: concurrent fn(Size) fails Failure) -> u8 {
+  run_as_written()
+  for at, typed in keys {
+    if not typed.is_empty() { Stdin.after(1s * (at + 1), typed) }
+  }
+
+  main_with(
+    () => for at in 0..keys.size {
+      _ = tasks.sleep(if at == 0 { 600ms } else { 1s })
+      prepare(at)
+    }
+  )
+}
+
+// Returns what a terminal shows after all that has been printed so far.
+fn screen(size: (Int, Int) = (80, 24)) -> Text {
+  var pane = tui.Pane.new(size.0, size.1, 0)
+  _ = pane.push(Stdout.out)
+  pane.frame(0).text()
+}
+
+fn top_row() -> Text { screen().lines()[0].trim() }
+
+fn file_with(names: [Name]) -> List<u8> { storage.encode(samples.drawn(names)).into_bytes() }
+
+// Returns the tables in one of the folder's files, by opening it as another folder's diagram.
+fn names_in(name: Str) -> List<Text> {
+  Fs.files["other/diagram.json"] = Fs.files.get("shop/{name}") else return []
+  loaded = storage.load("other").0 else panic("it was just put there")
+  loaded.schema.tables.map(table => table.name)
+}
+
 fn saved_names() -> List<Text> {
   loaded = storage.load("shop").0 else return []
   loaded.schema.tables.map(table => table.name)
@@ -57,13 +100,11 @@ test "a change, or its undoing, is saved within a moment while the editor runs" 
   Stdin.after(1s, "npost\r\r")
   Stdin.after(2s, "u")
   Stdin.after(3s, "q")
-  _ = tasks.map_index(2, task => {
-    if task == 0 { return main() }
+  _ = main_with(() => {
     _ = tasks.sleep(1500ms)
     expect saved_names() == ["post"]
     _ = tasks.sleep(1s)
     expect saved_names() == []
-    0
   })
 }
 
@@ -97,90 +138,36 @@ test "work that can't be saved is flagged, and printed at the end" {
   expect not Stdout.out.contains("kept in") and not Log.lines.any(line => line.contains("kept in"))
 }
 
-// Returns what a terminal shows after all that has been printed so far.
-fn screen(size: (Int, Int) = (80, 24)) -> Text {
-  var pane = tui.Pane.new(size.0, size.1, 0)
-  _ = pane.push(Stdout.out)
-  pane.frame(0).text()
-}
-
-fn top_row() -> Text { screen().lines()[0].trim() }
-
 test "a role takes over nothing, and nor does opening the diagram again" {
-  run_as_written()
-  for keys in ["ncustomer\r\rnorder\rbuyer_id integer\r\r\t1\t\rrbuyer\r", ""] {
-    Stdin.after(1s, keys + "s")
-    Stdin.after(3s, "qq")
-    _ = tasks.map_index(2, task => {
-      if task == 0 { return main() }
-      _ = tasks.sleep(2s)
+  for keys in ["ncustomer\r\rnorder\rbuyer_id integer\r\r\t1\t\rrbuyer\rs", "s"] {
+    _ = session([keys, "qq"], at => if at == 1 {
       expect screen().contains(`"buyer_id" integer NOT NULL,`)
       expect screen().contains(`FOREIGN KEY ("buyer_id_2") REFERENCES "customer" ("id")`)
-      0
     })
   }
 }
 
 test "a save that failed is tried again, and the warning goes once it works" {
-  run_as_written()
   room = replace(edit Fs.free_bytes, 0)
-  Stdin.after(1s, "npost\r\r")
-  Stdin.after(4s, "q")
-  codes = tasks.map_index(2, task => {
-    if task == 0 { return main() }
-    _ = tasks.sleep(2s)
-    expect screen().contains("NOT SAVED")
-    Fs.free_bytes = room
-    _ = tasks.sleep(1s)
-    expect saved_names() == ["post"] and screen().contains("1 table   saved")
-    0
+  code = session(["npost\r\r", "", "q"], at => match at {
+    0 => {}
+    1 => {
+      expect screen().contains("NOT SAVED")
+      Fs.free_bytes = room
+    }
+    else => expect saved_names() == ["post"] and screen().contains("1 table   saved")
   })
 
-  expect codes[0] == 0
+  expect code == 0
 }
 
 test "if another program changes the file meanwhile, both versions survive" {
-  run_as_written()
-  Stdin.after(1s, "npost\r\r")
-  Stdin.after(3s, "ntag\r\r")
-  Stdin.after(4s, "q")
-  codes = tasks.map_index(2, task => {
-    if task == 0 { return main() }
-    _ = tasks.sleep(2s)
-    Fs.files["shop/diagram.json"] = storage.encode(samples.drawn(["theirs"])).into_bytes()
-    0
+  code = session(["npost\r\r", "ntag\r\r", "q"], at => if at == 1 {
+    Fs.files["shop/diagram.json"] = file_with(["theirs"])
   })
 
-  expect codes[0] == 1 and saved_names() == ["theirs"]
+  expect code == 1 and saved_names() == ["theirs"]
   expect Stdout.out.contains(each("NOT SAVED", `"name": "post"`, `"name": "tag"`))
-}
-
-fn file_with(names: [Name]) -> List<u8> { storage.encode(samples.drawn(names)).into_bytes() }
-
-// Returns the tables in one of the folder's files, by opening it as another folder's diagram.
-fn names_in(name: Str) -> List<Text> {
-  Fs.files["other/diagram.json"] = Fs.files.get("shop/{name}") else return []
-  loaded = storage.load("other").0 else panic("it was just put there")
-  loaded.schema.tables.map(table => table.name)
-}
-
-// Opens the editor, types one of `keys` each second, and returns the exit code. `prepare` is called
-// just before each, with its position, by when the editor has had time to save the one before.
-fn session(keys: [Str], prepare: concurrent fn(Size) fails Failure) -> u8 {
-  run_as_written()
-  for at, typed in keys {
-    if not typed.is_empty() { Stdin.after(1s * (at + 1), typed) }
-  }
-
-  tasks.map_index(2, task => {
-    if task == 0 { return main() }
-    for at in 0..keys.size {
-      _ = tasks.sleep(if at == 0 { 600ms } else { 1s })
-      prepare(at)
-    }
-
-    0
-  })[0]
 }
 
 // Draws the diagram in README.md, and selects order.
@@ -377,8 +364,7 @@ test "the work is saved even if the terminal fails after an edit" {
   Stdin.after(1s, "npost\r\r")
   Stdin.after(1100ms, "L")
   Stdin.after(1150ms, "q")
-  codes = tasks.map_index(2, task => {
-    if task == 0 { return main() }
+  code = main_with(() => {
     _ = tasks.sleep(1050ms)
     expect saved_names() == []
     if loses_output {
@@ -386,11 +372,9 @@ test "the work is saved even if the terminal fails after an edit" {
     } else {
       Terminal.attached = false
     }
-
-    0
   })
 
-  expect codes[0] == 0 and saved_names() == ["post"]
+  expect code == 0 and saved_names() == ["post"]
 }
 
 test "an export that's refused says so" {
@@ -444,11 +428,9 @@ test "an edit that's exported at once is saved first" {
   run_as_written()
   Stdin.after(1s, "npost\r\re")
   Stdin.after(2s, "q")
-  _ = tasks.map_index(2, task => {
-    if task == 0 { return main() }
+  _ = main_with(() => {
     _ = tasks.sleep(1100ms)
     expect Fs.files["shop/schema.sql"].contains("post") and saved_names() == ["post"]
-    0
   })
 }
 
