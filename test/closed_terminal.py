@@ -2,33 +2,14 @@
 """Closes the terminal of a built editor that can't save, has lost its folder, is quitting or is busy."""
 import json
 import os
-import pty
 import random
 import shutil
 import signal
-import termios
 import time
 
+from editor import Editor
+
 signal.alarm(120)
-
-
-class Editor:
-    def __init__(self):
-        self.pid, self.terminal = pty.fork()
-        if self.pid == 0:
-            termios.tcsetwinsize(0, (24, 80))
-            os.execv(os.environ["PROGRAM"], ["erd", "shop"])
-        self.press("", until="table")
-
-    def press(self, keys, until):
-        os.write(self.terminal, keys.encode())
-        shown = b""
-        while until.encode() not in shown:
-            shown += os.read(self.terminal, 4096)
-
-    def close_terminal(self):
-        os.close(self.terminal)
-        os.waitpid(self.pid, 0)
 
 
 def tables_in(name):
@@ -81,7 +62,7 @@ with open("shop/diagram.json", "w") as file:
 started = time.monotonic()
 busy = Editor()
 moves = "K" * int(10 / (time.monotonic() - started))
-busy.press(moves + "nlatest\r", until="")
+busy.press(moves + "nlatest\r")
 time.sleep(1)
 busy.close_terminal()
 assert tables_in("diagram.json")[-1] == "latest"

@@ -1,12 +1,11 @@
 #!/usr/bin/env python3
 """Draws a line in the built editor, from the widest key to the widest table, and tries its SQL in SQLite."""
-import contextlib
 import json
 import os
-import pty
 import signal
 import sqlite3
-import termios
+
+from editor import Editor
 
 signal.alarm(60)
 
@@ -21,21 +20,9 @@ os.mkdir("shop")
 with open("shop/diagram.json", "w") as file:
     json.dump({"entities": [{"name": "parent", "fields": key}, child]}, file)
 
-pid, terminal = pty.fork()
-if pid == 0:
-    termios.tcsetwinsize(0, (24, 80))
-    os.execv(os.environ["PROGRAM"], ["erd", "shop"])
-
-shown = b""
-while b"tables" not in shown:
-    shown += os.read(terminal, 4096)
-os.write(terminal, b"1\t\req")
-
-# Read to the end, since it can't quit while the terminal's buffer is full.
-with contextlib.suppress(OSError):
-    while os.read(terminal, 4096):
-        pass
-assert os.waitpid(pid, 0)[1] == 0
+editor = Editor()
+editor.press("1\t\req")
+assert editor.wait_for_exit() == 0
 
 database = sqlite3.connect(":memory:")
 with open("shop/schema.sql") as file:
