@@ -7,7 +7,6 @@ import ./drawing { LineKind, Member }
 import ./history { History }
 import ./layout { Direction, Rect }
 import ./names { Name }
-import ./problem { Problem }
 import ./renames { Rename }
 import ./schema { Table }
 import ./selection { Cursor }
@@ -52,6 +51,10 @@ pub type App {
   }
 
 data Mistyped { message: Text }
+
+Mistyped is Shown {
+  fn text(self) -> Text { @message }
+}
 
 pub fn App.new(take first: Design) -> App {
   window = viewport.onto(first.boxes)
@@ -114,11 +117,7 @@ pub fn App.change(edit self, wanted: Edit) { _ = @try_change(:on_selected(wanted
 fn App.try_change(edit self, change: Change) -> Bool {
   start = copy @history.now
   @history.apply(change) catch e {
-    match e {
-      Problem(problem) => @refuse(problem.message())
-      Misuse(misuse) => @refuse(misuse.message)
-    }
-
+    @refuse("{e}")
     return false
   }
 
@@ -231,14 +230,7 @@ fn App.refuse_first_bad(edit self, lines: [Str]) {
 
 // Returns why these fields couldn't be added.
 fn App.refusal(self, lines: [Str]) -> Text? {
-  _ = changes.applied(@history.now, read_fields(lines)) catch e {
-    return match e {
-      Mistyped(mistyped) => mistyped.message
-      Problem(problem) => problem.message()
-      Misuse(misuse) => misuse.message
-    }
-  }
-
+  _ = changes.applied(@history.now, read_fields(lines)) catch e { return "{e}" }
   none
 }
 

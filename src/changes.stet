@@ -39,6 +39,10 @@ pub table Misuse  | message: Str {
   no_line         | "a delete rule belongs to a line, so select a carried field first"
 }
 
+pub Misuse is Shown {
+  fn text(self) -> Text { @message }
+}
+
 // `cursor` is none only if there are no tables.
 pub data Version { design: Frozen<Design>, cursor: Cursor? }
 

@@ -36,7 +36,7 @@ pub fn load(folder: Path) -> (Design?, DrawingFile) {
   }
 
   loaded = Design.of(drawn) catch problem {
-    fail Failure { message: "{drawing_name} isn't a valid diagram: {problem.message()}" }
+    fail Failure { message: "{drawing_name} isn't a valid diagram: {problem}" }
   }
 
   (loaded, DrawingFile { expected: [contents] })
