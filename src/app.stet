@@ -7,7 +7,7 @@ import ./drawing { LineKind, Member }
 import ./history { History }
 import ./layout { Direction, Rect }
 import ./names { Name }
-import ./renames { Rename }
+import ./notices { Notice }
 import ./schema { Table }
 import ./selection { Cursor }
 import ./sql_type { SqlType }
@@ -21,10 +21,6 @@ pub type Mode =
   | picking(LineKind, Size)  // A line from the selected table is being drawn to this one.
   | reading(Text)            // A page of text covers the diagram.
 
-// A notice lasts until the next key. One about fields that were taken over, or a line that was
-// pasted, may be long.
-pub type Notice = done(Text) | taken_over(Text) | warning(Text) | refused(Text) | refused_line(Text)
-
 // `kept_in` names the copy that got the drawing instead, unless that failed too.
 pub data SaveFailure { reason: Text, kept_in: Text? }
 
@@ -34,8 +30,7 @@ pub type App {
   pub readonly mode: Mode = :browsing,
   pub typed: Editor = Editor.new([]),
   pub escaped: (Question, Duration)? = none,  // What Esc closed, and when, until the next key.
-  pub notice: Notice? = none,
-  pub renamed: List<Rename> = [],  // These are shown under the notice, until the next key.
+  pub notice: Notice? = none,                 // This lasts until the next key.
   pub wants_export: Bool = false,
   pub save_failure: SaveFailure? = none,
   saved_revision: Size = 0,
@@ -113,7 +108,7 @@ pub fn App.cycle(edit self, offset: Int) {
 
 pub fn App.change(edit self, wanted: Edit) { _ = @try_change(:on_selected(wanted)) }
 
-// Returns false, and leaves a notice, if the change is refused.
+// Returns false if the change is refused. Either way, it leaves a notice of what there is to tell.
 fn App.try_change(edit self, change: Change) -> Bool {
   start = copy @history.now
   @history.apply(change) catch e {
@@ -121,27 +116,11 @@ fn App.try_change(edit self, change: Change) -> Bool {
     return false
   }
 
-  @renamed = renames.passed(start, change, @design().schema)
+  @notice = notices.of_change(start, change, @design())
   true
 }
 
-pub fn App.refuse(edit self, reason: Str) { @notice = :refused("Can't do that: {reason}.") }
-
-pub fn App.delete(edit self) {
-  (tables_before, sets_before) = (@design().boxes.size, @design().drawing.unique_set_count())
-  if not @try_change(:on_selected(:delete)) { return }
-
-  count = tables_before - @design().boxes.size
-  deleted = if count == 0 { "Deleted" } else { "Deleted {count.with_noun("table", "tables")}" }
-  sets = sets_before - @design().drawing.unique_set_count()
-  also = if sets == 0 {
-    ""
-  } else {
-    ", and {sets.with_noun("unique set", "unique sets")} went too"
-  }
-
-  @notice = :done("{deleted}{also}. Press u to undo.")
-}
+pub fn App.refuse(edit self, reason: Str) { @notice = notices.refused(reason) }
 
 pub fn App.undo(edit self) {
   if not @history.undo() { @refuse("there's nothing to undo") }
@@ -196,7 +175,7 @@ pub fn App.cancel(edit self) { @mode = :browsing }
 pub fn App.confirm(edit self) {
   change: Change = match @mode {
     :browsing | :reading(_) => return
-    :picking(kind, target) => return @finish_line(kind, target)
+    :picking(kind, target) => :on_selected(:connect(target, kind))
     :asking(question) if @typed.text().is_blank() and question is not :new_name | :new_default =>
       return @cancel()
     :asking(question) => @answer(question) catch e { return @refuse(e.message) }
@@ -224,31 +203,13 @@ fn App.refuse_first_bad(edit self, lines: [Str]) {
     .filled_by(lines.size - 1, at => at)
     .partition_point(at => @refusal(lines[..at + 1]) is none)
   reason = @refusal(lines[..at + 1]) else panic("the whole list was refused")
-  quoted = lines[at].trim().replace("\t", " ")
-  @notice = :refused_line("Can't do that: \"{quoted}\": {reason}.")
+  @notice = notices.refused_line(lines[at], reason)
 }
 
 // Returns why these fields couldn't be added.
 fn App.refusal(self, lines: [Str]) -> Text? {
   _ = changes.applied(@history.now, read_fields(lines)) catch e { return "{e}" }
   none
-}
-
-fn App.finish_line(edit self, kind: LineKind, target: Size) {
-  typed = copy @design().drawing.entities[target].fields
-  if not @try_change(:on_selected(:connect(target, kind))) { return }
-
-  @cancel()
-  taken = @design().schema.tables[target].columns.filter_map(column => {
-    if column.line is none { return none }
-    field = try typed.first_where(each => each.name == column.name)
-    was = if field.sql_type == column.sql_type { "" } else { " (was {field.sql_type})" }
-    "{field.name}{was}"
-  })
-
-  if not taken.is_empty() {
-    @notice = :taken_over("Took over {taken.join(", ")}. Press u to undo.")
-  }
 }
 
 fn App.answer(self, question: Question) -> Change {

@@ -4,7 +4,6 @@ import ./defaults
 import ./design { Design }
 import ./drawing { LineKind }
 import ./layout
-import ./renames { Rename }
 import ./schema { Origin }
 import ./selection { Cursor }
 import ./sql_type
@@ -76,24 +75,6 @@ pub fn selected_overlap(source: Design, current: Cursor?) -> Text? {
 // It takes two lines to overlap, so this is never singular.
 pub fn overlap_count(source: Design) -> Text? {
   if source.overlapping.is_empty() { none } else { "{source.overlapping.size} lines overlap" }
-}
-
-// Lists the first `shown` renames, table by table, and counts the rest.
-pub fn renamed(all: [Rename], shown: Size) -> Text {
-  var sentences = List<Text>()
-  for group in all[..shown].chunks_by(each => each.table) {
-    var parts = group.map(each => "{each.old_name} is now {each.new_name}")
-    if parts.size > 1 { parts[parts.size - 1].insert(0, "and ") }
-    sentences.push("In {group[0].table}, {parts.join(", ")}.")
-  }
-
-  if shown < all.size {
-    more = if shown > 0 { "more " } else { "" }
-    count = (all.size - shown).with_noun("{more}field was", "{more}fields were")
-    sentences.push("{count} renamed.")
-  }
-
-  sentences.join(" ")
 }
 
 fn origin_name(source: Design, origin: Origin) -> Text {

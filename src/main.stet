@@ -8,10 +8,11 @@ import sockets
 import system
 import terminal
 import extra/term_ui as ui
-import ./app { App, Notice, SaveFailure }
+import ./app { App, SaveFailure }
 import ./captions
 import ./design { Design }
 import ./history { History }
+import ./notices { Notice }
 import ./storage { DrawingFile, Failure, UnsavedCopy }
 import ./view
 
@@ -79,22 +80,13 @@ fn write_files(folder: Path, edit state: State) {
 
   if replace(edit state.app.wants_export, false) {
     state.file.export(folder, state.app.design()) catch e { return state.app.refuse(e.message) }
-    exported = "Exported {storage.sql_name} and {storage.svg_name}."
-    state.app.notice = match captions.overlap_count(state.app.design()) {
-      some(count) => :warning("{exported} {count}.")
-      none => :done(exported)
-    }
+    state.app.notice = notices.exported(state.app.design(), storage.sql_name, storage.svg_name)
   }
 }
 
 fn notice_of_copies(folder: Path) -> Notice? {
-  copies = storage.list_copies(folder) catch e {
-    return :warning("Can't look for unsaved copies: {e.message}.")
-  }
-
-  if copies.is_empty() { return none }
-  count = copies.size.with_noun("unsaved copy", "unsaved copies")
-  :warning("This folder has {count} of the diagram: {copies.join(", ")}.")
+  copies = storage.list_copies(folder) catch e { return notices.copies_unknown(e.message) }
+  notices.unsaved_copies(copies)
 }
 
 fn run_editor(folder: Path, title: Str) -> ui.Ending {

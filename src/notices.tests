@@ -1,5 +1,3 @@
-// What the last rows of the screen say, and how they're laid out.
-import extra/tui { Style }
 import ./drawing { Drawing }
 import ./driver { Driver, caption_rows, line_to_second, style_of, unwrapped }
 import ./names { Name }

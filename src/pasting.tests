@@ -1,6 +1,7 @@
 // Lists and rows that are pasted in a prompt.
 import random
 import ./driver { Driver, pasted, prompt_keys, two_tables, unwrapped }
+import ./notices { Notice }
 import ./sql_type { SqlType }
 
 test "a pasted list adds a field for each line, as one undo step" {
@@ -218,9 +219,10 @@ test "any line does what it would with single spaces, as a field or as a type" (
   expect driver.fields() == plain.fields() and driver.state.mode == plain.state.mode
   match plain.state.notice {
     // The quoted line has a space for each tab.
-    some(:refused_line(reason)) => expect driver.state.notice is some(:refused_line(given))
-      and unwrapped(given) == reason
-      and not given.has('\t')
+    some(wanted) if wanted.text.starts_with(`Can't do that: "`) => expect driver.state.notice
+        is some(given)
+      and Notice { ..given, text: unwrapped(given.text) } == wanted
+      and not given.text.has('\t')
     else => expect driver.state.notice == plain.state.notice
   }
 }

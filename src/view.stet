@@ -6,15 +6,13 @@ import ./captions
 import ./drawing { LineKind }
 import ./input
 import ./layout { Direction }
+import ./notices { Tone }
 import ./paint { Scene }
-import ./renames { Rename }
 import ./sql
 
 const help: Str = embed "help.txt"
 const max_rule_rows = 3
-const muted = Style { dim: true }
 const prompt_style = Style { color: :green, bold: true }
-const warning_style = Style { color: :yellow, bold: true }
 
 // Each direction has an arrow and vi's letter. With Shift, they move the box.
 const direction_keys: [(Direction, Key, Char); 4] = [
@@ -27,7 +25,7 @@ const direction_keys: [(Direction, Key, Char); 4] = [
 // This runs again after every key or timer, so it changes the diagram only inside a handler.
 pub fn show(edit state: App, title: Str) {
   ui.intercept_keys(event => {
-    (state.notice, state.renamed) = (none, [])
+    state.notice = none
 
     // The library acts on these, to stop, suspend or redraw.
     prompt_key(edit state, event) and event is not :key(:char('c' | 'z' | 'l'), :ctrl)
@@ -54,7 +52,7 @@ fn header(state: App, title: Str) {
   ui.row(gap: 2, padding: (1, 0), style: Style { reverse: true }, () => {
     ui.label(title, style: Style { bold: true }, width: :fill)
     if captions.overlap_count(state.design()) is some(count) {
-      ui.label(count, style: warning_style)
+      ui.label(count, style: Tone.warning.style)
     }
 
     ui.label(state.design().boxes.size.with_noun("table", "tables"))
@@ -82,7 +80,7 @@ fn page(text: Str) -> Bool {
   lines = text.lines()
   ui.scroll_list("page", lines.size, at => ui.text(" {lines[at]}"))
   ui.separator()
-  ui.label("Up, Down, Page Up and Page Down scroll. Esc goes back.", style: muted)
+  ui.label("Up, Down, Page Up and Page Down scroll. Esc goes back.", style: Tone.hint.style)
   if ui.is_pressed(:char('j')) { ui.scroll_by("page", 1) }
   if ui.is_pressed(:char('k')) { ui.scroll_by("page", -1) }
   ui.is_pressed(:escape) or ui.is_pressed(:char('q'))
@@ -90,47 +88,10 @@ fn page(text: Str) -> Bool {
 
 // The last rows have the notice if there is one, and otherwise say what can be done.
 fn hints(state: App, usual: Str) {
-  (text, style): (Str, Style) = match state.notice {
-    some(:done(text) | :taken_over(text)) => (text, Style { color: :green })
-    some(:warning(text)) => (text, warning_style)
-    some(:refused(text) | :refused_line(text)) => (text, Style { color: :red, bold: true })
-    none => (if state.renamed.is_empty() { usual } else { "" }, muted)
+  match state.notice {
+    some(notice) => notice.show(state.window.width)
+    none => notices.hint(usual).show(state.window.width)
   }
-
-  columns = state.window.width
-  if not state.renamed.is_empty() { return with_renames(text, style, state.renamed, columns) }
-
-  needed = if state.notice is some(:taken_over(_) | :refused_line(_)) {
-    row_count(text, columns)
-  } else {
-    0
-  }
-
-  ui.column(height: :fixed(max(needed, 2)), () => ui.text(text, style: style))
-}
-
-// Renames go under the rest of the notice, which is cut short if there's no room to count them.
-fn with_renames(notice: Str, style: Style, all: [Rename], columns: Size) {
-  above = row_count(notice, columns)
-  needed = above + row_count(captions.renamed(all, all.size), columns)
-  ui.column(height: :fixed(max(needed, 2)), () => ui.with_size((_, rows) => {
-    listed = captions.renamed(all, fitting_count(all, columns, rows - above))
-    room = max(rows - row_count(listed, columns), 0)
-    ui.column(height: :fixed(min(above, room)), () => ui.text(notice, style: style))
-    ui.text(listed, style: warning_style)
-  }))
-}
-
-// Returns how many renames can be listed in this much room, along with the count of the rest.
-fn fitting_count(all: [Rename], columns: Size, rows: Int) -> Size {
-  if row_count(captions.renamed(all, all.size), columns) <= rows { return all.size }
-  List
-    .filled_by(all.size, at => at + 1)
-    .partition_point(shown => row_count(captions.renamed(all, shown), columns) <= rows)
-}
-
-fn row_count(text: Str, columns: Size) -> Size {
-  if text.is_empty() { 0 } else { wrapped(text, columns).size }
 }
 
 fn pick(edit state: App, kind: LineKind, target: Size) {
@@ -199,7 +160,7 @@ fn caption(state: App) {
   ui.row(() => {
     // Long names are cut short, so that they can't push the warning off the screen.
     ui.label(if fits { whole } else { text }, width: :at_most(room))
-    ui.label(warning, style: warning_style)
+    ui.label(warning, style: Tone.warning.style)
   })
 
   if not (fits or rules.is_empty()) { rule_rows(rules, state.window.width) }
@@ -246,7 +207,7 @@ fn browse(edit state: App) {
   if ui.is_pressed(:char('x')) { state.change(:step_delete_rule) }
   if ui.is_pressed(:char('[')) { state.change(:move_field(:up)) }
   if ui.is_pressed(:char(']')) { state.change(:move_field(:down)) }
-  if ui.is_pressed(:char('d')) or ui.is_pressed(:delete) { state.delete() }
+  if ui.is_pressed(:char('d')) or ui.is_pressed(:delete) { state.change(:delete) }
   if ui.is_pressed(:char('u')) { state.undo() }
   if ui.is_pressed(:char('U')) { state.redo() }
   if ui.is_pressed(:char('c')) { state.center_window() }
