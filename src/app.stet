@@ -1,19 +1,15 @@
 // The state of the editor, and what a person can do to it. It knows nothing about keys.
 import extra/tui { Editor }
 import ./changes { Change, Edit, Misuse }
-import ./defaults { Default }
 import ./design { Design }
 import ./drawing { LineKind, Member }
 import ./history { History }
 import ./layout { Direction, Rect }
-import ./names { Name }
 import ./notices { Notice }
+import ./questions { Question }
 import ./schema { Table }
 import ./selection { Cursor }
-import ./sql_type { SqlType }
 import ./viewport
-
-pub type Question = new_table | new_field | new_name | new_type | new_default | unique_set
 
 pub type Mode =
   | browsing
@@ -44,12 +40,6 @@ pub type App {
         and identical(@history.now.design, old @history.now.design)
     }
   }
-
-data Mistyped { message: Text }
-
-Mistyped is Shown {
-  fn text(self) -> Text { @message }
-}
 
 pub fn App.new(take first: Design) -> App {
   window = viewport.onto(first.boxes)
@@ -136,37 +126,13 @@ pub fn App.begin_line(edit self, kind: LineKind) {
 }
 
 pub fn App.ask(edit self, question: Question) {
-  var offered = ""
-  if question is not :new_table {
-    cursor = @cursor() else return @refuse(Misuse.no_table.message)
-    if question is :new_type and cursor.row is none { return @refuse(Misuse.no_field.message) }
-    if question is :new_name { offered = given_name(@design(), cursor) else "" }
-    if question is :unique_set and cursor.row is some(row) {
-      offered = @design().schema.tables[cursor.entity].columns[row].name
-    }
-
-    if question is :new_default {
-      at = changes.field_for_default(cursor.part(@design())) catch e { return @refuse(e.message) }
-      field = @design().drawing.entities[cursor.entity].fields[at]
-      offered = field.default.map(value => "{value}") else ""
-    }
-  }
-
-  @typed = Editor.with_text(offered, [])
+  wording = question.wording(@design(), @cursor()) catch e { return @refuse("{e}") }
+  @typed = Editor.with_text(wording.offered, [])
   @mode = :asking(question)
 }
 
 // Goes back to a question that was canceled, with what had been typed.
 pub fn App.resume(edit self, question: Question) { @mode = :asking(question) }
-
-fn given_name(source: Design, cursor: Cursor) -> Name? {
-  entity = source.drawing.entities[cursor.entity]
-  match cursor.part(source) {
-    :title => entity.name
-    :field(at) => entity.fields[at].name
-    :line(at) => entity.lines[at].role
-  }
-}
 
 pub fn App.open_page(edit self, take text: Text) { @mode = :reading(text) }
 pub fn App.cancel(edit self) { @mode = :browsing }
@@ -176,9 +142,10 @@ pub fn App.confirm(edit self) {
   change: Change = match @mode {
     :browsing | :reading(_) => return
     :picking(kind, target) => :on_selected(:connect(target, kind))
-    :asking(question) if @typed.text().is_blank() and question is not :new_name | :new_default =>
-      return @cancel()
-    :asking(question) => @answer(question) catch e { return @refuse(e.message) }
+    :asking(question) if @typed.text().is_blank() and not question.takes_blank => return @cancel()
+    :asking(question) => question.read(@typed.text(), @design(), @cursor(), @window) catch e {
+      return @refuse("{e}")
+    }
   }
 
   if not @try_change(change) { return }
@@ -193,7 +160,7 @@ pub fn App.answer_with_list(edit self, lines: [Str]) {
     return @refuse("this takes one line, and that paste has several")
   }
 
-  change = read_fields(lines) catch _ { return @refuse_first_bad(lines) }
+  change = questions.read_fields(lines) catch _ { return @refuse_first_bad(lines) }
   if not @try_change(change) { @refuse_first_bad(lines) }
 }
 
@@ -208,65 +175,6 @@ fn App.refuse_first_bad(edit self, lines: [Str]) {
 
 // Returns why these fields couldn't be added.
 fn App.refusal(self, lines: [Str]) -> Text? {
-  _ = changes.applied(@history.now, read_fields(lines)) catch e { return "{e}" }
+  _ = changes.applied(@history.now, questions.read_fields(lines)) catch e { return "{e}" }
   none
-}
-
-fn App.answer(self, question: Question) -> Change {
-  typed = @typed.text()
-  match question {
-    :new_table => :add_table(read_name(typed), viewport.free_corner(@window, @design().boxes))
-    :new_field => read_fields([typed])
-    :new_name => :on_selected(:rename(if typed.is_blank() { none } else { read_name(typed) }))
-    :new_type => :on_selected(:retype(read_type(single_spaced(typed))))
-    :new_default =>
-      :on_selected(:set_default(if typed.is_blank() { none } else { read_default(typed) }))
-    :unique_set => {
-      cursor = @cursor() else panic("a set is only asked for in the selected table")
-      :on_selected(:toggle_unique(read_members(@design().schema.tables[cursor.entity], typed)))
-    }
-  }
-}
-
-// Any run of spaces and tabs counts as one space. A spreadsheet puts tabs between a row's cells.
-fn single_spaced(typed: Str) -> Text { typed.words().list().join(" ") }
-
-fn read_name(typed: Str) -> Name {
-  names.parse(typed) else fail Mistyped {
-    message: "a name is a letter, then a-z, 0-9 or _, up to {names.max_size} in all",
-  }
-}
-
-fn read_type(typed: Str) -> SqlType {
-  sql_type.parse(typed) else fail Mistyped { message: "{typed} isn't one of the types" }
-}
-
-fn read_default(typed: Str) -> Default {
-  defaults.parse(typed) else fail Mistyped { message: "a default is {defaults.forms}" }
-}
-
-// Reads the names of a table's columns, with commas or spaces between them.
-fn read_members(table: Table, typed: Str) -> List<Member> {
-  typed.lower_ascii().replace(",", " ").words().map(word => {
-    column = table.columns.first_where(each => each.name == word)
-      else fail Mistyped { message: "{table.name} has no field called {word}" }
-    column.member()
-  })
-}
-
-fn read_fields(lines: [Str]) -> Change {
-  :on_selected(:add_fields(lines.map(line => read_field(single_spaced(line)))))
-}
-
-// Reads a name and then a type, with single spaces between words. One word is the name of a text
-// field.
-fn read_field(typed: Str) -> (Name, SqlType) {
-  for at, byte in typed.bytes {
-    if byte == ' ' and sql_type.parse(typed[at..]) is some(found) {
-      return (read_name(typed[..at]), found)
-    }
-  }
-
-  (name, rest) = typed.cut(' ')
-  (read_name(name), read_type(rest else "text"))
 }

@@ -1,12 +1,9 @@
-// The words around the diagram, which say what's selected or being asked for, and what overlaps.
-import ./app { Question }
-import ./defaults
+// The words around the diagram, which say what's selected or being drawn, and what overlaps.
 import ./design { Design }
 import ./drawing { LineKind }
 import ./layout
 import ./schema { Origin }
 import ./selection { Cursor }
-import ./sql_type
 
 pub fn selected(source: Design, current: Cursor?) -> Text {
   cursor = current else return ""
@@ -77,7 +74,7 @@ pub fn overlap_count(source: Design) -> Text? {
   if source.overlapping.is_empty() { none } else { "{source.overlapping.size} lines overlap" }
 }
 
-fn origin_name(source: Design, origin: Origin) -> Text {
+pub fn origin_name(source: Design, origin: Origin) -> Text {
   field = source.drawing.entities[origin.entity].fields[origin.field]
   "{source.schema.tables[origin.entity].name}.{field.name}"
 }
@@ -90,36 +87,3 @@ pub fn new_line(source: Design, cursor: Cursor, kind: LineKind, target: Size) ->
     :linking => "Many {from} to many {to}"
   }
 }
-
-// Returns the prompt, and the help that goes under it.
-pub fn question(source: Design, current: Cursor?, asked: Question) -> (Text, Text) {
-  if asked is :new_table {
-    return ("New table:", "Type its name and press Enter. Esc cancels.")
-  }
-
-  cursor = current else panic("the other questions are only asked about something")
-  table = source.schema.tables[cursor.entity]
-  if asked is :new_field {
-    return ("New field of {table.name}:", "NAME TYPE, or Esc. {sql_type.choices()}")
-  }
-
-  if asked is :unique_set {
-    help = "List fields, with commas or spaces between. A carried field stands for its whole line."
-    return ("Unique together in {table.name}:", "{help} List an existing set to remove it.")
-  }
-
-  column = table.columns[cursor.row else return ("Rename {table.name}:", renaming_help)]
-  if asked is :new_type {
-    return ("Type of {origin_name(source, column.origin)}:", sql_type.choices())
-  }
-
-  if asked is :new_default {
-    help = "One of {defaults.forms}. Leave it blank for no default."
-    return ("Default of {table.name}.{column.name}:", help)
-  }
-
-  if column.line is none { return ("Rename {column.name}:", renaming_help) }
-  ("Role of this line:", "The role manager carries id as manager_id. Leave it blank for no role.")
-}
-
-const renaming_help = "Ctrl-U clears the name. Enter renames it, and Esc cancels."

@@ -1,4 +1,3 @@
-// What each prompt asks.
 import ./driver { Driver }
 
 test "a question is about the selected row" {

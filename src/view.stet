@@ -1,13 +1,14 @@
 // What the screen shows, and what each key does.
 import extra/term_ui as ui
 import extra/tui { Event, Key, Style }
-import ./app { App, Question }
+import ./app { App }
 import ./captions
 import ./drawing { LineKind }
 import ./input
 import ./layout { Direction }
 import ./notices { Tone }
 import ./paint { Scene }
+import ./questions { Question }
 import ./sql
 
 const help: Str = embed "help.txt"
@@ -107,14 +108,17 @@ fn pick(edit state: App, kind: LineKind, target: Size) {
 
 fn ask(edit state: App, question: Question) {
   sheet(edit state)
-  (prompt, hint) = captions.question(state.design(), state.cursor(), question)
+  wording = question.wording(state.design(), state.cursor()) catch _ {
+    panic("it made sense when it was asked")
+  }
+
   ui.row(gap: 1, () => {
     // A prompt has names in it, which could otherwise leave no room for the answer.
-    ui.label(prompt, style: prompt_style, width: :at_most(state.window.width * 2 / 3))
+    ui.label(wording.label, style: prompt_style, width: :at_most(state.window.width * 2 / 3))
     input.show(state.typed)
   })
 
-  hints(state, hint)
+  hints(state, wording.help)
 }
 
 // Returns false if the event isn't a prompt's. Esc closes a prompt at once, but that's taken back
