@@ -4,11 +4,17 @@ import extra/tui { Frame, Style }
 import ./app { App }
 import ./design { Design }
 import ./drawing { Drawing }
+import ./prompt { Prompt }
 import ./samples
 import ./sql
 import ./view
 
-pub data Driver { state: App, session: ui.Session, title: Text = "shop" }
+pub data Driver {
+  state: App,
+  prompt: Prompt = Prompt.new(),
+  session: ui.Session,
+  title: Text = "shop",
+}
 
 pub fn Driver.new(size: (Int, Int) = (80, 24)) -> Driver { Driver.of(samples.drawn([]), size) }
 
@@ -28,7 +34,7 @@ pub fn Driver.frame_after(edit self, keys: Str) -> Frame {
   @session.advance(1s)
   @session.send_keys(keys, uses_alt: false)
   @session.render((edit provider) => with ui.View = edit provider {
-    view.show(edit @state, @title)
+    view.show(edit @state, edit @prompt, @title)
   })
 }
 

@@ -13,6 +13,7 @@ import ./captions
 import ./design { Design }
 import ./history { History }
 import ./notices { Notice }
+import ./prompt { Prompt }
 import ./storage { DrawingFile, Failure, UnsavedCopy }
 import ./view
 
@@ -32,7 +33,7 @@ const save_interval = 250ms
 // Without Alt, an Esc that's followed at once by a letter is two keys. Only a prompt joins them.
 fn screen_options() -> ui.Options { ui.Options { uses_mouse: false, uses_alt: false } }
 
-type State { app: App, file: DrawingFile, unsaved: UnsavedCopy }
+type State { app: App, prompt: Prompt, file: DrawingFile, unsaved: UnsavedCopy }
 
 claim never uses App.mark_saved except [save_changes]
 claim never uses UnsavedCopy.remove except [save_or_keep]
@@ -91,7 +92,13 @@ fn notice_of_copies(folder: Path) -> Notice? {
 
 fn run_editor(folder: Path, title: Str) -> ui.Ending {
   (loaded, file) = storage.load(folder)
-  var state = State { app: App.new(loaded else Design.empty()), file, unsaved: UnsavedCopy.new() }
+  var state = State {
+    app: App.new(loaded else Design.empty()),
+    prompt: Prompt.new(),
+    file,
+    unsaved: UnsavedCopy.new(),
+  }
+
   state.app.notice = notice_of_copies(folder)
 
   // The screen catches these itself. Once it has closed, they mustn't cut the last save short.
@@ -107,7 +114,7 @@ fn edit_and_save(folder: Path, title: Str, edit state: State) -> ui.Ending {
       edit state,
       screen_options(),
       (edit draft, edit provider) => with ui.View = edit provider {
-        view.show(edit draft.app, title)
+        view.show(edit draft.app, edit draft.prompt, title)
         write_files(folder, edit draft)
       },
     )

@@ -78,7 +78,7 @@ test "a pasted list does all that entering each line would, or nothing, in any p
 
   var driver = Driver.new()
   driver.press("{two_tables}{opening}\x15kept\x02")
-  before = copy driver.state
+  (before, asked) = (copy driver.state, driver.prompt.asked())
   screen = driver.press(pasted(lines.join("\r")))
   if opening == "a" and refused is none {
     expect driver.script() == typist.script() and not screen.contains("Can't do that")
@@ -90,6 +90,7 @@ test "a pasted list does all that entering each line would, or nothing, in any p
   }
 
   expect driver.press("|").contains(": kep|t\n") and driver.state.mode == before.mode
+  expect driver.prompt.asked() == asked
 }
 
 test "rows pasted from a spreadsheet add their names and types, as one undo step" {
@@ -217,6 +218,7 @@ test "any line does what it would with single spaces, as a field or as a type" (
   plain.press(opening + delivery.keys(words.join(" ")))
   driver.press(opening + delivery.keys(randomly_spaced(words, edit rng)))
   expect driver.fields() == plain.fields() and driver.state.mode == plain.state.mode
+  expect driver.prompt.asked() == plain.prompt.asked()
   match plain.state.notice {
     // The quoted line has a space for each tab.
     some(wanted) if wanted.text.starts_with(`Can't do that: "`) => expect driver.state.notice

@@ -1,4 +1,3 @@
-// What each key does in a prompt.
 import ./driver { Driver, pasted, prompt_keys, two_tables }
 import ./samples
 
@@ -22,7 +21,8 @@ test "whatever is typed or pasted stays in its prompt, until Enter or Esc alone"
   var driver = Driver.new()
   driver.press(two_tables + prompt_keys[each(0..prompt_keys.size)])
   before = copy driver.state
-  expect before.mode is :asking(_)
+  asked = driver.prompt.asked()
+  expect asked is not none
 
   inputs = every_key().filter(key => key != "\r")
     + every_key().map(key => "\x1b{key}")
@@ -30,7 +30,9 @@ test "whatever is typed or pasted stays in its prompt, until Enter or Esc alone"
   for input in inputs {
     driver.press(input)
     expect driver.press("\x15dq").contains(": dq")
-    expect driver.state.mode == before.mode and not driver.session.has_quit()
+    expect driver.prompt.asked() == asked
+      and driver.state.mode == before.mode
+      and not driver.session.has_quit()
     expect driver.state.history.now == before.history.now
   }
 
@@ -71,4 +73,34 @@ test "Esc with a key code that the editor doesn't know closes the prompt" {
   var driver = Driver.new()
   expect driver.press("nitem").contains("New table: item")
   expect not driver.press("\x1b\x1b[E").contains("New table:")
+}
+
+test "keys and pastes do what they would in the library's input" (choices: List<u8>) {
+  controls = "abdefhijknprstuwy_".bytes.map(letter => "{Char(letter & 31)}")
+  others = """
+    a|old_qty |é|日本|\x7f|\x1b[A|\x1b[B|\x1b[C|\x1b[D|\x1b[3~|\x1b[13;2u|\x1b\r|\x1bb|\x1bf|\x1bd
+    """
+  keys = controls + others.split('|').map(key => Text(key)) + ["\x1b[200~\r\n x\t\n \r\x1b[201~"]
+
+  var theirs = ui.Session.new((20, 1)), text = ""
+  var ours = ui.Session.new((20, 1)), line = Editor.new([])
+  for choice in choices.first_items(40) {
+    theirs.send_keys(keys[choice % keys.size])
+    expected = theirs.render((edit provider) => with ui.View = edit provider {
+      _ = ui.text_input("line", edit text)
+    })
+
+    ours.send_keys(keys[choice % keys.size])
+    shown = ours.render((edit provider) => with ui.View = edit provider {
+      ui.intercept_keys(event => {
+        edit_line(edit line, event)
+        true
+      })
+
+      show_line(line)
+    })
+
+    expect line.text() == text and shown.text() == expected.text()
+    expect shown.cursor == expected.cursor
+  }
 }

@@ -1,14 +1,14 @@
-// What the screen shows, and what each key does.
+// What the screen shows, and what each key does outside a prompt.
 import extra/term_ui as ui
-import extra/tui { Event, Key, Style }
+import extra/tui { Key, Style }
 import ./app { App }
 import ./captions
 import ./drawing { LineKind }
-import ./input
 import ./layout { Direction }
 import ./notices { Tone }
 import ./paint { Scene }
-import ./questions { Question }
+import ./prompt { Prompt }
+import ./questions { Wording }
 import ./sql
 
 const help: Str = embed "help.txt"
@@ -24,18 +24,16 @@ const direction_keys: [(Direction, Key, Char); 4] = [
 ]
 
 // This runs again after every key or timer, so it changes the diagram only inside a handler.
-pub fn show(edit state: App, title: Str) {
+pub fn show(edit state: App, edit prompt: Prompt, title: Str) {
   ui.intercept_keys(event => {
     state.notice = none
-
-    // The library acts on these, to stop, suspend or redraw.
-    prompt_key(edit state, event) and event is not :key(:char('c' | 'z' | 'l'), :ctrl)
+    prompt.take_event(edit state, event)
   })
 
   header(state, title)
+  if prompt.asked() is some(asked) { return ask(edit state, prompt, asked.wording) }
   match state.mode {
-    :browsing => browse(edit state)
-    :asking(question) => ask(edit state, question)
+    :browsing => browse(edit state, edit prompt)
     :picking(kind, target) => pick(edit state, kind, target)
     :reading(text) => if page(text) { state.cancel() }
   }
@@ -102,47 +100,19 @@ fn pick(edit state: App, kind: LineKind, target: Size) {
   hints(state, "Arrows or Tab pick the other table. Enter draws the line, and Esc cancels.")
 
   selection_keys(edit state)
-  if ui.is_pressed(:enter) { state.confirm() }
+  if ui.is_pressed(:enter) { state.finish_line() }
   if ui.is_pressed(:escape) { state.cancel() }
 }
 
-fn ask(edit state: App, question: Question) {
+fn ask(edit state: App, prompt: Prompt, wording: Wording) {
   sheet(edit state)
-  wording = question.wording(state.design(), state.cursor()) catch _ {
-    panic("it made sense when it was asked")
-  }
-
   ui.row(gap: 1, () => {
-    // A prompt has names in it, which could otherwise leave no room for the answer.
+    // A label has names in it, which could otherwise leave no room for the answer.
     ui.label(wording.label, style: prompt_style, width: :at_most(state.window.width * 2 / 3))
-    input.show(state.typed)
+    prompt.show_answer()
   })
 
   hints(state, wording.help)
-}
-
-// Returns false if the event isn't a prompt's. Esc closes a prompt at once, but that's taken back
-// if the next key shows that it stood for Alt.
-fn prompt_key(edit state: App, sent: Event) -> Bool {
-  var event = copy sent
-  if state.escaped.take() is some((closed, at))
-      and input.came_with_escape(sent, ui.elapsed() - at) {
-    state.resume(closed)
-    event = input.with_alt(sent)
-  }
-
-  :asking(question) = state.mode else return false
-  match event {
-    :key(:enter, :plain) => state.confirm()
-    :key(:escape, :plain) => {
-      state.cancel()
-      state.escaped = (question, ui.elapsed())
-    }
-    :paste(text) if input.pasted_list(text) is some(lines) => state.answer_with_list(lines)
-    else => input.apply(edit state.typed, event)
-  }
-
-  true
 }
 
 fn selection_keys(edit state: App) {
@@ -182,7 +152,7 @@ fn wrapped(text: Str, columns: Size) -> List<Text> {
     .map(runs => runs.map(run => run.text).join(""))
 }
 
-fn browse(edit state: App) {
+fn browse(edit state: App, edit prompt: Prompt) {
   sheet(edit state)
   caption(state)
   hints(state, """
@@ -197,12 +167,12 @@ fn browse(edit state: App) {
     }
   }
 
-  if ui.is_pressed(:char('n')) { state.ask(:new_table) }
-  if ui.is_pressed(:char('a')) { state.ask(:new_field) }
-  if ui.is_pressed(:char('r')) { state.ask(:new_name) }
-  if ui.is_pressed(:char('t')) { state.ask(:new_type) }
-  if ui.is_pressed(:char('!')) { state.ask(:unique_set) }
-  if ui.is_pressed(:char('=')) { state.ask(:new_default) }
+  if ui.is_pressed(:char('n')) { prompt.ask(edit state, :new_table) }
+  if ui.is_pressed(:char('a')) { prompt.ask(edit state, :new_field) }
+  if ui.is_pressed(:char('r')) { prompt.ask(edit state, :new_name) }
+  if ui.is_pressed(:char('t')) { prompt.ask(edit state, :new_type) }
+  if ui.is_pressed(:char('!')) { prompt.ask(edit state, :unique_set) }
+  if ui.is_pressed(:char('=')) { prompt.ask(edit state, :new_default) }
   if ui.is_pressed(:char('1')) { state.begin_line(:required) }
   if ui.is_pressed(:char('i')) { state.begin_line(:identifying) }
   if ui.is_pressed(:char('m')) { state.begin_line(:linking) }
