@@ -14,7 +14,10 @@ import ./design { Design }
 import ./history { History }
 import ./notices { Notice }
 import ./prompt { Prompt }
-import ./storage { DrawingFile, Failure, UnsavedCopy }
+import ./storage/disk { Failure }
+import ./storage/drawing_file { DrawingFile }
+import ./storage/exports
+import ./storage/unsaved_copy { UnsavedCopy }
 import ./view
 
 // Draws a database diagram, and derives its keys, linking tables and SQL.
@@ -80,18 +83,21 @@ fn write_files(folder: Path, edit state: State) {
   }
 
   if replace(edit state.app.wants_export, false) {
-    state.file.export(folder, state.app.design()) catch e { return state.app.refuse(e.message) }
-    state.app.notice = notices.exported(state.app.design(), storage.sql_name, storage.svg_name)
+    exports.write(state.file, folder, state.app.design()) catch e {
+      return state.app.refuse(e.message)
+    }
+
+    state.app.notice = notices.exported(state.app.design(), exports.sql_name, exports.svg_name)
   }
 }
 
 fn notice_of_copies(folder: Path) -> Notice? {
-  copies = storage.list_copies(folder) catch e { return notices.copies_unknown(e.message) }
+  copies = unsaved_copy.list_copies(folder) catch e { return notices.copies_unknown(e.message) }
   notices.unsaved_copies(copies)
 }
 
 fn run_editor(folder: Path, title: Str) -> ui.Ending {
-  (loaded, file) = storage.load(folder)
+  (loaded, file) = drawing_file.load(folder)
   var state = State {
     app: App.new(loaded else Design.empty()),
     prompt: Prompt.new(),
@@ -136,14 +142,14 @@ fn save_at_exit(folder: Path, edit state: State) {
   claim if (old state).app.history.revision == 0 {
     DrawingFile.save never called and UnsavedCopy.keep never called
   } else if succeeds {
-    storage.is_on_disk(_, drawn) returned true or DrawingFile.save(_, _, drawn) returned _
+    drawing_file.is_on_disk(_, drawn) returned true or DrawingFile.save(_, _, drawn) returned _
   } else {
     UnsavedCopy.keep(_, _, drawn) called
   }
 
-  if not storage.is_on_disk(folder, state.app.design().drawing) { state.app.forget_saves() }
+  if not drawing_file.is_on_disk(folder, state.app.design().drawing) { state.app.forget_saves() }
   failure = save_or_keep(folder, edit state) else return
-  Console.print(storage.encode(state.app.design().drawing).trim_end())
+  Console.print(drawing_file.encode(state.app.design().drawing).trim_end())
   kept = failure.kept_in.map(name => " and kept in {name}") else ""
   fail Failure { message: "can't save the diagram, so it's printed above{kept}: {failure.reason}" }
 }
@@ -151,9 +157,9 @@ fn save_at_exit(folder: Path, edit state: State) {
 fn run(options: Options) -> u8 {
   folder = options.folder.path()
   if options.export {
-    (loaded, file) = storage.load(folder)
-    saved = loaded else fail Failure { message: "that folder has no {storage.drawing_name}" }
-    file.export(folder, saved)
+    (loaded, file) = drawing_file.load(folder)
+    saved = loaded else fail Failure { message: "that folder has no {drawing_file.drawing_name}" }
+    exports.write(file, folder, saved)
     if captions.overlap_count(saved) is some(count) { Log.line(system.unquoted_line(count)) }
     return 0
   }

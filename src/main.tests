@@ -51,17 +51,17 @@ fn screen(size: (Int, Int) = (80, 24)) -> Text {
 
 fn top_row() -> Text { screen().lines()[0].trim() }
 
-fn file_with(names: [Name]) -> List<u8> { storage.encode(samples.drawn(names)).into_bytes() }
+fn file_with(names: [Name]) -> List<u8> { drawing_file.encode(samples.drawn(names)).into_bytes() }
 
 // Returns the tables in one of the folder's files, by opening it as another folder's diagram.
 fn names_in(name: Str) -> List<Text> {
   Fs.files["other/diagram.json"] = Fs.files.get("shop/{name}") else return []
-  loaded = storage.load("other").0 else panic("it was just put there")
+  loaded = drawing_file.load("other").0 else panic("it was just put there")
   loaded.schema.tables.map(table => table.name)
 }
 
 fn saved_names() -> List<Text> {
-  loaded = storage.load("shop").0 else return []
+  loaded = drawing_file.load("shop").0 else return []
   loaded.schema.tables.map(table => table.name)
 }
 
@@ -185,7 +185,7 @@ test "Alt in a prompt edits by words, and leaves it open until Esc comes alone" 
   })
 
   expect code == 0 and saved_names() == ["customer", "order", "product", "order_product"]
-  order = (storage.load("shop").0 else panic("it has tables")).drawing.entities[1]
+  order = (drawing_file.load("shop").0 else panic("it has tables")).drawing.entities[1]
   expect order.fields.map(each => "{each.name} {each.sql_type}") == ["id integer", field]
 }
 
@@ -407,10 +407,10 @@ test "neither way of exporting writes the SQL if the picture is somebody else's"
 
 // Does what another editor would to save these tables and export them.
 fn export_theirs(names: [Name]) {
-  var (_, file) = storage.load("shop")
+  var (_, file) = drawing_file.load("shop")
   theirs = Design.of(samples.drawn(names)) catch _ { panic("it's a valid diagram") }
   file.save("shop", theirs.drawing)
-  file.export("shop", theirs)
+  exports.write(file, "shop", theirs)
 }
 
 test "e is refused once another editor has saved, even with no edits here, but s still works" {
@@ -453,7 +453,7 @@ test "after any turns by two editors, e leaves the exports of what's in diagram.
     }
   })
 
-  saved = storage.load("shop").0 else panic("nobody removed it")
+  saved = drawing_file.load("shop").0 else panic("nobody removed it")
   expect Fs.files["shop/schema.sql"] == sql.script(saved.schema, saved.plan)
   expect Fs.files["shop/diagram.svg"] == svg.picture(saved)
 }
@@ -489,7 +489,7 @@ test "e exports, and --export gives the same files with no terminal" {
 test "both ways of exporting succeed, and count any lines that overlap" {
   (xs, overlap) = each(([0, 30, 54, 81], true), ([0, 60, 120, 180], false))
   picture = samples.four_in_a_row(xs)
-  Fs.files["shop/diagram.json"] = storage.encode(picture).into_bytes()
+  Fs.files["shop/diagram.json"] = drawing_file.encode(picture).into_bytes()
   notice = "Exported schema.sql and diagram.svg.{if overlap { " 2 lines overlap." } else { "" }}"
   _ = session(["e", "q"], at => if at == 1 { expect screen().lines().has(notice) })
 
