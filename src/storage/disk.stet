@@ -16,3 +16,17 @@ internal fn write_in(folder: Path, write: fn() fails Failure | io.Error) {
     fail Failure { message: e.unquoted() }
   }
 }
+
+data Inspected {}
+
+// Waits for a file's turn and passes `inspect` its contents, or none, without changing it. Fails as
+// a write would for a link, a folder, a protected file or a turn that doesn't come.
+//
+// Reading the file would miss some of those. std's way to ask ahead is to begin a write and give it
+// up (`stet doc FileInfo.check_access`).
+internal fn inspect_as_writer(path: Path, inspect: readonly fn([u8]?) fails Failure | io.Error) {
+  io.update(path, wait: lock_wait, found => {
+    inspect(found)
+    fail Inspected {}
+  }) catch Inspected(_) {}
+}

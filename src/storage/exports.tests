@@ -28,6 +28,7 @@ type Occupant =
   | link
   | broken_link
   | unreadable
+  | read_only
 
 fn occupy(name: Str, occupant: Occupant) {
   path: Path = "shop/{name}"
@@ -48,6 +49,7 @@ fn occupy(name: Str, occupant: Occupant) {
       io.remove(path)
       file_details.make_symlink("nowhere", path)
     }
+    :read_only => file_details.chmod(path, 0o444)
     :unreadable => Fs.denied.push("shop/{name}")
   }
 }
