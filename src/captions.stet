@@ -19,13 +19,8 @@ pub fn selected(source: Design, current: Cursor?) -> Text {
   }
 
   column = table.columns[row]
-  if column.line is some(position) {
-    later = if source.is_put_off(cursor.entity, position) {
-      ", circular, so added later"
-    } else {
-      ""
-    }
-
+  if cursor.line(source) is some(id) {
+    later = if source.look_of(id) is :put_off { ", circular, so added later" } else { "" }
     return "{column.name}: derived from {origin_name(source, column.origin)}{later}"
   }
 
@@ -60,13 +55,8 @@ pub fn selected_rules(source: Design, current: Cursor?) -> Text {
 
 // Returns what has to be added to the caption of a field whose line overlaps another.
 pub fn selected_overlap(source: Design, current: Cursor?) -> Text? {
-  cursor = try current
-  :line(position) = cursor.part(source) else return none
-  if source.overlapping.has((cursor.entity, position)) {
-    "; its line overlaps another"
-  } else {
-    none
-  }
+  id = try (try current).line(source)
+  if source.overlapping.has(id) { "; its line overlaps another" } else { none }
 }
 
 // It takes two lines to overlap, so this is never singular.

@@ -2,21 +2,21 @@
 // that's refused leaves the old one as it was.
 import ./connectors { Connector }
 import ./creation { Plan }
-import ./drawing { Coordinate, Drawing }
+import ./drawing { Coordinate, Drawing, LineId }
 import ./layout { Point, Rect }
 import ./overlaps
 import ./problem { Problem }
 import ./schema { Schema }
 
 // `boxes` and `connectors` have an item for each entity, at the same position. `overlapping` has
-// the entity and the position of each line that overlaps another.
+// each line that overlaps another.
 pub type Design {
   pub readonly drawing: Drawing,
   pub readonly schema: Schema,
   pub readonly plan: Plan,
   pub readonly boxes: List<Rect>,
   pub readonly connectors: List<List<Connector>>,
-  pub readonly overlapping: Set<(Size, Size)>,
+  pub readonly overlapping: Set<LineId>,
 }
   // What's saved has the tables and lines of what's exported, and the boxes where they're shown.
   claim drawing.have_same_content(@drawing.entities, @schema.entities)
@@ -75,9 +75,18 @@ pub fn place(edit drawn: Drawing, at: Size, corner: Point) {
   drawn.entities[at].y = Coordinate.of(corner.y) else fail Problem.off_sheet
 }
 
-// Returns whether a line's reference has to wait until all the tables exist.
-pub fn Design.is_put_off(self, child: Size, position: Size) -> Bool {
-  @plan.additions.any(step => step.entity == child and step.lines.has(position))
+pub fn Design.connector(self, id: LineId) -> read Connector { @connectors[id.child][id.position] }
+
+// What a line's color tells. One that's `put_off` has a reference that waits until all the tables
+// exist.
+pub type LineLook = plain | identifying | put_off
+
+pub fn Design.look_of(self, id: LineId) -> LineLook {
+  if @plan.additions.any(step => step.entity == id.child and step.lines.has(id.position)) {
+    return :put_off
+  }
+
+  if @drawing.line(id).kind.is_identifying { :identifying } else { :plain }
 }
 
 // Returns when an entity's table is created, counting from 1.

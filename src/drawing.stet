@@ -37,6 +37,9 @@ pub table DeleteRule | label: Str? {
 // that holds the line. `role` replaces the parent's name in the fields that it carries.
 pub data Line { parent: Size, kind: LineKind, role: Name? = none, on_delete: DeleteRule = :refuse }
 
+// Says which line is meant, by the entity that holds it and its position among that entity's lines.
+pub data LineId { child: Size, position: Size }
+
 // One of an entity's own fields or lines, by its position. A line stands for all that it carries.
 pub type Member = field(Size) | line(Size)
 
@@ -236,6 +239,18 @@ pub fn are_well_linked(entities: [Entity]) -> Bool {
   }
 
   true
+}
+
+pub fn Drawing.line(self, id: LineId) -> read Line { @entities[id.child].lines[id.position] }
+
+// Lists every line, entity by entity.
+pub fn Drawing.line_ids(self) -> List<LineId> {
+  var ids = List<LineId>()
+  for child, entity in @entities {
+    for position in 0..entity.lines.size { ids.push(LineId { child, position }) }
+  }
+
+  ids
 }
 
 pub fn Drawing.unique_set_count(self) -> Int { @entities.sum(entity => entity.unique_sets.size) }

@@ -5,16 +5,15 @@
 // lines overlap just if they have pieces that meet along one row or one column. Comparing pieces
 // takes no longer when boxes are far apart.
 import ./connectors { Connector }
-import ./drawing { Entity }
+import ./drawing { Entity, LineId }
 import ./layout { Point }
 
 type Track = row(Int) | column(Int)
 
 // The cells of a track from `first` to `last`, which one of a parent's lines runs along.
-data Piece { first: Int, last: Int, parent: Size, line: (Size, Size) }
+data Piece { first: Int, last: Int, parent: Size, line: LineId }
 
-// Returns each such line's entity, and its position among that entity's lines.
-pub fn find(entities: [Entity], connectors: [List<Connector>]) -> Set<(Size, Size)> {
+pub fn find(entities: [Entity], connectors: [List<Connector>]) -> Set<LineId> {
   var tracks = Map<Track, List<Piece>>()
   for child, entity in entities {
     for position, line in entity.lines {
@@ -25,7 +24,7 @@ pub fn find(entities: [Entity], connectors: [List<Connector>]) -> Set<(Size, Siz
             first: min(from, to),
             last: max(from, to),
             parent: line.parent,
-            line: (child, position),
+            line: LineId { child, position },
           }
 
           tracks.get_or_insert(track, []).push(piece)
@@ -34,7 +33,7 @@ pub fn find(entities: [Entity], connectors: [List<Connector>]) -> Set<(Size, Siz
     }
   }
 
-  var found = Set<(Size, Size)>()
+  var found = Set<LineId>()
   for _, pieces in tracks { add_meetings(edit found, pieces) }
   found
 }
@@ -44,7 +43,7 @@ fn span(from: Point, to: Point) -> (Track, Int, Int) {
 }
 
 // Adds the lines of any two of a track's pieces that meet, and are from different parents.
-fn add_meetings(edit found: Set<(Size, Size)>, pieces: [Piece]) {
+fn add_meetings(edit found: Set<LineId>, pieces: [Piece]) {
   sorted = pieces.sorted_by(piece => piece.first)
   for at, piece in sorted {
     for later in sorted[at + 1..] {

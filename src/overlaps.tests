@@ -22,25 +22,25 @@ fn ways_out(strokes: [List<Point>]) -> Map<Point, Set<(Int, Int)>> {
 }
 
 // A line overlaps if it shares a cell with one from another table's key, other than by crossing
-// straight over it. This finds the (child, position) of each, a cell at a time.
-fn overlapping_by_cells(made: Design) -> Set<(Size, Size)> {
-  var users = Map<Point, List<(Size, Size, Size, Set<(Int, Int)>)>>()
+// straight over it. This finds each, a cell at a time.
+fn overlapping_by_cells(made: Design) -> Set<LineId> {
+  var users = Map<Point, List<(LineId, Size, Set<(Int, Int)>)>>()
   for child, entity in made.drawing.entities {
     for position, line in entity.lines {
       for cell, ways in ways_out(made.connectors[child][position].strokes()) {
-        users.get_or_insert(cell, []).push((child, position, line.parent, ways))
+        users.get_or_insert(cell, []).push((LineId { child, position }, line.parent, ways))
       }
     }
   }
 
   (across, upright) = (Set.of([(-1, 0), (1, 0)]), Set.of([(0, -1), (0, 1)]))
-  var found = Set<(Size, Size)>()
+  var found = Set<LineId>()
   for _, lines in users {
-    for (child, position, parent, ways) in lines {
-      for (_, _, other_parent, other_ways) in lines {
+    for (id, parent, ways) in lines {
+      for (_, other_parent, other_ways) in lines {
         crosses =
           (ways == across and other_ways == upright) or (ways == upright and other_ways == across)
-        if parent != other_parent and not crosses { found.add((child, position)) }
+        if parent != other_parent and not crosses { found.add(id) }
       }
     }
   }
@@ -71,7 +71,8 @@ fn expect_exact_warnings(picture: Drawing) -> ignorable Size {
   var fields = List<Text>()
   for at, table in made.schema.tables {
     for column in table.columns {
-      if expected.has((at, column.line else continue)) { fields.push("{table.name}.{column.name}") }
+      id = LineId { child: at, position: column.line else continue }
+      if expected.has(id) { fields.push("{table.name}.{column.name}") }
     }
   }
 

@@ -1,7 +1,8 @@
 // Draws the diagram on the terminal's cells.
 import extra/tui { Frame, Style }
 import ./connectors { Connector }
-import ./design { Design }
+import ./design { Design, LineLook }
+import ./drawing { LineId }
 import ./layout { Point, Rect }
 import ./schema { Column }
 import ./selection { Cursor }
@@ -31,20 +32,16 @@ pub fn diagram(edit frame: Frame, source: Design, scene: Scene) {
   for at in 0..source.boxes.size { draw_box(edit frame, source, scene, at) }
 
   // The selected line goes last, so that it shows where it runs along with others.
-  var lines = List<(Size, Size)>()
-  for child, list in source.connectors {
-    for position in 0..list.size { lines.push((child, position)) }
-  }
-
+  var lines = source.drawing.line_ids()
   chosen = selected_line(source, scene)
-  lines.sort_by(line => line == chosen)
+  lines.sort_by(id => id == chosen)
 
   visible = Rect { x: scene.corner.x, y: scene.corner.y, width: frame.columns, height: frame.rows }
   var wires = Map<Point, Wire>()
-  for (child, position) in lines {
-    style = if (child, position) == chosen { selected } else { line_style(source, child, position) }
-    parent = source.drawing.entities[child].lines[position].parent
-    for cell, arms in arms_of(source.connectors[child][position].strokes(), visible) {
+  for id in lines {
+    style = if id == chosen { selected } else { line_style(source.look_of(id)) }
+    parent = source.drawing.line(id).parent
+    for cell, arms in arms_of(source.connector(id).strokes(), visible) {
       edit wire = wires.get_or_insert(cell, Wire { arms: Map(), style })
       wire.arms.get_or_insert(parent, 0) |= arms
       wire.style = style
@@ -53,9 +50,9 @@ pub fn diagram(edit frame: Frame, source: Design, scene: Scene) {
 
   for cell, wire in wires { put(edit frame, scene, cell, wire.glyph(), wire.style) }
 
-  for (child, position) in lines {
-    is_one_to_one = source.schema.is_one_to_one(child, position)
-    draw_ends(edit frame, scene, source.connectors[child][position], is_one_to_one, wires)
+  for id in lines {
+    is_one_to_one = source.schema.is_one_to_one(id.child, id.position)
+    draw_ends(edit frame, scene, source.connector(id), is_one_to_one, wires)
   }
 }
 
@@ -68,14 +65,12 @@ fn selected_column(source: Design, scene: Scene) -> Column? {
   source.schema.tables[cursor.entity].columns[try cursor.row]
 }
 
-fn selected_line(source: Design, scene: Scene) -> (Size, Size)? {
-  ((try scene.cursor).entity, try (try selected_column(source, scene)).line)
-}
+fn selected_line(source: Design, scene: Scene) -> LineId? { (try scene.cursor).line(source) }
 
-fn line_style(source: Design, child: Size, position: Size) -> Style {
-  if source.is_put_off(child, position) { return Style { color: :magenta } }
-  is_identifying = source.drawing.entities[child].lines[position].kind.is_identifying
-  Style { color: if is_identifying { :yellow } else { :usual } }
+table line_style(look: LineLook) -> Style {
+  :plain       => Style {}
+  :identifying => Style { color: :yellow }
+  :put_off     => Style { color: :magenta }
 }
 
 // Returns the arms of each visible cell that the strokes pass through.

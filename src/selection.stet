@@ -1,5 +1,6 @@
 // What's selected, and how the arrow keys move that around.
 import ./design { Design }
+import ./drawing { LineId }
 import ./layout { Direction, Rect }
 
 // A box, and one of its rows or else its title.
@@ -11,6 +12,12 @@ pub type Part = title | field(Size) | line(Size)
 pub fn Cursor.part(self, source: Design) -> Part {
   column = source.schema.tables[@entity].columns[@row else return :title]
   if column.line is some(position) { :line(position) } else { :field(column.origin.field) }
+}
+
+// Returns the line that carries the selected row, if one does.
+pub fn Cursor.line(self, source: Design) -> LineId? {
+  column = source.schema.tables[@entity].columns[try @row]
+  LineId { child: @entity, position: try column.line }
 }
 
 pub fn cursor_at(source: Design, entity: Size, part: Part) -> Cursor {

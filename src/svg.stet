@@ -1,7 +1,7 @@
 // Draws the diagram as an SVG picture, with the same layout as the screen.
 import markup
 import ./connectors { Connector, End }
-import ./design { Design }
+import ./design { Design, LineLook }
 import ./layout { Point }
 
 pub const heading =
@@ -20,12 +20,11 @@ const put_off_color = "#c026d3"
 
 pub fn picture(source: Design) -> Text {
   var shapes = List<Html>(), extent = source.boxes.map(box => box.grown(3, 1))
-  for child, list in source.connectors {
-    for position, connector in list {
-      is_one_to_one = source.schema.is_one_to_one(child, position)
-      shapes.push(draw_connector(connector, is_one_to_one, line_color(source, child, position)))
-      extent.append(connector.path.map(point => point.cell()))
-    }
+  for id in source.drawing.line_ids() {
+    connector = source.connector(id)
+    is_one_to_one = source.schema.is_one_to_one(id.child, id.position)
+    shapes.push(draw_connector(connector, is_one_to_one, line_color(source.look_of(id))))
+    extent.append(connector.path.map(point => point.cell()))
   }
 
   for at in 0..source.boxes.size { shapes.push(draw_box(source, at)) }
@@ -41,13 +40,10 @@ pub fn picture(source: Design) -> Text {
   "{heading}\n{document.text()}\n"
 }
 
-fn line_color(source: Design, child: Size, position: Size) -> Str {
-  if source.is_put_off(child, position) { return put_off_color }
-  if source.drawing.entities[child].lines[position].kind.is_identifying {
-    identifying_color
-  } else {
-    muted_color
-  }
+table line_color(look: LineLook) -> Str {
+  :plain       => muted_color
+  :identifying => identifying_color
+  :put_off     => put_off_color
 }
 
 // Returns the pixel at the middle of a cell.
