@@ -5,7 +5,7 @@ import ./drawing { Drawing, Entity, Field, Line, LineKind, Member }
 import ./layout { Direction, Point, Rect }
 import ./names { Name }
 import ./schema { Column }
-import ./selection { Cursor, Part }
+import ./selection { Cursor }
 import ./sql_type { SqlType }
 import ./takeover
 
@@ -146,23 +146,24 @@ pub fn applied(before: Version, change: Change) -> Version {
   }
 
   var drawn = copy before.design.drawing
-  selected: (Size, Part)? = match change {
+  selected: (Size, Member?)? = match change {
     :add_table(name, corner) => {
       added = drawn.add_entity(name)
       design.place(edit drawn, added, corner)
-      (added, :title)
+      (added, none)
     }
     :on_selected(wanted) =>
       make(edit drawn, before.design, before.cursor else fail Misuse.no_table, wanted)
   }
 
   after = Design.of(drawn)
-  cursor = selected.map(((entity, part)) => selection.cursor_at(after, entity, part))
+  cursor = selected.map(((entity, member)) => selection.cursor_at(after, entity, member))
   Version { design: Frozen.of(after), cursor }
 }
 
-// Changes `drawn`, which starts as the drawing of `source`, and returns what to select.
-fn make(edit drawn: Drawing, source: Design, cursor: Cursor, wanted: Edit) -> (Size, Part)? {
+// Changes `drawn`, which starts as the drawing of `source`, and returns the entity to select, with
+// its member unless that's the title.
+fn make(edit drawn: Drawing, source: Design, cursor: Cursor, wanted: Edit) -> (Size, Member?)? {
   proved require drawn == source.drawing
   claim if succeeds { is_made(source, cursor, wanted, drawn.entities) }
   claim if succeeds
@@ -173,48 +174,51 @@ fn make(edit drawn: Drawing, source: Design, cursor: Cursor, wanted: Edit) -> (S
       and takeover.keeps_fields(entity, child, after)
   }
 
-  (at, part) = (cursor.entity, cursor.part(source))
+  (at, member) = (cursor.entity, cursor.member(source))
   match wanted {
     :add_fields(added) => {
       for (name, sql_type) in added { drawn.entities[at].fields.push(Field { name, sql_type }) }
       return (at, :field(drawn.entities[at].fields.size - 1))
     }
-    :rename(name) => rename(edit drawn.entities[at], part, name)
+    :rename(name) => rename(edit drawn.entities[at], member, name)
     :retype(sql_type) => {
       origin = source.schema.tables[at].columns[cursor.row else fail Misuse.no_field].origin
       drawn.entities[origin.entity].fields[origin.field].sql_type = sql_type
     }
-    :toggle_key => toggle_key(edit drawn.entities[at], part)
-    :toggle_optional => toggle_optional(edit drawn.entities[at], part)
+    :toggle_key => toggle_key(edit drawn.entities[at], row_member(member))
+    :toggle_optional => toggle_optional(edit drawn.entities[at], row_member(member))
     :toggle_unique(members) => drawn.entities[at].toggle_unique(members)
-    :set_default(value) => drawn.entities[at].fields[field_for_default(part)].default = value
-    :step_delete_rule => step_delete_rule(edit drawn.entities[at], part)
-    :connect(other, :linking) => return (link(edit drawn, source.boxes, at, other), :title)
+    :set_default(value) => drawn.entities[at].fields[field_for_default(member)].default = value
+    :step_delete_rule => step_delete_rule(edit drawn.entities[at], member)
+    :connect(other, :linking) => return (link(edit drawn, source.boxes, at, other), none)
     :connect(child, kind) => {
       // The first row of a table that refers to itself has nothing to refer to.
       usable: LineKind = if child == at and kind is :required { :optional } else { kind }
       return (child, :line(takeover.draw_line(edit drawn, source.schema, at, child, usable)))
     }
-    :delete => return delete(edit drawn, at, part)
+    :delete => return delete(edit drawn, at, member)
     :move_box(direction) => design.place(edit drawn, at, moved_corner(source.boxes, at, direction))
-    :move_field(direction) => return (at, move_field(edit drawn.entities[at], part, direction))
+    :move_field(direction) =>
+      return (at, move_field(edit drawn.entities[at], row_member(member), direction))
   }
 
-  (at, part)
+  (at, member)
 }
 
-fn rename(edit entity: Entity, part: Part, name: Name?) {
-  match part {
-    :title if name is none and not entity.is_linking() => fail Misuse.no_name
-    :title => entity.name = name
-    :field(at) => entity.fields[at].name = name else fail Misuse.no_name
-    :line(at) => entity.lines[at].role = name
+// Refuses an edit that makes no sense on a title.
+fn row_member(selected: Member?) -> Member { selected else fail Misuse.no_field }
+
+fn rename(edit entity: Entity, member: Member?, name: Name?) {
+  match member {
+    none if name is none and not entity.is_linking() => fail Misuse.no_name
+    none => entity.name = name
+    some(:field(at)) => entity.fields[at].name = name else fail Misuse.no_name
+    some(:line(at)) => entity.lines[at].role = name
   }
 }
 
-fn toggle_key(edit entity: Entity, part: Part) {
-  match part {
-    :title => fail Misuse.no_field
+fn toggle_key(edit entity: Entity, member: Member) {
+  match member {
     :field(at) => entity.fields[at].kind = if entity.fields[at].kind is :key {
       :required
     } else {
@@ -228,9 +232,8 @@ fn toggle_key(edit entity: Entity, part: Part) {
   }
 }
 
-fn toggle_optional(edit entity: Entity, part: Part) {
-  match part {
-    :title => fail Misuse.no_field
+fn toggle_optional(edit entity: Entity, member: Member) {
+  match member {
     :field(at) => entity.fields[at].kind = match entity.fields[at].kind {
       :key => fail Misuse.optional_key
       :required => :optional
@@ -245,16 +248,15 @@ fn toggle_optional(edit entity: Entity, part: Part) {
 }
 
 // Returns the position of the selected field, if it's one that can have a default.
-pub fn field_for_default(part: Part) -> Size {
-  match part {
-    :title => fail Misuse.no_field
+pub fn field_for_default(member: Member?) -> Size {
+  match row_member(member) {
     :field(at) => at
     :line(_) => fail Misuse.carried_default
   }
 }
 
-fn step_delete_rule(edit entity: Entity, part: Part) {
-  :line(at) = part else fail Misuse.no_line
+fn step_delete_rule(edit entity: Entity, member: Member?) {
+  some(:line(at)) = member else fail Misuse.no_line
   edit line = entity.lines[at]
   line.on_delete = match line.on_delete {
     :refuse => :cascade
@@ -273,19 +275,19 @@ fn link(edit drawn: Drawing, boxes: [Rect], first: Size, second: Size) -> Size {
 }
 
 // Deleting a carried field deletes its line, and for a many-to-many line that's the linking table.
-fn delete(edit drawn: Drawing, at: Size, part: Part) -> (Size, Part)? {
-  match part {
-    :field(position) => drawn.entities[at].remove(:field(position))
-    :line(position) if drawn.entities[at].lines[position].kind is not :linking => {
+fn delete(edit drawn: Drawing, at: Size, member: Member?) -> (Size, Member?)? {
+  match member {
+    some(:field(position)) => drawn.entities[at].remove(:field(position))
+    some(:line(position)) if drawn.entities[at].lines[position].kind is not :linking => {
       drawn.entities[at].remove(:line(position))
     }
-    :title | :line(_) => {
+    none | some(:line(_)) => {
       drawn.remove_entity(at)
-      return if drawn.entities.is_empty() { none } else { (max(at - 1, 0), :title) }
+      return if drawn.entities.is_empty() { none } else { (max(at - 1, 0), none) }
     }
   }
 
-  (at, :title)
+  (at, none)
 }
 
 // A box that meets others jumps over them.
@@ -296,8 +298,8 @@ fn moved_corner(boxes: [Rect], at: Size, direction: Direction) -> Point {
 }
 
 // Swaps a field with the next one that way. Keys are listed first, so they only swap with keys.
-fn move_field(edit entity: Entity, part: Part, direction: Direction) -> Part {
-  :field(at) = part else fail if part is :title { Misuse.no_field } else { Misuse.carried_field }
+fn move_field(edit entity: Entity, member: Member, direction: Direction) -> Member {
+  :field(at) = member else fail Misuse.carried_field
   is_key = entity.fields[at].kind is :key
   other = if direction is :up {
     entity.fields[..at].find_last_where(field => (field.kind is :key) == is_key)
@@ -305,7 +307,7 @@ fn move_field(edit entity: Entity, part: Part, direction: Direction) -> Part {
     entity.fields[at + 1..].find_where(field => (field.kind is :key) == is_key).map(n => at + 1 + n)
   }
 
-  to = other else return part
+  to = other else return member
   entity.swap_fields(at, to)
   :field(to)
 }

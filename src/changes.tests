@@ -108,7 +108,7 @@ test "what makes no sense is refused" {
 }
 
 // A plain model of the edits, written from help.txt. It finds what a row stands for by its name and
-// its place, and doesn't use `Cursor.part` or a column's origin.
+// its place, and doesn't use `Cursor.member` or a column's origin.
 
 fn without_places(picture: Drawing) -> List<Entity> {
   picture.entities.map(entity => Entity { ..entity, x: 0, y: 0 })

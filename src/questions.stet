@@ -50,13 +50,13 @@ fn field_wording(source: Design, cursor: Cursor) -> Wording {
 fn name_wording(source: Design, cursor: Cursor) -> Wording {
   (entity, table) = (source.drawing.entities[cursor.entity], source.schema.tables[cursor.entity])
   help = "Ctrl-U clears the name. Enter renames it, and Esc cancels."
-  match cursor.part(source) {
-    :title => Wording { label: "Rename {table.name}:", help, offered: entity.name else "" }
-    :field(at) => {
+  match cursor.member(source) {
+    none => Wording { label: "Rename {table.name}:", help, offered: entity.name else "" }
+    some(:field(at)) => {
       name = entity.fields[at].name
       Wording { label: "Rename {name}:", help, offered: name }
     }
-    :line(at) => Wording {
+    some(:line(at)) => Wording {
       label: "Role of this line:",
       help: "The role manager carries id as manager_id. Leave it blank for no role.",
       offered: entity.lines[at].role else "",
@@ -73,7 +73,7 @@ fn type_wording(source: Design, cursor: Cursor) -> Wording {
 }
 
 fn default_wording(source: Design, cursor: Cursor) -> Wording {
-  at = changes.field_for_default(cursor.part(source))
+  at = changes.field_for_default(cursor.member(source))
   field = source.drawing.entities[cursor.entity].fields[at]
   Wording {
     label: "Default of {source.schema.tables[cursor.entity].name}.{field.name}:",

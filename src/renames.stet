@@ -1,19 +1,19 @@
 // Finds where a change has passed a name from one field of a table to another. Carried names are
 // derived afresh each time, so this follows each field from before the change to after it.
 import ./changes { Change, Version }
+import ./drawing { Member }
 import ./names { Name }
 import ./schema { Schema }
-import ./selection { Part }
 
 pub data Rename { table: Name, old_name: Name, new_name: Name }
 
 // `places` says where each entity went, unless it was deleted. `selected` is the entity and the
-// part that `change` was made to.
+// member, if any, that `change` was made to.
 type Step {
   before: read Schema,
   after: read Schema,
   change: read Change,
-  selected: (Size, Part)?,
+  selected: (Size, Member?)?,
   places: List<Size?>,
 }
 
@@ -21,7 +21,7 @@ type Step {
 // that `after` has them.
 pub fn passed(start: Version, change: Change, after: Schema) -> List<Rename> {
   before = start.design.schema
-  selected = start.cursor.map(cursor => (cursor.entity, cursor.part(start.design)))
+  selected = start.cursor.map(cursor => (cursor.entity, cursor.member(start.design)))
   places = if after.tables.size < before.tables.size and selected is some((deleted, _)) {
     start.design.drawing.places_without(deleted)
   } else {
@@ -74,11 +74,13 @@ fn Step.new_names(self, at: Size, count: Size, keys: [List<Name?>]) -> List<Name
   })
 }
 
+fn Step.is_selected(self, at: Size, member: Member) -> Bool { @selected == (at, some(member)) }
+
 // A field that's taken over keeps its name, so it counts as the same field.
 fn Step.typed_name(self, at: Size, field: Size) -> Name? {
   match @change {
-    :on_selected(:delete) if @selected == (at, Part.field(field)) => none
-    :on_selected(:rename(name)) if @selected == (at, Part.field(field)) => name
+    :on_selected(:delete) if @is_selected(at, :field(field)) => none
+    :on_selected(:rename(name)) if @is_selected(at, :field(field)) => name
     else => @before.entities[at].fields[field].name
   }
 }
@@ -87,7 +89,7 @@ fn Step.typed_name(self, at: Size, field: Size) -> Name? {
 fn Step.line_positions(self, at: Size) -> List<Size?> {
   var positions = List<Size?>(), kept: Size = 0
   for position, line in @before.entities[at].lines {
-    is_deleted = @change is :on_selected(:delete) and @selected == (at, Part.line(position))
+    is_deleted = @change is :on_selected(:delete) and @is_selected(at, :line(position))
     if is_deleted or @places[line.parent] is none {
       positions.push(none)
     } else {

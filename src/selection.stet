@@ -1,17 +1,15 @@
 // What's selected, and how the arrow keys move that around.
 import ./design { Design }
-import ./drawing { LineId }
+import ./drawing { LineId, Member }
 import ./layout { Direction, Rect }
 
 // A box, and one of its rows or else its title.
 pub data Cursor { entity: Size, row: Size? = none }
 
-// What a row stands for in the drawing. Rows change places as keys change, and these don't.
-pub type Part = title | field(Size) | line(Size)
-
-pub fn Cursor.part(self, source: Design) -> Part {
-  column = source.schema.tables[@entity].columns[@row else return :title]
-  if column.line is some(position) { :line(position) } else { :field(column.origin.field) }
+// Returns what the row stands for in the drawing, or none on the title. Rows change places as keys
+// change, and members don't.
+pub fn Cursor.member(self, source: Design) -> Member? {
+  source.schema.tables[@entity].columns[try @row].member()
 }
 
 // Returns the line that carries the selected row, if one does.
@@ -20,13 +18,13 @@ pub fn Cursor.line(self, source: Design) -> LineId? {
   LineId { child: @entity, position: try column.line }
 }
 
-pub fn cursor_at(source: Design, entity: Size, part: Part) -> Cursor {
+// Selects a member's first row, or with none the title.
+pub fn cursor_at(source: Design, entity: Size, member: Member?) -> Cursor {
   table = source.schema.tables[entity]
-  row: Size? = match part {
-    :title => none
-    :field(at) =>
-      table.columns.find_where(column => column.line is none and column.origin.field == at)
-    :line(position) => table.line_starts[position]
+  row: Size? = match member {
+    none => none
+    some(:field(at)) => table.columns.find_where(column => column.member() == :field(at))
+    some(:line(position)) => table.line_starts[position]
   }
 
   Cursor { entity, row }

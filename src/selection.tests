@@ -15,9 +15,9 @@ test "the arrows go through a box's rows, and on to its neighbors" {
 
 test "a row stands for a field or a line, wherever the key has put it" {
   made = Design.of(samples.shop())
-  parts: List<Part> = [:line(0), :field(1), :field(0), :line(1)]
-  for row, part in parts {
-    expect Cursor { entity: 2, row }.part(made) == part
-    expect cursor_at(made, 2, part) == Cursor { entity: 2, row }
+  members: List<Member> = [:line(0), :field(1), :field(0), :line(1)]
+  for row, member in members {
+    expect Cursor { entity: 2, row }.member(made) == member
+    expect cursor_at(made, 2, member) == Cursor { entity: 2, row }
   }
 }
