@@ -37,7 +37,6 @@ proof fn found_are_ancestors(
   found: [Size],
 ) {
   require are_lines(entities, kept, weakest), is_search_from(child, kept, found)
-  require found.size <= 1 << 48
   claim every item in found {
     drawing.descends_within(entities, child, item, weakest, found.size)
   }

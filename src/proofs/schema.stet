@@ -110,7 +110,7 @@ proof fn identity_flows_forward(
 
 // Says that each entity of the path is identified by the next.
 spec fn is_identity_path(entities: [Entity], path: [Size]) -> Bool {
-  0 < path.size <= 1 << 48 and every at in 1..path.size {
+  0 < path.size and every at in 1..path.size {
     path[at - 1] < entities.size
       and drawing.has_line_from(entities[path[at - 1]], path[at], :identifying)
   }
