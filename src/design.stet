@@ -9,7 +9,7 @@ import ./problem { Problem }
 import ./schema { Schema }
 
 // `boxes` and `connectors` have an item for each entity, at the same position. `overlapping` has
-// each line that overlaps another.
+// each line that overlaps another, and `put_off` each one that the plan adds afterward.
 pub type Design {
   pub readonly drawing: Drawing,
   pub readonly schema: Schema,
@@ -17,6 +17,7 @@ pub type Design {
   pub readonly boxes: List<Rect>,
   pub readonly connectors: List<List<Connector>>,
   pub readonly overlapping: Set<LineId>,
+  put_off: Set<LineId>,
 }
   // What's saved has the tables and lines of what's exported, and the boxes where they're shown.
   claim drawing.have_same_content(@drawing.entities, @schema.entities)
@@ -56,14 +57,18 @@ pub fn Design.of(take drawn: Drawing) -> Design {
 
   routed = connectors.route(derived, boxes)
   overlapping = overlaps.find(derived.entities, routed)
-  Design {
-    drawing: drawn,
-    plan: creation.plan(derived),
-    schema: derived,
-    boxes,
-    connectors: routed,
-    overlapping,
+  plan = creation.plan(derived)
+  put_off = put_off_lines(plan)
+  Design { drawing: drawn, plan, schema: derived, boxes, connectors: routed, overlapping, put_off }
+}
+
+fn put_off_lines(plan: Plan) -> Set<LineId> {
+  var ids = Set<LineId>()
+  for step in plan.additions {
+    for position in step.lines { ids.add(LineId { child: step.entity, position }) }
   }
+
+  ids
 }
 
 pub fn Design.empty() -> Design {
@@ -82,10 +87,7 @@ pub fn Design.connector(self, id: LineId) -> read Connector { @connectors[id.chi
 pub type LineLook = plain | identifying | put_off
 
 pub fn Design.look_of(self, id: LineId) -> LineLook {
-  if @plan.additions.any(step => step.entity == id.child and step.lines.has(id.position)) {
-    return :put_off
-  }
-
+  if @put_off.has(id) { return :put_off }
   if @drawing.line(id).kind.is_identifying { :identifying } else { :plain }
 }
 

@@ -4,7 +4,7 @@
 // key turns out to have come with that Esc, the prompt opens again and gets the key with Alt. A
 // ui.text_input won't do, since it only gets Alt if the whole screen does.
 import extra/term_ui as ui
-import extra/tui { Editor, Event, Key, Mods, Style }
+import extra/tui { Editor, Event, Style }
 import ./app { App }
 import ./changes
 import ./notices
