@@ -170,7 +170,29 @@ test "if another program changes the file meanwhile, both versions survive" {
   expect Stdout.out.contains(each("NOT SAVED", `"name": "post"`, `"name": "tag"`))
 }
 
-// Draws the diagram in README.md, and selects order.
+const readme: Str = embed "../README.md"
+
+test "the example in README.md draws its picture, and exports its SQL" {
+  keys = [
+    "ncustomer\remail varchar(80)\r\x1b",
+    "norder\r\x1b",
+    "nproduct\r\x1b",
+    "\x1b[A1\x1b[C\r",
+    "m\x1b[B\r",
+    "\x1b[Btuuid\r",
+    "e",
+    "q",
+  ]
+  code = session(keys.map(typed => typed[..]), at => if keys[at] == "e" {
+    expect readme.contains("\n\n{screen().lines()[2..13].join("\n")}\n\n")
+  })
+
+  last_table = Fs.files["shop/schema.sql"].utf8_lossy().lines().last_items(7).join("\n    ")
+  expect code == 0 and readme.contains("\n\n    {last_table}\n\n")
+  expect Fs.files.has("shop/diagram.svg")
+}
+
+// Draws the tables and lines of README.md's example, and selects order.
 const readme_keys =
   "ncustomer\remail varchar(80)\r\rnorder\r\rnproduct\r\r\x1b[A1\x1b[C\rm\x1b[B\r\t\t"
 
